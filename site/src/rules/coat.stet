@@ -1,0 +1,62 @@
+// The coat: which way each hair lies, and the cowlicks that follow from that.
+import ./cowlicks { Cowlick, Kind, find_cowlicks, signed_count, signed_count_is_difference }
+import ./skin { Angle, RootId, root_count, skin, to_angle, to_radians }
+import ./sphere { Compass, Patch, Vector, tangent }
+
+pub type Coat { pub readonly angles: List<Angle>, pub readonly cowlicks: List<Cowlick> }
+  claim @angles.size == root_count
+  // The list of cowlicks is never out of date.
+  claim @cowlicks == find_cowlicks(@angles)
+  claim signed_count(@cowlicks) == 2
+
+// A coat whose hair at each place lies as near as it can to `flow(place)`.
+pub fn Coat.new(flow: fn(Vector) -> Vector) -> Coat {
+  angles = skin.roots.map(place => angle_at(place, flow(place)))
+  Coat { cowlicks: find_cowlicks(angles), angles }
+}
+
+// A coat that spirals out from one whorl at `crown`, and in to another on the far side.
+pub fn Coat.groomed(crown: Vector) -> Coat {
+  Coat(place => tangent(place, -crown) + tangent(place, crown.cross(place)))
+}
+
+// The direction in which one hair lies.
+pub fn Coat.hair(self, root: RootId) -> Vector {
+  Compass.at(skin.roots[root]).direction(to_radians(@angles[root]))
+}
+
+pub fn Coat.count(self, kind: Kind) -> Int { @cowlicks.count(cowlick => cowlick.kind == kind) }
+
+pub fn Coat.cowlicks_in(self, patch: Patch) -> List<Cowlick> {
+  @cowlicks.filter(cowlick => patch.covers(cowlick.place()))
+}
+
+// Lays each hair in the patch along `style(place, hair)`. This is the only way to change a coat.
+pub fn Coat.restyle(edit self, patch: Patch, style: fn(Vector, Vector) -> Vector) {
+  claim differs_only_in(self, old self, patch)
+
+  var angles = copy @angles
+  for root, place in skin.roots {
+    if patch.covers(place) { angles[root] = angle_at(place, style(place, @hair(root))) }
+  }
+
+  self = Coat { cowlicks: find_cowlicks(angles), angles }
+}
+
+pub spec fn differs_only_in(after: Coat, before: Coat, patch: Patch) -> Bool {
+  every root, place in skin.roots {
+    patch.covers(place) or after.angles[root] == before.angles[root]
+  }
+}
+
+// These are the numbers that the page shows.
+pub proof fn two_whorls_always_remain(coat: Coat) {
+  claim coat.count(:whorl) - coat.count(:parting) == 2
+  claim coat.count(:whorl) >= 2
+
+  signed_count_is_difference(coat.cowlicks)
+}
+
+fn angle_at(place: Vector, direction: Vector) -> Angle {
+  to_angle(Compass.at(place).angle_of(direction))
+}
