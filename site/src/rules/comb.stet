@@ -1,0 +1,82 @@
+// A stroke of the comb, from where it's put down until it's lifted.
+import ./coat { Coat, differs_only_in }
+import ./cowlicks { Cowlick, Kind }
+import ./skin { skin }
+import ./sphere { Patch, Vector, distance, tangent, walk }
+import ./tease { tease }
+
+pub const comb_radius = 0.3
+
+// The comb acts once each time that it has moved this far, so a stroke's speed doesn't matter.
+const step_length = 0.03
+
+// A cowlick this near to the middle of the comb is caught in its teeth.
+const catch_radius = 0.12
+
+// A stroke that begins on a cowlick drags it, and any other lays the fur flat. Once a dragged
+// cowlick has canceled, the stroke is spent, so that its follow-through doesn't raise new ones.
+pub type Grip = flattening | dragging(kind: Kind, place: Vector) | spent
+
+pub type Stroke { pub readonly place: Vector, pub readonly grip: Grip }
+
+pub fn Stroke.new(coat: Coat, place: Vector) -> Stroke {
+  caught = catchable(coat, place).first() else return Stroke { place, grip: :flattening }
+  Stroke { place, grip: :dragging(caught.kind, caught.place()) }
+}
+
+// The cowlicks that a comb would catch at this place, with the nearest first.
+pub fn catchable(coat: Coat, place: Vector) -> List<Cowlick> {
+  var near = coat.cowlicks_in(Patch { center: place, radius: catch_radius })
+  near.sort_with((a, b) => distance(a.place(), place) < distance(b.place(), place))
+  near
+}
+
+pub fn under_comb(place: Vector) -> Patch { Patch { center: place, radius: comb_radius } }
+
+pub fn Stroke.move_to(edit self, edit coat: Coat, target: Vector) {
+  // A hair changes only if the comb passed over it.
+  claim every root, place in skin.roots {
+    coat.angles[root] == (old coat).angles[root] or is_passed_over(place, old @place, target)
+  }
+
+  for stop in stops_between(@place, target) { @step(edit coat, stop) }
+}
+
+spec fn is_passed_over(place: Vector, from: Vector, to: Vector) -> Bool {
+  any stop in stops_between(from, to) { under_comb(stop).covers(place) }
+}
+
+fn stops_between(from: Vector, to: Vector) -> List<Vector> {
+  count = (distance(from, to) / step_length).to_int_clamped(0, 1000)
+  List.filled_by(count, i => walk(from, to, F64(i + 1) * step_length))
+}
+
+fn Stroke.step(edit self, edit coat: Coat, stop: Vector) {
+  claim differs_only_in(coat, old coat, under_comb(stop))
+
+  match @grip {
+    :flattening => flatten(edit coat, under_comb(stop), stop - @place)
+    :dragging(kind, place) => @grip = drag(edit coat, under_comb(stop), kind, place)
+    :spent => {}
+  }
+
+  @place = stop
+}
+
+fn flatten(edit coat: Coat, comb: Patch, heading: Vector) {
+  coat.restyle(comb, (place, hair) => {
+    hair.mix(tangent(place, heading), 0.6 * comb.strength_at(place, core: 0.2).powi(2))
+  })
+}
+
+// Brings the cowlick at `from` to the middle of the comb, or onto its opposite if one is there.
+fn drag(edit coat: Coat, comb: Patch, kind: Kind, from: Vector) -> Grip {
+  if catchable(coat, comb.center).first_where(near => near.kind != kind) is some(opposite) {
+    tease(edit coat, comb, kind, from, opposite.place())
+    return :spent
+  }
+
+  tease(edit coat, comb, kind, from, comb.center)
+  is_held = catchable(coat, comb.center).any(near => near.kind == kind)
+  if is_held { :dragging(kind, comb.center) } else { :spent }
+}
