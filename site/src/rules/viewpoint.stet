@@ -1,0 +1,20 @@
+// Which way the ball is turned. On the stage, x runs right, y runs up and z comes toward the
+// player, and the ball is a circle of radius 1 in the middle.
+import vectors { Vec2, vec3 }
+import ./sphere { Compass, Vector }
+
+// A point on the stage.
+pub type Point = Vec2<F64>
+
+// The places on the ball that are at the right, at the top and in front.
+pub data Viewpoint { right: Vector, top: Vector, front: Vector }
+
+pub fn Viewpoint.facing(place: Vector) -> Viewpoint {
+  compass = Compass.at(place)
+  Viewpoint { right: compass.east, top: compass.north, front: place }
+}
+
+// Where a place on the ball is on the stage, or which way a direction points there.
+pub fn Viewpoint.see(self, place: Vector) -> Vector {
+  vec3(place.dot(@right), place.dot(@top), place.dot(@front))
+}
