@@ -1,8 +1,40 @@
-import test_tabs { css, open_tab }
+import test_tabs { css }
+import ./helpers {
+  colors_near, crown, drag, first_parting, first_whorl, next_frame, open_page, parting_color,
+  point_at, shows, tally, whorl_color,
+}
 
-test "the ball is ginger, and has nothing round it" with test_tabs {
-  tab = open_tab("/")
-  fur = tab.color_at(css("canvas"), 380.0, 300.0)
-  expect fur.r > fur.g > fur.b and fur.a == 255
-  expect tab.color_at(css("canvas"), 20.0, 20.0).a == 0
+with test_tabs
+
+test "the page opens on a ginger ball, with a badge on each cowlick that shows" {
+  tab = open_page()
+  expect colors_near(tab, "#fur", (0.0, -0.4)).all(fur => fur.r > fur.g and fur.a == 255)
+  expect tally(tab) == "3 whorls − 1 parting = 2 always"
+  expect shows(tab, whorl_color, first_whorl) and shows(tab, whorl_color, crown)
+  expect shows(tab, parting_color, first_parting)
+  expect not shows(tab, whorl_color, (-crown.0, -crown.1))
+}
+
+test "a whorl that's dragged onto a parting cancels it" {
+  tab = open_page()
+  drag(tab, [first_whorl, first_parting])
+  expect tally(tab) == "2 whorls − 0 partings = 2 always"
+  expect not shows(tab, whorl_color, first_whorl) and not shows(tab, parting_color, first_parting)
+}
+
+test "a dragged whorl stays where it's let go" {
+  tab = open_page()
+  drag(tab, [first_whorl, (0.2, -0.5)])
+  point_at(tab, (-0.5, -0.5))
+  next_frame()
+  expect shows(tab, whorl_color, (0.2, -0.5)) and not shows(tab, whorl_color, first_whorl)
+}
+
+test "a stroke repaints the fur on its path and no other, even if it leaves the ball and returns" {
+  tab = open_page()
+  spots = [(-0.7, -0.5), (0.7, -0.5), (0.0, -0.6), (0.0, 0.5)]
+  before = spots.map(spot => colors_near(tab, "#fur", spot))
+  drag(tab, [(-0.6, -0.5), (-1.3, -0.5), (-1.3, -1.3), (1.3, -1.3), (1.3, -0.5), (0.6, -0.5)])
+  are_same = List.filled_by(4, i => colors_near(tab, "#fur", spots[i]) == before[i])
+  expect are_same == [false, false, true, true]
 }

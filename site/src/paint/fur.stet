@@ -6,7 +6,7 @@ import ../rules/coat { Coat }
 import ../rules/skin { root_count }
 import ../rules/viewpoint { Point, Viewpoint }
 import ./locks { Lock, visible_locks }
-import ./pen { Pen, circle }
+import ./shapes { Pen, circle }
 
 table Layer | length: F64 | width: F64 | height: F64 | brightness: F64 | strands: Int {
   under     | 0.24        | 0.05       | 0.0         | 0.62            | 1

@@ -46,6 +46,6 @@ pub fn Lock.leftward(self) -> Vector { @place.cross(@hair) }
 pub fn Lock.brightness(self) -> F64 {
   glint = lamp + vec3(0.0, 0.0, 1.0)
   sheen = (1.0 - (@hair.dot(glint) / glint.length()).powi(2)).powi(8)
-  lit = (0.5 + 0.5 * @place.dot(lamp)).clamp(0.0, 1.0)
-  lit * (0.72 + 0.2 * sheen - 0.1 * @hair.dot(lamp)) * (1.0 - 0.4 * @ruffle)
+  lit = 0.62 + 0.38 * @place.dot(lamp)
+  lit * (0.72 + 0.2 * sheen - 0.1 * @hair.dot(lamp)) * (1.0 - 0.3 * @ruffle)
 }

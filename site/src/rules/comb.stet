@@ -42,6 +42,12 @@ pub fn Stroke.move_to(edit self, edit coat: Coat, target: Vector) {
   for stop in stops_between(@place, target) { @step(edit coat, stop) }
 }
 
+// Puts the comb back down after it has run off the edge of the ball, where it dropped any cowlick.
+pub fn Stroke.resume_at(edit self, place: Vector) {
+  @place = place
+  if @grip != :flattening { @grip = :spent }
+}
+
 spec fn is_passed_over(place: Vector, from: Vector, to: Vector) -> Bool {
   any stop in stops_between(from, to) { under_comb(stop).covers(place) }
 }

@@ -18,3 +18,9 @@ pub fn Viewpoint.facing(place: Vector) -> Viewpoint {
 pub fn Viewpoint.see(self, place: Vector) -> Vector {
   vec3(place.dot(@right), place.dot(@top), place.dot(@front))
 }
+
+// The place on the near side of the ball that shows at a point, if the point is on the ball.
+pub fn Viewpoint.place_under(self, point: Point) -> Vector? {
+  if point.length_squared() > 1.0 { return none }
+  @right * point.x + @top * point.y + @front * (1.0 - point.length_squared()).sqrt()
+}

@@ -1,0 +1,51 @@
+// Steps and questions for the page tests. Points are in the stage's units, with the ball's middle
+// at (0, 0), its right edge at (1, 0) and its top at (0, 1).
+import test_tabs { BrowserTab, TestColor, css, open_tab }
+
+pub type Spot = (F64, F64)
+
+// Where the page's first coat has its three cowlicks that show.
+pub const first_parting = (-0.52, 0.0)
+pub const first_whorl = (-0.02, 0.0)
+pub const crown = (0.8, 0.36)
+
+pub const whorl_color = TestColor { r: 0xd9, g: 0xb3, b: 0xff, a: 255 }
+pub const parting_color = TestColor { r: 0x66, g: 0xe0, b: 0xff, a: 255 }
+
+pub fn open_page() -> BrowserTab {
+  tab = open_tab("/")
+  tab.set_frame_rate(5)
+  tab
+}
+
+pub fn pixels_of(tab: BrowserTab, spot: Spot) -> (F64, F64) {
+  half = tab.bounding_box(css(".stage")).width / 2.0
+  (half + spot.0 * half / 1.55, half - spot.1 * half / 1.55)
+}
+
+pub fn point_at(tab: BrowserTab, spot: Spot) {
+  (x, y) = pixels_of(tab, spot)
+  tab.point_at(css(".stage"), x, y)
+}
+
+pub fn drag(tab: BrowserTab, path: [Spot]) {
+  point_at(tab, path[0])
+  tab.pointer_down()
+  for spot in path[1..] { point_at(tab, spot) }
+  tab.pointer_up()
+  next_frame()
+}
+
+pub fn next_frame() { test_tabs.wait(400ms) }
+
+pub fn tally(tab: BrowserTab) -> Text { tab.texts(css(".tally")).join("") }
+
+// The colors that a canvas has on a small grid round a spot.
+pub fn colors_near(tab: BrowserTab, canvas: Str, spot: Spot) -> List<TestColor> {
+  (x, y) = pixels_of(tab, spot)
+  List.filled_by(9, i => tab.color_at(css(canvas), x + F64(i % 3 * 7 - 7), y + F64(i / 3 * 7 - 7)))
+}
+
+pub fn shows(tab: BrowserTab, color: TestColor, spot: Spot) -> Bool {
+  colors_near(tab, "#props", spot).has(color)
+}

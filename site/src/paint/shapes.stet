@@ -1,0 +1,64 @@
+// Helpers for drawing in the stage's units, in which the ball's radius is 1 and y runs up.
+import browser
+import math { tau }
+import ../rules/sphere { Compass, Patch, walk }
+import ../rules/viewpoint { Point, Viewpoint }
+
+pub type Pen = CanvasRenderingContext2D
+
+// How far the stage extends from the middle of the ball.
+pub const stage_reach = 1.55
+
+pub const ink = "#151226"
+pub const cream = "#fff6e5"
+
+// Wipes a square canvas, and makes it show from `-reach` to `reach` each way.
+pub fn begin_picture(pen: Pen, reach: F64) {
+  half = F64(pen.canvas.width) / 2.0
+  pen.set_transform(half / reach, 0, 0, -half / reach, half, half)
+  pen.clear_rect(-reach, -reach, 2.0 * reach, 2.0 * reach)
+  pen.line_cap = :round
+  pen.line_join = :round
+}
+
+pub fn circle(pen: Pen, center: Point, radius: F64) {
+  pen.begin_path()
+  pen.arc(center.x, center.y, radius, 0, tau)
+}
+
+pub fn fill(pen: Pen, color: Str) {
+  pen.fill_style = color
+  pen.fill()
+}
+
+pub fn outline(pen: Pen, color: Str, width: F64) {
+  pen.stroke_style = color
+  pen.line_width = width
+  pen.stroke()
+}
+
+// Runs `paint` with the origin moved to `point`, and then puts the pen back as it was.
+pub fn placed(pen: Pen, point: Point, paint: fn(), scale: F64 = 1.0, angle: F64 = 0.0) {
+  pen.save()
+  pen.translate(point.x, point.y)
+  pen.rotate(angle)
+  pen.scale(scale, scale)
+  paint()
+  pen.restore()
+}
+
+// Traces the part of a patch that's on the near side, and returns false if none of it is.
+pub fn trace_patch(pen: Pen, patch: Patch, viewpoint: Viewpoint) -> Bool {
+  center = viewpoint.see(patch.center)
+  if center.z < -patch.radius.sin() { return false }
+  compass = Compass.at(center)
+  pen.begin_path()
+  for i in 0..64 {
+    rim = walk(center, compass.direction(tau * F64(i) / 64.0), patch.radius)
+    point = if rim.z >= 0.0 { rim.xy() } else { rim.xy().normalize_or_zero() }
+    pen.line_to(point.x, point.y)
+  }
+
+  pen.close_path()
+  true
+}

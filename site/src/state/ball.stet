@@ -1,0 +1,62 @@
+// The ball as it is now, and the comb that's working on it.
+import vectors { vec2, vec3 }
+import ../rules/coat { Coat }
+import ../rules/comb { Stroke, catchable }
+import ../rules/cowlicks { Cowlick }
+import ../rules/gust { Gust }
+import ../rules/viewpoint { Point, Viewpoint }
+
+// The comb follows the pointer in hops no longer than this, however fast that moves.
+const longest_hop = 0.02
+
+pub var coat = morning_coat()
+pub var viewpoint = Viewpoint.facing(vec3(0.0, 0.0, 1.0))
+
+pub var comb_point: Point? = none
+pub var comb_heading = vec2(0.0, -1.0)
+pub var stroke: Stroke? = none
+
+// The coat that the page opens with. It has a pair in front, and one of the last two behind.
+fn morning_coat() -> Coat {
+  var tousled = Coat.groomed(vec3(0.8, 0.36, 0.48))
+  var gust = Gust { center: vec3(-0.28, 0.0, 0.96), heading: vec3(0.96, 0.0, 0.28) }
+  while not gust.is_over() { gust.blow(edit tousled, 1.0) }
+  tousled
+}
+
+// The cowlick that the comb is dragging, or would drag if it were put down.
+pub fn caught() -> Cowlick? {
+  if @stroke is some(stroke) and stroke.grip is not :dragging(_, _) { return none }
+  catchable(@coat, try @viewpoint.place_under(try @comb_point)).first()
+}
+
+// Returns false if the point is off the ball.
+pub fn press_comb(point: Point) -> ignorable Bool {
+  place = @viewpoint.place_under(point) else return false
+  @comb_point = point
+  @stroke = Stroke(@coat, place)
+  true
+}
+
+pub fn move_comb(target: Point) {
+  start = @comb_point else target
+  hops = 1 + ((target - start).length() / longest_hop).to_int_clamped(0, 1000)
+  for hop in 1..=hops { hop_to(start.mix(target, F64(hop) / F64(hops))) }
+  @comb_heading = (@comb_heading * 0.08 + target - start).normalize() else @comb_heading
+}
+
+fn hop_to(point: Point) {
+  was_on_ball = @comb_point is some(last) and @viewpoint.place_under(last) is not none
+  @comb_point = point
+  place = @viewpoint.place_under(point) else return
+  if edit @stroke is some(stroke) {
+    if was_on_ball { stroke.move_to(edit @coat, place) } else { stroke.resume_at(place) }
+  }
+}
+
+pub fn lift_comb() { @stroke = none }
+
+pub fn put_comb_away() {
+  lift_comb()
+  @comb_point = none
+}

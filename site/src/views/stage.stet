@@ -1,0 +1,73 @@
+// The stage is two canvases, one over the other. The fur is slow to paint, so it has the lower one
+// to itself, which is only painted when it changes.
+import browser
+import ../paint/badges { paint_badges }
+import ../paint/comb { paint_catch, paint_comb }
+import ../paint/fur { paint_fur }
+import ../paint/shapes { Pen, begin_picture, stage_reach }
+import ../rules/coat { Coat }
+import ../rules/viewpoint { Viewpoint }
+import ../state/ball
+import ../state/pointer
+
+pub view Stage() {
+  <div
+    class="stage"
+    role="img"
+    aria-label="A furry ball to comb"
+    on.pointerdown={pointer.press(event)}
+    on.pointermove={pointer.move(event)}
+    on.pointerup={pointer.lift()}
+    on.pointercancel={pointer.lift()}
+    on.pointerleave={ball.put_comb_away()}
+  >
+    <canvas id="fur" on.mount={await follow_ball(element, paint_coat)}></canvas>
+    <canvas id="props" on.mount={await animate_props(element)}></canvas>
+  </div>
+}
+
+// Paints a canvas in each frame in which the ball, or the canvas's size, has changed.
+fn follow_ball(canvas: HTMLCanvasElement, paint: fn(Pen)) {
+  pen = canvas.get_context("2d") else return
+  var painted: (Coat, Viewpoint)? = none
+  loop {
+    if fit_to_screen(canvas) or painted != some((ball.coat, ball.viewpoint)) {
+      paint(pen)
+      painted = (ball.coat, ball.viewpoint)
+    }
+
+    _ = await Window.next_frame()
+  }
+}
+
+fn animate_props(canvas: HTMLCanvasElement) {
+  pen = canvas.get_context("2d") else return
+  loop {
+    fit_to_screen(canvas)
+    paint_props(pen)
+    _ = await Window.next_frame()
+  }
+}
+
+// Gives a square canvas a pixel for each of the screen's, and returns true if that wiped it.
+fn fit_to_screen(canvas: HTMLCanvasElement) -> ignorable Bool {
+  pixels = (F64(canvas.client_width) * window.device_pixel_ratio).to_int_clamped(1, 1600)
+  if canvas.width == pixels and canvas.height == pixels { return false }
+  canvas.width = pixels
+  canvas.height = pixels
+  true
+}
+
+fn paint_coat(pen: Pen) {
+  begin_picture(pen, stage_reach)
+  paint_fur(pen, ball.coat, ball.viewpoint)
+}
+
+fn paint_props(pen: Pen) {
+  begin_picture(pen, stage_reach)
+  if ball.caught() is some(cowlick) { paint_catch(pen, ball.viewpoint.see(cowlick.place()).xy()) }
+  paint_badges(pen, ball.coat, ball.viewpoint, radius: 0.046)
+  if ball.comb_point is some(point) {
+    paint_comb(pen, ball.viewpoint, point, ball.comb_heading, is_down: ball.stroke is not none)
+  }
+}
