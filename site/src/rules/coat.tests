@@ -32,7 +32,7 @@ test "a restyled patch lies the new way, and loses its whorl to the rim" {
   patch = Patch { center: vec3(0.0, 0.0, 1.0), radius: 0.5 }
   var coat = Coat.groomed(patch.center)
   expect coat.cowlicks_in(Patch { ..patch, radius: 0.4 }).size == 1
-  coat.restyle(patch, (_, _) => vec3(1.0, 0.0, 0.0))
+  coat.restyle(patch, _ => vec3(1.0, 0.0, 0.0))
   expect coat.cowlicks_in(Patch { ..patch, radius: 0.4 }).is_empty()
   expect coat.cowlicks_in(Patch { ..patch, radius: 0.6 }).sum(cowlick => cowlick.kind.sign) == 1
   for root, place in skin.roots {

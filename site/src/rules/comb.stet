@@ -14,7 +14,7 @@ const step_length = 0.03
 const catch_radius = 0.12
 
 // A stroke that begins on a cowlick drags it, and any other lays the fur flat. Once a dragged
-// cowlick has canceled, the stroke is spent, so that its follow-through doesn't raise new ones.
+// cowlick has canceled, the stroke is spent, and its follow-through only softens the fur.
 pub type Grip = flattening | dragging(kind: Kind, place: Vector) | spent
 
 pub type Stroke { pub readonly place: Vector, pub readonly grip: Grip }
@@ -63,17 +63,23 @@ fn Stroke.step(edit self, edit coat: Coat, stop: Vector) {
   match @grip {
     :flattening => flatten(edit coat, under_comb(stop), stop - @place)
     :dragging(kind, place) => @grip = drag(edit coat, under_comb(stop), kind, place)
-    :spent => {}
+    :spent => soften(edit coat, under_comb(stop))
   }
 
   @place = stop
 }
 
+// The comb slides over fur that it meets head on, so scrubbing to and fro smooths it.
 fn flatten(edit coat: Coat, comb: Patch, heading: Vector) {
-  coat.restyle(comb, (place, hair) => {
-    hair.mix(tangent(place, heading), 0.6 * comb.strength_at(place, core: 0.2).powi(2))
+  agreement = coat.grain_in(comb).dot(tangent(comb.center, heading))
+  bite = (agreement + 0.75).clamp(0.0, 0.6)
+  coat.restyle(comb, hair => {
+    hair.grain.mix(tangent(hair.place, heading), bite * comb.strength_at(hair.place, core: 0.2))
   })
 }
+
+// Evens out creases, by laying each hair along its neighbors.
+fn soften(edit coat: Coat, comb: Patch) { coat.restyle(comb, hair => hair.grain) }
 
 // Brings the cowlick at `from` to the middle of the comb, or onto its opposite if one is there.
 fn drag(edit coat: Coat, comb: Patch, kind: Kind, from: Vector) -> Grip {

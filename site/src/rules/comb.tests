@@ -15,9 +15,9 @@ fn comb(edit coat: Coat, from: Vector, to: Vector) -> ignorable Grip {
 
 test "a stroke lays the hair along its path the way that it went" {
   var coat = Coat.groomed(top)
-  comb(edit coat, walk(front, right, 0.5), walk(front, right, -0.5))
+  comb(edit coat, walk(front, right, -0.5), walk(front, right, 0.5))
   for root, place in skin.roots {
-    if distance(place, front) < 0.15 { expect coat.hair(root).x < -0.97 }
+    if distance(place, front) < 0.15 { expect coat.hair(root).x > 0.97 }
   }
 }
 
@@ -58,6 +58,26 @@ test "combing with the grain raises no cowlick" {
   var coat = Coat.groomed(top)
   comb(edit coat, front, walk(front, right - top, 0.8))
   expect coat.cowlicks.size == 2
+}
+
+test "a stroke across the grain turns the hair, and one straight against it doesn't" {
+  var across = Coat.groomed(top), against = Coat.groomed(top)
+  comb(edit across, walk(front, right + top, 0.5), walk(front, right + top, -0.5))
+  comb(edit against, walk(front, right - top, 0.5), walk(front, right - top, -0.5))
+  middle = Patch { center: front, radius: 0.15 }
+  expect across.grain_in(middle).dot(tangent(front, -right - top)) > 0.97
+  expect against.grain_in(middle).dot(tangent(front, right - top)) > 0.97
+}
+
+test "scrubbing to and fro raises no cowlick" {
+  var coat = Coat.groomed(top)
+  var stroke = Stroke(coat, walk(front, top - right, 0.5))
+  for i in 1..=12 {
+    target = vec3(if i % 2 == 1 { 0.4 } else { -0.4 }, 0.36 - 0.06 * F64(i), 1.0)
+    stroke.move_to(edit coat, target.normalize_or_zero())
+  }
+
+  expect coat.cowlicks.size == 2 and coat.grain_in(under_comb(front)).x > 0.97
 }
 
 test "a caught whorl follows the comb" (seed: u32) {

@@ -30,6 +30,9 @@ pub type Skin {
 // The compiler works this out, so a net that isn't a sphere's would stop the build.
 pub const skin: Skin = build_skin()
 
+// For each root, the five or six that share a side with it.
+pub const neighbors: List<List<RootId>> = find_neighbors()
+
 pub fn to_angle(radians: F64) -> Angle {
   steps = (radians / tau * F64(full_turn)).round().to_int() else panic("an angle is finite")
   steps.floor_mod(full_turn)
@@ -69,6 +72,16 @@ fn find_sides(net: Geodesic) -> List<Side> {
   }
 
   sides
+}
+
+fn find_neighbors() -> List<List<RootId>> {
+  var found = List.filled(root_count, List<RootId>())
+  for side in skin.sides {
+    found[side.from].push(side.to)
+    found[side.to].push(side.from)
+  }
+
+  found
 }
 
 fn twist(from: Vector, to: Vector) -> Angle {

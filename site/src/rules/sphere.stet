@@ -33,6 +33,11 @@ pub fn walk(start: Vector, toward: Vector, length: F64) -> Vector {
   (start * length.cos() + tangent(start, toward) * length.sin()).normalize_or_zero()
 }
 
+// Slides a direction from one place to another without turning it. They mustn't be opposite.
+pub fn carry(direction: Vector, from: Vector, to: Vector) -> Vector {
+  direction - (from + to) * (direction.dot(to) / (1.0 + from.dot(to)))
+}
+
 // Two directions at a place, against which others are measured as angles. Seen from outside the
 // ball, angles go counterclockwise from `east`.
 pub data Compass { east: Vector, north: Vector }

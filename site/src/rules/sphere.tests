@@ -7,6 +7,7 @@ const top = vec3(0.0, 1.0, 0.0)
 expect distance(front, front) == 0.0
 expect distance(front, right).is_near(pi / 2.0, 1e-12)
 expect distance(walk(front, right, pi / 6.0), vec3(0.5, 0.0, 0.75.sqrt())) < 1e-12
+expect carry(right, front, right) == -front and carry(top, front, right) == top
 
 test "a walk toward the same place or the opposite one still goes the whole way" {
   expect distance(front, walk(front, front, 0.5)).is_near(0.5, 1e-12)

@@ -11,9 +11,11 @@ pub const core = 0.5
 pub fn tease(edit coat: Coat, patch: Patch, kind: Kind, from: Vector, to: Vector) {
   claim differs_only_in(coat, old coat, patch)
 
-  coat.restyle(patch, (place, hair) => {
+  coat.restyle(patch, hair => {
+    place = hair.place
     seen = facing(place, tangent(place, from)).angle_of(to)
-    facing(place, hair).direction(seen * F64(kind.sign) * patch.strength_at(place, core))
+    turn = seen * F64(kind.sign) * patch.strength_at(place, core)
+    facing(place, hair.direction).direction(turn)
   })
 }
 
