@@ -72,3 +72,15 @@ h1 em { color: var(--gold) }
 .tally i { font: 1.3rem / 2.5rem var(--font-heading); color: var(--faint) }
 .whorls { color: var(--whorl) }
 .partings { color: var(--parting) }
+
+.mirror { display: grid; justify-items: center; gap: 0.9rem; margin: 0 }
+
+.mirror canvas {
+  width: min(11rem, 24dvh);
+  aspect-ratio: 1;
+  border-radius: 50%;
+  background: linear-gradient(135deg, #6d86ad, #2c3563 45%, #46588a 55%, #20244a);
+  box-shadow: 0 0 0 4px var(--gold), 0 0 0 6px #8a5a1c;
+}
+
+.mirror figcaption { font: italic 1rem var(--font-heading); color: var(--faint) }

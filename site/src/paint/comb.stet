@@ -17,10 +17,8 @@ pub fn paint_comb(pen: Pen, viewpoint: Viewpoint, point: Point, heading: Point, 
 // The teeth point the way that the comb is going, and end just behind the pointer.
 fn paint_teeth(pen: Pen) {
   pen.begin_path()
-  pen.round_rect(-0.21, -0.235, 0.06, 0.47, 0.025)
-  for tooth in -5..=5 {
-    pen.round_rect(-0.18, F64(tooth) * 0.044 - 0.009, 0.125, 0.018, 0.009)
-  }
+  pen.rect(-0.2, -0.229, 0.05, 0.458)
+  for tooth in -5..=5 { pen.rect(-0.18, F64(tooth) * 0.044 - 0.009, 0.125, 0.018) }
 
   outline(pen, ink, 0.016)
   fill(pen, cream)

@@ -8,11 +8,15 @@ import ../rules/viewpoint { Point, Viewpoint }
 import ./locks { Lock, visible_locks }
 import ./shapes { Pen, circle }
 
-table Layer | length: F64 | width: F64 | height: F64 | brightness: F64 | strands: Int {
-  under     | 0.24        | 0.05       | 0.0         | 0.62            | 1
-  middle    | 0.22        | 0.02       | 0.015       | 0.85            | 2
-  top       | 0.19        | 0.008      | 0.03        | 1.08            | 2
+// A ball that's drawn small needs only the `distant` layer.
+pub table Layer | length: F64 | width: F64 | height: F64 | brightness: F64 | strands: Int {
+  under         | 0.24        | 0.05       | 0.0         | 0.62            | 1
+  middle        | 0.22        | 0.02       | 0.015       | 0.85            | 2
+  top           | 0.19        | 0.008      | 0.03        | 1.08            | 2
+  distant       | 0.26        | 0.045      | 0.0         | 0.95            | 1
 }
+
+const full_coat: List<Layer> = [:under, :middle, :top]
 
 const shade_count = 48
 const shades = List.filled_by(shade_count, i => shade(F64(i) / F64(shade_count - 1)))
@@ -37,13 +41,13 @@ fn shade(brightness: F64) -> Text {
   "hsl({hue.to_fixed(0)} {(55.0 + 45.0 * brightness).to_fixed(0)}% {(14.0 + 72.0 * brightness).to_fixed(0)}%)"
 }
 
-pub fn paint_fur(pen: Pen, coat: Coat, viewpoint: Viewpoint) {
+pub fn paint_fur(pen: Pen, coat: Coat, viewpoint: Viewpoint, layers: [Layer] = full_coat) {
   circle(pen, vec2(0.0, 0.0), 1.0)
   pen.fill_style = shades[shade_count / 4]
   pen.fill()
 
   locks = visible_locks(coat, viewpoint)
-  for layer in Layer.all {
+  for layer in layers {
     for lock in locks { paint_lock(pen, lock, layer) }
   }
 }

@@ -1,7 +1,8 @@
 // Which way the ball is turned. On the stage, x runs right, y runs up and z comes toward the
 // player, and the ball is a circle of radius 1 in the middle.
 import vectors { Vec2, vec3 }
-import ./sphere { Compass, Vector }
+import extra/space { Quat }
+import ./sphere { Compass, Vector, distance, tangent }
 
 // A point on the stage.
 pub type Point = Vec2<F64>
@@ -24,3 +25,22 @@ pub fn Viewpoint.place_under(self, point: Point) -> Vector? {
   if point.length_squared() > 1.0 { return none }
   @right * point.x + @top * point.y + @front * (1.0 - point.length_squared()).sqrt()
 }
+
+// Rolls the ball, so that what was in front moves by `push`.
+pub fn Viewpoint.turned(self, push: Point) -> Viewpoint {
+  rotation = Quat.from_rotation_vector(@right * push.y - @top * push.x)
+  front = rotation.rotate(@front).normalize_or_zero()
+  top = tangent(front, rotation.rotate(@top))
+  Viewpoint { right: top.cross(front), top, front }
+}
+
+// Rolls the ball by a share of what it would take to bring `place` to the front.
+pub fn Viewpoint.turned_toward(self, place: Vector, share: F64) -> Viewpoint {
+  @turned(@bearing_of(place) * (-share * distance(@front, place)))
+}
+
+// Which way a place lies from the middle of the stage. Its length is 1.
+pub fn Viewpoint.bearing_of(self, place: Vector) -> Point { @see(tangent(@front, place)).xy() }
+
+// The far side, as a mirror behind the ball would show it.
+pub fn Viewpoint.mirrored(self) -> Viewpoint { Viewpoint { ..self, front: -@front } }

@@ -40,9 +40,14 @@ pub fn press_comb(point: Point) -> ignorable Bool {
 
 pub fn move_comb(target: Point) {
   start = @comb_point else target
-  hops = 1 + ((target - start).length() / longest_hop).to_int_clamped(0, 1000)
+  hops = count_hops(target - start)
   for hop in 1..=hops { hop_to(start.mix(target, F64(hop) / F64(hops))) }
-  @comb_heading = (@comb_heading * 0.08 + target - start).normalize() else @comb_heading
+  steer_comb(target - start)
+}
+
+// The comb swings round gradually, so that a shaky hand doesn't spin it.
+fn steer_comb(movement: Point) {
+  @comb_heading = (@comb_heading * 0.08 + movement).normalize() else @comb_heading
 }
 
 fn hop_to(point: Point) {
@@ -59,4 +64,19 @@ pub fn lift_comb() { @stroke = none }
 pub fn put_comb_away() {
   lift_comb()
   @comb_point = none
+}
+
+// If the comb is down, the fur that passes under it is combed.
+pub fn turn(push: Point) {
+  hops = count_hops(push)
+  for _ in 0..hops {
+    @viewpoint = @viewpoint.turned(push / F64(hops))
+    if @comb_point is some(point) { hop_to(point) }
+  }
+
+  if @stroke is not none { steer_comb(-push) }
+}
+
+fn count_hops(movement: Point) -> Int {
+  1 + (movement.length() / longest_hop).to_int_clamped(0, 1000)
 }

@@ -1,14 +1,47 @@
-// What the mouse and fingers do on the stage.
+// What the mouse and fingers do on the stage. One that's put down on the ball combs it, and any
+// other drag turns it.
 import vectors { vec2 }
+import extra/gestures { Motion, Pointers }
 import ../paint/shapes { stage_reach }
 import ../rules/viewpoint { Point }
 import ./ball
+import ./held_keys
 
-pub fn press(event: PointerEvent) { ball.press_comb(point_of(event)) }
+var pointers = Pointers()
+var is_turning = false
 
-pub fn move(event: PointerEvent) { ball.move_comb(point_of(event)) }
+pub fn press(event: PointerEvent) {
+  @pointers.press(event)
+  is_alone = @pointers.count() == 1 and event.button == 0
+  @is_turning = not (is_alone and ball.press_comb(point_of(event)))
+  if @is_turning { ball.put_comb_away() }
+}
 
-pub fn lift() { ball.lift_comb() }
+pub fn move(event: PointerEvent) {
+  motion = @pointers.move(event)
+  if held_keys.is_combing { return }
+  if not @is_turning {
+    ball.move_comb(point_of(event))
+  } else if motion is some(drag) {
+    turn(drag, event.width)
+  }
+}
+
+pub fn lift(event: PointerEvent) {
+  @pointers.lift(event)
+  ball.lift_comb()
+  if @pointers.count() == 0 { @is_turning = false }
+}
+
+pub fn scroll(event: PointerEvent) {
+  if event.ctrl or event.meta { return }
+  event.prevent_default()
+  turn(gestures.wheel(event), event.width)
+}
+
+fn turn(motion: Motion, stage_width: F64) {
+  ball.turn(vec2(motion.dx, -motion.dy) * (3.0 * stage_reach / stage_width))
+}
 
 fn point_of(event: PointerEvent) -> Point {
   vec2(2.0 * event.x / event.width - 1.0, 1.0 - 2.0 * event.y / event.height) * stage_reach

@@ -17,23 +17,39 @@ pub view Stage() {
     aria-label="A furry ball to comb"
     on.pointerdown={pointer.press(event)}
     on.pointermove={pointer.move(event)}
-    on.pointerup={pointer.lift()}
-    on.pointercancel={pointer.lift()}
+    on.pointerup={pointer.lift(event)}
+    on.pointercancel={pointer.lift(event)}
     on.pointerleave={ball.put_comb_away()}
+    on.wheel={pointer.scroll(event)}
+    on.contextmenu={event.prevent_default()}
   >
     <canvas id="fur" on.mount={await follow_ball(element, paint_coat)}></canvas>
     <canvas id="props" on.mount={await animate_props(element)}></canvas>
   </div>
 }
 
-// Paints a canvas in each frame in which the ball, or the canvas's size, has changed.
-fn follow_ball(canvas: HTMLCanvasElement, paint: fn(Pen)) {
+pub view Mirror() {
+  <figure class="mirror">
+    <canvas
+      id="mirror"
+      role="img"
+      aria-label="The far side of the ball"
+      on.mount={await follow_ball(element, paint_mirror, rest: 40ms)}
+    ></canvas>
+    <figcaption>"Meanwhile, round the back"</figcaption>
+  </figure>
+}
+
+// Paints a canvas in each frame in which the ball, or the canvas's size, has changed. A `rest`
+// after each painting makes it skip frames.
+fn follow_ball(canvas: HTMLCanvasElement, paint: fn(Pen), rest: Duration? = none) {
   pen = canvas.get_context("2d") else return
   var painted: (Coat, Viewpoint)? = none
   loop {
     if fit_to_screen(canvas) or painted != some((ball.coat, ball.viewpoint)) {
       paint(pen)
       painted = (ball.coat, ball.viewpoint)
+      if rest is some(time) { await sleep(time) }
     }
 
     _ = await Window.next_frame()
@@ -61,6 +77,12 @@ fn fit_to_screen(canvas: HTMLCanvasElement) -> ignorable Bool {
 fn paint_coat(pen: Pen) {
   begin_picture(pen, stage_reach)
   paint_fur(pen, ball.coat, ball.viewpoint)
+}
+
+fn paint_mirror(pen: Pen) {
+  begin_picture(pen, 1.25)
+  paint_fur(pen, ball.coat, ball.viewpoint.mirrored(), layers: [:distant])
+  paint_badges(pen, ball.coat, ball.viewpoint.mirrored(), radius: 0.11)
 }
 
 fn paint_props(pen: Pen) {

@@ -1,0 +1,66 @@
+// Keys that act for as long as they're held. The arrows turn the ball, and C holds the comb down in
+// the middle, so that the fur is combed as it passes.
+import vectors { vec2 }
+import ./ball
+
+const radians_per_second = 1.9
+
+type Key = left | right | up | down | comb
+
+table key_for(code: Str) -> Key? {
+  "ArrowLeft" or "KeyA"  => :left
+  "ArrowRight" or "KeyD" => :right
+  "ArrowUp" or "KeyW"    => :up
+  "ArrowDown" or "KeyS"  => :down
+  "KeyC"                 => :comb
+  else                   => none
+}
+
+var held = Set<Key>()
+pub live is_combing = @held.has(:comb)
+
+pub fn press(event: KeyEvent) {
+  if event.ctrl or event.meta or event.alt { return }
+  key = key_for(event.code) else return
+  event.prevent_default()
+  if @held.has(key) { return }
+  @held.add(key)
+
+  if key == :comb {
+    ball.press_comb(vec2(0.0, 0.0))
+  } else if ball.comb_point is none {
+    ball.move_comb(vec2(0.0, 0.0))
+  }
+}
+
+pub fn release(event: KeyEvent) {
+  key = key_for(event.code) else return
+  @held.swap_remove(key)
+  if key == :comb { ball.lift_comb() }
+}
+
+pub fn release_all() {
+  @held = Set<Key>()
+  ball.lift_comb()
+}
+
+// A key that's let go in another window is never reported.
+task release_on_blur {
+  loop {
+    await Window.wait_for(["blur"])
+    release_all()
+  }
+}
+
+pub fn advance(seconds: F64) {
+  push = vec2(pressure(:right) - pressure(:left), pressure(:up) - pressure(:down))
+  direction = push.normalize() else return
+
+  // Combing takes more care than looking around does.
+  care = if @is_combing { 0.5 } else { 1.0 }
+  ball.turn(direction * (radians_per_second * care * seconds))
+}
+
+fn pressure(key: Key) -> F64 {
+  if @held.has(key) { 1.0 } else { 0.0 }
+}
