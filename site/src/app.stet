@@ -1,3 +1,4 @@
+import ./state/ball
 import ./state/held_keys
 import ./views/stage { Mirror, Stage }
 import ./views/tally { Tally }
@@ -12,6 +13,7 @@ task keep_time {
     seconds = min((now - last_frame) / 1000.0, longest_frame_seconds)
     last_frame = now
     held_keys.advance(seconds)
+    ball.advance(seconds)
   }
 }
 

@@ -38,3 +38,13 @@ test "a stroke repaints the fur on its path and no other, even if it leaves the 
   are_same = List.filled_by(4, i => colors_near(tab, "#fur", spots[i]) == before[i])
   expect are_same == [false, false, true, true]
 }
+
+test "the eyes follow the comb" {
+  tab = open_page()
+  for side in [-1.0, 1.0] {
+    point_at(tab, (1.4 * side, 0.3))
+    next_frame()
+    expect shows(tab, helpers.ink, (0.175 + 0.1 * side, 0.92))
+    expect not shows(tab, helpers.ink, (0.175 - 0.07 * side, 0.92))
+  }
+}

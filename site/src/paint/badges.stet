@@ -7,7 +7,7 @@ import ../rules/cowlicks { Kind }
 import ../rules/viewpoint { Viewpoint }
 import ./shapes { Pen, circle, fill, ink, outline, placed }
 
-table color_of(kind: Kind) -> Str {
+pub table color_of(kind: Kind) -> Str {
   :whorl   => "#d9b3ff"
   :parting => "#66e0ff"
 }

@@ -11,6 +11,7 @@ pub const stage_reach = 1.55
 
 pub const ink = "#151226"
 pub const cream = "#fff6e5"
+pub const gold = "#ffc24b"
 
 // Wipes a square canvas, and makes it show from `-reach` to `reach` each way.
 pub fn begin_picture(pen: Pen, reach: F64) {
@@ -24,6 +25,12 @@ pub fn begin_picture(pen: Pen, reach: F64) {
 pub fn circle(pen: Pen, center: Point, radius: F64) {
   pen.begin_path()
   pen.arc(center.x, center.y, radius, 0, tau)
+}
+
+pub fn polygon(pen: Pen, corners: [Point]) {
+  pen.begin_path()
+  for corner in corners { pen.line_to(corner.x, corner.y) }
+  pen.close_path()
 }
 
 pub fn fill(pen: Pen, color: Str) {

@@ -4,10 +4,12 @@ import ../rules/coat { Coat }
 import ../rules/comb { Stroke, catchable }
 import ../rules/cowlicks { Cowlick }
 import ../rules/gust { Gust }
+import ../rules/sphere { Vector }
 import ../rules/viewpoint { Point, Viewpoint }
 
 // The comb follows the pointer in hops no longer than this, however fast that moves.
 const longest_hop = 0.02
+const puff_seconds = 0.7
 
 pub var coat = morning_coat()
 pub var viewpoint = Viewpoint.facing(vec3(0.0, 0.0, 1.0))
@@ -15,6 +17,16 @@ pub var viewpoint = Viewpoint.facing(vec3(0.0, 0.0, 1.0))
 pub var comb_point: Point? = none
 pub var comb_heading = vec2(0.0, -1.0)
 pub var stroke: Stroke? = none
+
+// Where the comb has just canceled a pair. `age` runs from 0 to 1.
+pub data Puff { place: Vector, age: F64 = 0.0 }
+
+pub var puffs: List<Puff> = []
+
+pub fn advance(seconds: F64) {
+  for edit puff in @puffs { puff.age += seconds / puff_seconds }
+  @puffs.retain(puff => puff.age < 1.0)
+}
 
 // The coat that the page opens with. It has a pair in front, and one of the last two behind.
 fn morning_coat() -> Coat {
@@ -54,9 +66,12 @@ fn hop_to(point: Point) {
   was_on_ball = @comb_point is some(last) and @viewpoint.place_under(last) is not none
   @comb_point = point
   place = @viewpoint.place_under(point) else return
+  count_before = @coat.cowlicks.size
   if edit @stroke is some(stroke) {
     if was_on_ball { stroke.move_to(edit @coat, place) } else { stroke.resume_at(place) }
   }
+
+  if @coat.cowlicks.size < count_before { @puffs.push(Puff { place }) }
 }
 
 pub fn lift_comb() { @stroke = none }

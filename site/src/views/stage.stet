@@ -1,9 +1,12 @@
 // The stage is two canvases, one over the other. The fur is slow to paint, so it has the lower one
 // to itself, which is only painted when it changes.
 import browser
+import vectors { vec2 }
 import ../paint/badges { paint_badges }
 import ../paint/comb { paint_catch, paint_comb }
+import ../paint/face { Mood, paint_face, paint_stool }
 import ../paint/fur { paint_fur }
+import ../paint/puffs { paint_puff }
 import ../paint/shapes { Pen, begin_picture, stage_reach }
 import ../rules/coat { Coat }
 import ../rules/viewpoint { Viewpoint }
@@ -58,10 +61,11 @@ fn follow_ball(canvas: HTMLCanvasElement, paint: fn(Pen), rest: Duration? = none
 
 fn animate_props(canvas: HTMLCanvasElement) {
   pen = canvas.get_context("2d") else return
+  var seconds = 0.0
   loop {
     fit_to_screen(canvas)
-    paint_props(pen)
-    _ = await Window.next_frame()
+    paint_props(pen, seconds)
+    seconds = (await Window.next_frame()) / 1000.0
   }
 }
 
@@ -76,6 +80,7 @@ fn fit_to_screen(canvas: HTMLCanvasElement) -> ignorable Bool {
 
 fn paint_coat(pen: Pen) {
   begin_picture(pen, stage_reach)
+  paint_stool(pen)
   paint_fur(pen, ball.coat, ball.viewpoint)
 }
 
@@ -85,8 +90,22 @@ fn paint_mirror(pen: Pen) {
   paint_badges(pen, ball.coat, ball.viewpoint.mirrored(), radius: 0.11)
 }
 
-fn paint_props(pen: Pen) {
+fn paint_props(pen: Pen, seconds: F64) {
   begin_picture(pen, stage_reach)
+  is_blinking = seconds.floor_mod(4.5) > 4.35
+  paint_face(pen, mood(), gaze: ball.comb_point else vec2(0.0, -1.0), is_blinking: is_blinking)
+  paint_grooming(pen)
+}
+
+fn mood() -> Mood {
+  if ball.puffs.is_empty() { :poised } else { :pleased }
+}
+
+fn paint_grooming(pen: Pen) {
+  for puff in ball.puffs {
+    paint_puff(pen, ball.viewpoint.see(puff.place).xy(), puff.age)
+  }
+
   if ball.caught() is some(cowlick) { paint_catch(pen, ball.viewpoint.see(cowlick.place()).xy()) }
   paint_badges(pen, ball.coat, ball.viewpoint, radius: 0.046)
   if ball.comb_point is some(point) {
