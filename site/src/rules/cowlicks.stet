@@ -55,6 +55,7 @@ fn list_cowlicks(turns: [Int]) -> List<Cowlick> {
   require turns.size == cell_count
   claim signed_count(result) == turns.sum()
   claim every cowlick in result { turns[cowlick.cell] * cowlick.kind.sign > 0 }
+  claim every cell, count in turns { count == 0 or result.any(cowlick => cowlick.cell == cell) }
 
   var found = List<Cowlick>()
   for cell, count in turns {
