@@ -1,0 +1,85 @@
+import vectors { vec3 }
+import ./comb { Stroke, catchable }
+import ./sphere { tangent }
+
+const groomed = Coat.groomed(vec3(0.0, 1.0, 0.0))
+
+// Plays a whole shoot, in which `groom` has one go at each patch, three seconds before its photo.
+fn play(seed: Int, groom: fn(edit Coat, Patch)) -> Shoot {
+  var shoot = Shoot(seed), coat = copy groomed
+  while not shoot.is_over() {
+    for happening in shoot.advance(coat, 1.0) {
+      if happening is :gust(gust) { blow_out(gust, edit coat) }
+    }
+
+    for camera in shoot.cameras {
+      if shoot.time_left(camera) == 3.0 { groom(edit coat, camera.patch) }
+    }
+  }
+
+  shoot
+}
+
+fn blow_out(take gust: Gust, edit coat: Coat) {
+  while not gust.is_over() { gust.blow(edit coat, 1.0) }
+}
+
+fn drag_cowlicks_out(edit coat: Coat, patch: Patch) {
+  for _ in 0..20 {
+    place = (coat.cowlicks_in(patch).first() else return).place()
+    var stroke = Stroke(coat, place)
+    stroke.move_to(edit coat, walk(patch.center, place, patch.radius + 0.15))
+  }
+}
+
+fn comb_flat(edit coat: Coat, patch: Patch) {
+  along = tangent(patch.center, coat.grain_in(patch))
+  for row in [0.0, -0.65, 0.65] {
+    middle = walk(patch.center, patch.center.cross(along), row * patch.radius)
+    var start = walk(middle, along, -patch.radius)
+    while not catchable(coat, start).is_empty() { start = walk(start, middle, -0.1) }
+    var stroke = Stroke(coat, start)
+    stroke.move_to(edit coat, walk(middle, along, patch.radius))
+  }
+}
+
+test "idling earns little, dragging cowlicks out passes, and combing flat earns the most" {
+  seed = each(0..8)
+  idle = play(seed, (edit _, _) => {})
+  dragged = play(seed, drag_cowlicks_out)
+  combed = play(seed, comb_flat)
+  expect idle.stars() <= 3
+  expect dragged.photos.all(photo => photo.rating.verdict != :disaster)
+  expect dragged.stars() < combed.stars() and combed.stars() >= 30
+}
+
+test "each camera fires on time, at its own patch" (seed: u16) {
+  var shoot = Shoot(seed)
+  for second in 1..=100 {
+    waiting = copy shoot.cameras
+    _ = shoot.advance(groomed, 1.0)
+    expect shoot.photos.size == Booking.all.count(booking => booking.fires <= F64(second))
+    for camera in waiting {
+      taken = shoot.photos.get(camera.booking.number() - 1) else continue
+      expect taken.patch == camera.patch and taken.magazine == camera.booking.magazine
+    }
+  }
+
+  expect shoot.is_over() and shoot.advance(groomed, 100.0).is_empty()
+}
+
+test "patches keep apart, and gusts keep off those that are about to be shot" (seed: u16) {
+  var shoot = Shoot(seed)
+  while not shoot.is_over() {
+    happenings = shoot.advance(groomed, 0.25)
+    for i, camera in shoot.cameras {
+      expect shoot.cameras[..i].all(other => gap(other.patch, camera.patch) >= 0.3)
+      for happening in happenings {
+        :gust(gust) = happening else continue
+        expect shoot.time_left(camera) >= 8.0 or gap(gust.patch(), camera.patch) >= 0.0
+      }
+    }
+  }
+}
+
+fn gap(a: Patch, b: Patch) -> F64 { distance(a.center, b.center) - a.radius - b.radius }
