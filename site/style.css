@@ -84,3 +84,37 @@ h1 em { color: var(--gold) }
 }
 
 .mirror figcaption { font: italic 1rem var(--font-heading); color: var(--faint) }
+
+/* The desk beside the stage */
+
+.desk { grid-area: desk; display: flex; flex-direction: column; gap: 0.9rem; padding-block: 1.5rem }
+.desk > header { display: flex; align-items: center; justify-content: space-between }
+
+h2 { font-size: 1.6rem; font-weight: 700; color: var(--gold) }
+h2 small { font: 0.85rem var(--font-sans); color: var(--faint) }
+
+dialog { color: var(--cream); background: #211d3b }
+
+.disaster { --verdict: #ff7b8e }
+.passable, .lovely { --verdict: var(--gold) }
+.cover { --verdict: #6ff0b0 }
+
+.cameras { display: grid; align-content: start; gap: 0.5rem; min-height: 13rem; padding: 0; list-style: none; outline: none }
+.cameras li { margin: 0 }
+
+button.camera {
+  display: grid;
+  grid-template-columns: 1fr auto;
+  gap: 0 0.5rem;
+  width: 100%;
+  padding: 0.55rem 0.8rem;
+  border: 1px solid var(--verdict);
+  border-radius: var(--radius);
+  background: var(--panel);
+  text-align: start;
+}
+
+button.camera:hover { background: var(--line) }
+.forecast { grid-row: 2; color: var(--verdict) }
+.countdown { grid-area: 1 / 2 / 3; align-self: center; font: 700 1.7rem var(--font-heading) }
+.urgent .countdown { color: var(--verdict) }

@@ -1,26 +1,39 @@
-import ./state/ball
+import widgets/shortcuts { Command, Listener }
+import ./state/game
 import ./state/held_keys
+import ./views/call_sheet { CallSheet, PauseDialog }
 import ./views/stage { Mirror, Stage }
 import ./views/tally { Tally }
 
-// A hidden tab gets no frames, and no more than this much time passes for it.
-const longest_frame_seconds = 0.25
+type Shortcut = next_camera | pause
 
-task keep_time {
-  var last_frame = await Window.next_frame()
-  loop {
-    now = await Window.next_frame()
-    seconds = min((now - last_frame) / 1000.0, longest_frame_seconds)
-    last_frame = now
-    held_keys.advance(seconds)
-    ball.advance(seconds)
+const commands = [
+  Command { id: Shortcut.next_camera, label: "Face the next camera", keys: "n" },
+  Command { id: Shortcut.pause, label: "Pause", keys: "p" },
+]
+
+var listener = Listener()
+
+fn press_key(event: KeyEvent) {
+  match @listener.press(event, commands) {
+    some(:next_camera) => game.face_next_camera()
+    some(:pause) => game.pause()
+    none => held_keys.press(event)
   }
 }
 
 view Page() {
-  <main class="studio dark" on.keydown={held_keys.press(event)} on.keyup={held_keys.release(event)}>
+  <main class="studio dark" on.keydown={press_key(event)} on.keyup={held_keys.release(event)}>
     <header><h1>"The Last " <em>"Two"</em> " Cowlicks"</h1></header>
     <Stage/>
+    <section class="desk">
+      if game.is_shooting {
+        <CallSheet/>
+      } else {
+        <button class="primary" on.click={game.start()}>"Start the shoot"</button>
+      }
+    </section>
     <aside class="count"><Mirror/><Tally/></aside>
+    if game.is_paused { <PauseDialog/> }
   </main>
 }

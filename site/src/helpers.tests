@@ -50,3 +50,15 @@ pub fn colors_near(tab: BrowserTab, canvas: Str, spot: Spot) -> List<TestColor> 
 pub fn shows(tab: BrowserTab, color: TestColor, spot: Spot) -> Bool {
   colors_near(tab, "#props", spot).has(color)
 }
+
+// When this returns, the first camera's patch has swung round to the middle.
+pub fn start_shoot() -> BrowserTab {
+  tab = open_page()
+  tab.click("Start the shoot")
+  test_tabs.wait(1500ms)
+  tab
+}
+
+pub fn comb_middle_flat(tab: BrowserTab) {
+  for y in [0.27, -0.27, 0.0] { drag(tab, [(-0.6, y), (0.6, y)]) }
+}

@@ -15,12 +15,13 @@ const catch_radius = 0.12
 
 // A stroke that begins on a cowlick drags it, and any other lays the fur flat. Once a dragged
 // cowlick has canceled, the stroke is spent, and its follow-through only softens the fur.
-pub type Grip = flattening | dragging(kind: Kind, place: Vector) | spent
+pub type Grip = flattening(lay: Vector) | dragging(kind: Kind, place: Vector) | spent
 
 pub type Stroke { pub readonly place: Vector, pub readonly grip: Grip }
 
 pub fn Stroke.new(coat: Coat, place: Vector) -> Stroke {
-  caught = catchable(coat, place).first() else return Stroke { place, grip: :flattening }
+  caught = catchable(coat, place).first()
+    else return Stroke { place, grip: :flattening(Vector.zero()) }
   Stroke { place, grip: :dragging(caught.kind, caught.place()) }
 }
 
@@ -45,7 +46,7 @@ pub fn Stroke.move_to(edit self, edit coat: Coat, target: Vector) {
 // Puts the comb back down after it has run off the edge of the ball, where it dropped any cowlick.
 pub fn Stroke.resume_at(edit self, place: Vector) {
   @place = place
-  if @grip != :flattening { @grip = :spent }
+  if @grip is :dragging(_, _) { @grip = :spent }
 }
 
 spec fn is_passed_over(place: Vector, from: Vector, to: Vector) -> Bool {
@@ -61,7 +62,7 @@ fn Stroke.step(edit self, edit coat: Coat, stop: Vector) {
   claim differs_only_in(coat, old coat, under_comb(stop))
 
   match @grip {
-    :flattening => flatten(edit coat, under_comb(stop), stop - @place)
+    :flattening(lay) => @grip = flatten(edit coat, under_comb(stop), -tangent(stop, @place), lay)
     :dragging(kind, place) => @grip = drag(edit coat, under_comb(stop), kind, place)
     :spent => soften(edit coat, under_comb(stop))
   }
@@ -69,13 +70,15 @@ fn Stroke.step(edit self, edit coat: Coat, stop: Vector) {
   @place = stop
 }
 
-// The comb slides over fur that it meets head on, so scrubbing to and fro smooths it.
-fn flatten(edit coat: Coat, comb: Patch, heading: Vector) {
-  agreement = coat.grain_in(comb).dot(tangent(comb.center, heading))
-  bite = (agreement + 0.75).clamp(0.0, 0.6)
+// A stroke that doubles back goes on laying the fur the same way, so scrubbing to and fro smooths
+// it. `lay` follows the stroke's curves, but too slowly to follow it round a hairpin.
+fn flatten(edit coat: Coat, comb: Patch, heading: Vector, lay: Vector) -> Grip {
+  along = if heading.dot(lay) < 0.0 { -heading } else { heading }
   coat.restyle(comb, hair => {
-    hair.grain.mix(tangent(hair.place, heading), bite * comb.strength_at(hair.place, core: 0.2))
+    hair.grain.mix(tangent(hair.place, along), 0.8 * comb.strength_at(hair.place, core: 0.2))
   })
+
+  :flattening(tangent(comb.center, lay.mix(along, 0.1)))
 }
 
 // Evens out creases, by laying each hair along its neighbors.

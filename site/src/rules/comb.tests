@@ -60,13 +60,13 @@ test "combing with the grain raises no cowlick" {
   expect coat.cowlicks.size == 2
 }
 
-test "a stroke across the grain turns the hair, and one straight against it doesn't" {
+test "a stroke turns the hair, whether it goes across the grain or straight against it" {
   var across = Coat.groomed(top), against = Coat.groomed(top)
   comb(edit across, walk(front, right + top, 0.5), walk(front, right + top, -0.5))
   comb(edit against, walk(front, right - top, 0.5), walk(front, right - top, -0.5))
   middle = Patch { center: front, radius: 0.15 }
   expect across.grain_in(middle).dot(tangent(front, -right - top)) > 0.97
-  expect against.grain_in(middle).dot(tangent(front, right - top)) > 0.97
+  expect against.grain_in(middle).dot(tangent(front, top - right)) > 0.97
 }
 
 test "scrubbing to and fro raises no cowlick" {

@@ -16,7 +16,7 @@ const patch_gap = 0.3
 
 pub data Camera { key booking: Booking, patch: Patch }
 
-pub type Happening = arrival | gust(Gust) | photo(Photo)
+pub type Happening = arrival(Booking) | gust(Gust) | photo(Photo)
 
 pub type Shoot {
   pub readonly seconds: F64 = 0.0,
@@ -66,7 +66,7 @@ fn Shoot.admit_camera(edit self, coat: Coat, edit happenings: List<Happening>) {
   near_cowlick = @aim_at_cowlick(coat, booking.radius)
   center = near_cowlick else @find_room()
   @cameras.push(Camera { booking, patch: Patch { center, radius: booking.radius } })
-  happenings.push(:arrival)
+  happenings.push(:arrival(booking))
   if near_cowlick is none { happenings.push(:gust(Gust(center, edit @rng))) }
 }
 

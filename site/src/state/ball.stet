@@ -4,7 +4,7 @@ import ../rules/coat { Coat }
 import ../rules/comb { Stroke, catchable }
 import ../rules/cowlicks { Cowlick }
 import ../rules/gust { Gust }
-import ../rules/sphere { Vector }
+import ../rules/sphere { Vector, distance }
 import ../rules/viewpoint { Point, Viewpoint }
 
 // The comb follows the pointer in hops no longer than this, however fast that moves.
@@ -23,9 +23,38 @@ pub data Puff { place: Vector, age: F64 = 0.0 }
 
 pub var puffs: List<Puff> = []
 
+pub var gusts: List<Gust> = []
+
+// The place that's swinging round to the front by itself.
+var swing_target: Vector? = none
+
 pub fn advance(seconds: F64) {
+  swing(seconds)
+  for edit gust in @gusts { gust.blow(edit @coat, seconds) }
+  @gusts.retain(gust => not gust.is_over())
   for edit puff in @puffs { puff.age += seconds / puff_seconds }
   @puffs.retain(puff => puff.age < 1.0)
+}
+
+pub fn add_gust(gust: Gust) { @gusts.push(gust) }
+
+pub fn groom() {
+  @coat = Coat.groomed(@viewpoint.right)
+  @gusts = []
+}
+
+pub fn bring_round(place: Vector) {
+  lift_comb()
+  @swing_target = place
+}
+
+// The place that will be in front once the ball is at rest.
+pub fn destination() -> Vector { @swing_target else @viewpoint.front }
+
+fn swing(seconds: F64) {
+  target = @swing_target else return
+  @viewpoint = @viewpoint.turned_toward(target, share: 1.0 - (-11.0 * seconds).exp())
+  if distance(@viewpoint.front, target) < 0.005 { @swing_target = none }
 }
 
 // The coat that the page opens with. It has a pair in front, and one of the last two behind.
@@ -46,6 +75,7 @@ pub fn caught() -> Cowlick? {
 pub fn press_comb(point: Point) -> ignorable Bool {
   place = @viewpoint.place_under(point) else return false
   @comb_point = point
+  @swing_target = none
   @stroke = Stroke(@coat, place)
   true
 }
@@ -83,6 +113,7 @@ pub fn put_comb_away() {
 
 // If the comb is down, the fur that passes under it is combed.
 pub fn turn(push: Point) {
+  @swing_target = none
   hops = count_hops(push)
   for _ in 0..hops {
     @viewpoint = @viewpoint.turned(push / F64(hops))

@@ -44,14 +44,6 @@ pub fn release_all() {
   ball.lift_comb()
 }
 
-// A key that's let go in another window is never reported.
-task release_on_blur {
-  loop {
-    await Window.wait_for(["blur"])
-    release_all()
-  }
-}
-
 pub fn advance(seconds: F64) {
   push = vec2(pressure(:right) - pressure(:left), pressure(:up) - pressure(:down))
   direction = push.normalize() else return

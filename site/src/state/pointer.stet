@@ -33,6 +33,12 @@ pub fn lift(event: PointerEvent) {
   if @pointers.count() == 0 { @is_turning = false }
 }
 
+pub fn release_all() {
+  @pointers = Pointers()
+  @is_turning = false
+  ball.put_comb_away()
+}
+
 pub fn scroll(event: PointerEvent) {
   if event.ctrl or event.meta { return }
   event.prevent_default()

@@ -1,0 +1,75 @@
+import test_tabs { BrowserTab, css, wait }
+import ./helpers { comb_middle_flat, next_frame, open_page, point_at, start_shoot, tally }
+
+with test_tabs
+
+fn cards(tab: BrowserTab) -> List<Text> { tab.texts(css(".camera")) }
+
+test "a shoot begins with a groomed coat, and its cameras count down and fire" {
+  tab = start_shoot()
+  expect tally(tab) == "2 whorls − 0 partings = 2 always"
+  expect cards(tab) == ["1. Vanity Fur 1 cowlick in the patch 15s"]
+  wait(13s)
+  expect tab.texts(css(".countdown")) == ["2s", "14s"]
+  wait(2s)
+  expect cards(tab) == ["2. Rolling Comb 1 cowlick in the patch 12s"]
+  expect tab.texts(css(".desk h2")) == ["★ 0 from 1 of 12 photos"]
+  wait(4s)
+  expect tally(tab) == "3 whorls − 1 parting = 2 always"
+}
+
+test "a patch that's combed flat earns the stars that its card promised" {
+  tab = start_shoot()
+  comb_middle_flat(tab)
+  expect tab.texts(css(".camera .stars")) == ["★★★"]
+  wait(15s)
+  expect tab.texts(css(".desk h2")) == ["★ 3 from 1 of 12 photos"]
+}
+
+test "a camera's card, or N, brings its patch round to be combed" {
+  uses_key = each(false, true)
+  tab = start_shoot()
+  wait(15s)
+  if uses_key { tab.press("n") } else { tab.click(css(".camera")) }
+  wait(1s)
+  comb_middle_flat(tab)
+  expect tab.texts(css(".camera .stars")) == ["★★★"]
+}
+
+test "a pause stops the countdown, and an abandoned shoot leaves nothing behind" {
+  tab = start_shoot()
+  tab.press("p")
+  wait(30s)
+  tab.click("Resume")
+  expect tab.texts(css(".countdown")) == ["15s"]
+  wait(17s)
+  tab.click("Pause")
+  tab.click("Abandon this shoot")
+  tab.click("Start the shoot")
+  wait(1500ms)
+  expect tab.texts(css(".desk h2")) == ["★ 0 from 0 of 12 photos"]
+  expect tally(tab) == "2 whorls − 0 partings = 2 always"
+}
+
+test "P does nothing when there's no shoot" {
+  tab = open_page()
+  tab.press("p")
+  expect not tab.is_visible("Resume")
+}
+
+test "a pause in the middle of a stroke lifts the comb, which then works again" {
+  tab = start_shoot()
+  point_at(tab, (-0.7, 0.0))
+  tab.pointer_down()
+  tab.press("p")
+  tab.pointer_up()
+  tab.click("Resume")
+  next_frame()
+  before = helpers.colors_near(tab, "#fur", (0.0, 0.0))
+  point_at(tab, (0.0, 0.6))
+  point_at(tab, (0.0, -0.6))
+  next_frame()
+  expect helpers.colors_near(tab, "#fur", (0.0, 0.0)) == before
+  comb_middle_flat(tab)
+  expect tab.texts(css(".camera .stars")) == ["★★★"]
+}

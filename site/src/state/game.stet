@@ -1,0 +1,87 @@
+// The shoot, if one has been started, and the clock that moves everything on.
+import ../rules/photo { Photo }
+import ../rules/shoot { Camera, Happening, Shoot }
+import ../rules/sphere { distance }
+import ./ball
+import ./held_keys
+import ./pointer
+
+// However long a frame takes, the game moves on by no more than this.
+const longest_frame_seconds = 0.25
+
+pub var current: Shoot? = none
+pub var is_paused = false
+
+pub live is_shooting = @current is some(shoot) and not shoot.is_over()
+pub live cameras: List<Camera> = @current?.cameras else []
+pub live photos: List<Photo> = @current?.photos else []
+pub live stars = @current?.stars() else 0
+
+pub fn time_left(camera: Camera) -> F64 { @current?.time_left(camera) else 0.0 }
+
+pub fn start() {
+  let_go()
+  ball.groom()
+  @current = Shoot(Random.below(1 << 30))
+}
+
+pub fn leave() {
+  @current = none
+  @is_paused = false
+}
+
+pub fn pause() {
+  if not @is_shooting { return }
+  let_go()
+  @is_paused = true
+}
+
+pub fn resume() { @is_paused = false }
+
+// Turns to the camera after the one that's in front, or else to the most urgent.
+pub fn face_next_camera() {
+  faced = @cameras.find_where(camera => distance(camera.patch.center, ball.destination()) < 0.2)
+  next = @cameras.get((faced else -1) + 1) else (@cameras.first() else return)
+  ball.bring_round(next.patch.center)
+}
+
+fn let_go() {
+  held_keys.release_all()
+  pointer.release_all()
+}
+
+// A key that's let go in another window is never reported.
+task pause_on_blur {
+  loop {
+    await Window.wait_for(["blur"])
+    let_go()
+    pause()
+  }
+}
+
+task keep_time {
+  run while not @is_paused
+
+  var last_frame = await Window.next_frame()
+  loop {
+    now = await Window.next_frame()
+    advance(min((now - last_frame) / 1000.0, longest_frame_seconds))
+    last_frame = now
+  }
+}
+
+fn advance(seconds: F64) {
+  held_keys.advance(seconds)
+  ball.advance(seconds)
+  if not @is_shooting { return }
+  happenings = if edit @current is some(shoot) { shoot.advance(ball.coat, seconds) } else { [] }
+  for happening in happenings { respond_to(happening) }
+}
+
+fn respond_to(happening: Happening) {
+  match happening {
+    :arrival(booking) => if booking.number() == 1 { face_next_camera() }
+    :gust(gust) => ball.add_gust(gust)
+    :photo(_) => {}
+  }
+}

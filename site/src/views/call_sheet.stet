@@ -1,0 +1,58 @@
+// What's beside the stage during a shoot: the score, and the cameras that are waiting.
+import icons { Icon }
+import widgets/dialog
+import ../rules/bookings { shot_count }
+import ../rules/photo { Verdict, rate }
+import ../rules/shoot { Camera }
+import ../state/ball
+import ../state/game
+
+pub view CallSheet() {
+  <header>
+    <h2>"★ {game.stars}" <small>" from {game.photos.size} of {shot_count} photos"</small></h2>
+    <button class="ghost small" on.click={game.pause()}><Icon name={icons.pause}/>"Pause"</button>
+  </header>
+  <ul class="cameras" aria-label="Waiting cameras" tabindex="-1">
+    for camera in game.cameras {
+      <li><CameraCard camera={camera}/></li>
+    }
+  </ul>
+}
+
+view CameraCard(camera: Camera) {
+  live rating = rate(ball.coat, camera.patch)
+  live seconds = game.time_left(camera).ceil()
+
+  <button
+    class="plain camera {@rating.verdict.name}"
+    class.urgent={@seconds <= 5.0}
+    on.click={ball.bring_round(camera.patch.center)}
+  >
+    <b>"{camera.booking.number()}. {camera.booking.magazine}"</b>
+    <span class="forecast">
+      if @rating.cowlicks > 0 {
+        "{@rating.cowlicks.with_noun("cowlick", "cowlicks")} in the patch"
+      } else {
+        <Stars verdict={@rating.verdict}/>" {@rating.smoothness}% smooth"
+      }
+    </span>
+    <span class="countdown">"{@seconds.to_fixed(0)}s"</span>
+  </button>
+}
+
+pub view Stars(verdict: Verdict) {
+  <span class="stars" role="img" aria-label={verdict.stars.with_noun("star", "stars")}>
+    {"★".repeat(verdict.stars) + "☆".repeat(3 - verdict.stars)}
+  </span>
+}
+
+pub view PauseDialog() {
+  <dialog.Dialog aria-label="Paused" on.close={game.resume()}>
+    <h2>"Take five"</h2>
+    <p>"The photographers will wait."</p>
+    <footer class="row">
+      <button class="primary" autofocus on.click={game.resume()}>"Resume"</button>
+      <button on.click={game.leave()}>"Abandon this shoot"</button>
+    </footer>
+  </dialog.Dialog>
+}
