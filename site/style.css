@@ -96,7 +96,7 @@ h2 small { font: 0.85rem var(--font-sans); color: var(--faint) }
 dialog { color: var(--cream); background: #211d3b }
 
 .disaster { --verdict: #ff7b8e }
-.passable, .lovely { --verdict: var(--gold) }
+.passable, .lovely { --verdict: #ffe680 }
 .cover { --verdict: #6ff0b0 }
 
 .cameras { display: grid; align-content: start; gap: 0.5rem; min-height: 13rem; padding: 0; list-style: none; outline: none }

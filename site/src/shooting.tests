@@ -1,5 +1,8 @@
 import test_tabs { BrowserTab, css, wait }
-import ./helpers { comb_middle_flat, next_frame, open_page, point_at, start_shoot, tally }
+import ./helpers {
+  comb_middle_flat, next_frame, open_page, point_at, cover_color, shows, spoiled_color, start_shoot,
+  tally,
+}
 
 with test_tabs
 
@@ -72,4 +75,25 @@ test "a pause in the middle of a stroke lifts the comb, which then works again" 
   expect helpers.colors_near(tab, "#fur", (0.0, 0.0)) == before
   comb_middle_flat(tab)
   expect tab.texts(css(".camera .stars")) == ["★★★"]
+}
+
+test "the ring is drawn at the rim of the patch, in the color of its verdict" {
+  tab = start_shoot()
+  rim = [(0.352, 0.0), (-0.352, 0.0), (0.0, -0.352)]
+  expect rim.all(spot => shows(tab, spoiled_color, spot))
+  expect not shows(tab, spoiled_color, (0.45, 0.0))
+  comb_middle_flat(tab)
+  point_at(tab, (1.3, 1.3))
+  next_frame()
+  expect rim.all(spot => shows(tab, cover_color, spot))
+}
+
+test "a camera stands in line with its patch, and a click on it brings that back" {
+  tab = start_shoot()
+  expect not shows(tab, helpers.ink, (1.33, 0.0))
+  helpers.drag(tab, [(-1.3, 0.0), (0.0, 0.0)])
+  expect shows(tab, helpers.ink, (1.33, 0.0)) and not shows(tab, spoiled_color, (0.352, 0.0))
+  helpers.drag(tab, [(1.33, 0.0)])
+  wait(1s)
+  expect shows(tab, spoiled_color, (0.352, 0.0))
 }

@@ -54,6 +54,17 @@ pub fn placed(pen: Pen, point: Point, paint: fn(), scale: F64 = 1.0, angle: F64 
   pen.restore()
 }
 
+// Browsers round tiny font sizes, so this writes at an ordinary one and scales it down.
+pub fn label(pen: Pen, text: Str, center: Point, size: F64, color: Str) {
+  placed(pen, center, scale: size / 20.0, () => {
+    pen.scale(1, -1)
+    pen.font = "bold 20px system-ui, sans-serif"
+    pen.text_align = :center
+    pen.fill_style = color
+    pen.fill_text(text, 0, 7)
+  })
+}
+
 // Traces the part of a patch that's on the near side, and returns false if none of it is.
 pub fn trace_patch(pen: Pen, patch: Patch, viewpoint: Viewpoint) -> Bool {
   center = viewpoint.see(patch.center)

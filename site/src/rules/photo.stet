@@ -9,6 +9,8 @@ pub table Verdict | stars: Int | title: Str {
   cover           | 3          | "Cover shot"
 }
 
+pub fn Verdict.star_row(self) -> Text { "★".repeat(@stars) + "☆".repeat(3 - @stars) }
+
 pub const lovely_smoothness = 70
 pub const cover_smoothness = 90
 

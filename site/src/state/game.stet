@@ -1,7 +1,7 @@
 // The shoot, if one has been started, and the clock that moves everything on.
-import ../rules/photo { Photo }
+import ../rules/photo { Photo, Verdict }
 import ../rules/shoot { Camera, Happening, Shoot }
-import ../rules/sphere { distance }
+import ../rules/sphere { Patch, distance }
 import ./ball
 import ./held_keys
 import ./pointer
@@ -12,12 +12,19 @@ const longest_frame_seconds = 0.25
 pub var current: Shoot? = none
 pub var is_paused = false
 
+// A photo that was taken less than a second ago. `age` is in seconds.
+pub data Flash { patch: Patch, verdict: Verdict, age: F64 = 0.0 }
+
+pub var flashes: List<Flash> = []
+
 pub live is_shooting = @current is some(shoot) and not shoot.is_over()
 pub live cameras: List<Camera> = @current?.cameras else []
 pub live photos: List<Photo> = @current?.photos else []
 pub live stars = @current?.stars() else 0
 
 pub fn time_left(camera: Camera) -> F64 { @current?.time_left(camera) else 0.0 }
+
+pub fn is_urgent(camera: Camera) -> Bool { time_left(camera) <= 5.0 }
 
 pub fn start() {
   let_go()
@@ -73,6 +80,8 @@ task keep_time {
 fn advance(seconds: F64) {
   held_keys.advance(seconds)
   ball.advance(seconds)
+  for edit flash in @flashes { flash.age += seconds }
+  @flashes.retain(flash => flash.age < 1.0)
   if not @is_shooting { return }
   happenings = if edit @current is some(shoot) { shoot.advance(ball.coat, seconds) } else { [] }
   for happening in happenings { respond_to(happening) }
@@ -82,6 +91,6 @@ fn respond_to(happening: Happening) {
   match happening {
     :arrival(booking) => if booking.number() == 1 { face_next_camera() }
     :gust(gust) => ball.add_gust(gust)
-    :photo(_) => {}
+    :photo(taken) => @flashes.push(Flash { patch: taken.patch, verdict: taken.rating.verdict })
   }
 }

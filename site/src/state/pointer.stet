@@ -27,10 +27,12 @@ pub fn move(event: PointerEvent) {
   }
 }
 
-pub fn lift(event: PointerEvent) {
-  @pointers.lift(event)
+// If this ends a tap on the backdrop, it returns where that was.
+pub fn lift(event: PointerEvent) -> Point? {
+  is_backdrop_tap = @pointers.lift(event) and @is_turning
   ball.lift_comb()
   if @pointers.count() == 0 { @is_turning = false }
+  if is_backdrop_tap { point_of(event) } else { none }
 }
 
 pub fn release_all() {

@@ -25,7 +25,7 @@ view CameraCard(camera: Camera) {
 
   <button
     class="plain camera {@rating.verdict.name}"
-    class.urgent={@seconds <= 5.0}
+    class.urgent={game.is_urgent(camera)}
     on.click={ball.bring_round(camera.patch.center)}
   >
     <b>"{camera.booking.number()}. {camera.booking.magazine}"</b>
@@ -42,7 +42,7 @@ view CameraCard(camera: Camera) {
 
 pub view Stars(verdict: Verdict) {
   <span class="stars" role="img" aria-label={verdict.stars.with_noun("star", "stars")}>
-    {"★".repeat(verdict.stars) + "☆".repeat(3 - verdict.stars)}
+    {verdict.star_row()}
   </span>
 }
 

@@ -1,17 +1,17 @@
 // The stage is two canvases, one over the other. The fur is slow to paint, so it has the lower one
 // to itself, which is only painted when it changes.
 import browser
-import vectors { vec2 }
 import ../paint/badges { paint_badges }
-import ../paint/comb { paint_catch, paint_comb }
-import ../paint/face { Mood, paint_face, paint_stool }
+import ../paint/cameras { camera_point, camera_radius }
+import ../paint/face { paint_stool }
 import ../paint/fur { paint_fur }
-import ../paint/puffs { paint_puff }
 import ../paint/shapes { Pen, begin_picture, stage_reach }
 import ../rules/coat { Coat }
-import ../rules/viewpoint { Viewpoint }
+import ../rules/viewpoint { Point, Viewpoint }
 import ../state/ball
+import ../state/game
 import ../state/pointer
+import ./props { paint_props }
 
 pub view Stage() {
   <div
@@ -20,8 +20,8 @@ pub view Stage() {
     aria-label="A furry ball to comb"
     on.pointerdown={pointer.press(event)}
     on.pointermove={pointer.move(event)}
-    on.pointerup={pointer.lift(event)}
-    on.pointercancel={pointer.lift(event)}
+    on.pointerup={if pointer.lift(event) is some(tapped) { face_camera_at(tapped) }}
+    on.pointercancel={pointer.release_all()}
     on.pointerleave={ball.put_comb_away()}
     on.wheel={pointer.scroll(event)}
     on.contextmenu={event.prevent_default()}
@@ -29,6 +29,15 @@ pub view Stage() {
     <canvas id="fur" on.mount={await follow_ball(element, paint_coat)}></canvas>
     <canvas id="props" on.mount={await animate_props(element)}></canvas>
   </div>
+}
+
+fn face_camera_at(tapped: Point) {
+  for camera in game.cameras {
+    point = camera_point(camera, ball.viewpoint) else continue
+    if (point - tapped).length() > 1.2 * camera_radius { continue }
+    ball.bring_round(camera.patch.center)
+    return
+  }
 }
 
 pub view Mirror() {
@@ -88,27 +97,4 @@ fn paint_mirror(pen: Pen) {
   begin_picture(pen, 1.25)
   paint_fur(pen, ball.coat, ball.viewpoint.mirrored(), layers: [:distant])
   paint_badges(pen, ball.coat, ball.viewpoint.mirrored(), radius: 0.11)
-}
-
-fn paint_props(pen: Pen, seconds: F64) {
-  begin_picture(pen, stage_reach)
-  is_blinking = seconds.floor_mod(4.5) > 4.35
-  paint_face(pen, mood(), gaze: ball.comb_point else vec2(0.0, -1.0), is_blinking: is_blinking)
-  paint_grooming(pen)
-}
-
-fn mood() -> Mood {
-  if ball.puffs.is_empty() { :poised } else { :pleased }
-}
-
-fn paint_grooming(pen: Pen) {
-  for puff in ball.puffs {
-    paint_puff(pen, ball.viewpoint.see(puff.place).xy(), puff.age)
-  }
-
-  if ball.caught() is some(cowlick) { paint_catch(pen, ball.viewpoint.see(cowlick.place()).xy()) }
-  paint_badges(pen, ball.coat, ball.viewpoint, radius: 0.046)
-  if ball.comb_point is some(point) {
-    paint_comb(pen, ball.viewpoint, point, ball.comb_heading, is_down: ball.stroke is not none)
-  }
 }
