@@ -90,7 +90,7 @@ h1 em { color: var(--gold) }
 .desk { grid-area: desk; display: flex; flex-direction: column; gap: 0.9rem; padding-block: 1.5rem }
 .desk > header { display: flex; align-items: center; justify-content: space-between }
 
-h2 { font-size: 1.6rem; font-weight: 700; color: var(--gold) }
+h2 { font: 700 1.6rem / 1.15 var(--font-heading); color: var(--gold) }
 h2 small { font: 0.85rem var(--font-sans); color: var(--faint) }
 
 dialog { color: var(--cream); background: #211d3b }
@@ -118,3 +118,44 @@ button.camera:hover { background: var(--line) }
 .forecast { grid-row: 2; color: var(--verdict) }
 .countdown { grid-area: 1 / 2 / 3; align-self: center; font: 700 1.7rem var(--font-heading) }
 .urgent .countdown { color: var(--verdict) }
+
+/* The portraits */
+
+.stars, .verdict { color: var(--verdict) }
+
+.thumbnails { display: grid; grid-template-columns: repeat(3, 1fr); gap: 0.4rem; margin-top: auto; padding: 0 }
+
+.thumbnails li {
+  position: relative;
+  display: grid;
+  place-items: center;
+  aspect-ratio: 1;
+  margin: 0;
+  border: 1px dashed var(--line);
+  border-radius: 4px;
+  color: var(--faint);
+}
+
+.thumbnails li > div { position: absolute; inset: -1px; animation: develop 0.9s ease-out }
+.thumbnails canvas { display: block; width: 100%; border-radius: 4px }
+.thumbnails .stars { position: absolute; inset: auto 0 0; background: rgb(21 18 38 / 0.8); line-height: 1.2; text-align: center }
+
+@keyframes develop { from { scale: 1.3; rotate: -8deg; filter: brightness(3) } }
+
+dialog.contact-sheet { width: 66rem; max-width: calc(100vw - 1.5rem) }
+.contact-sheet h2 { font: 700 2rem / 1.1 var(--font-heading); outline: none }
+.contact-sheet p { font-size: 1rem }
+
+/* The two dashed bands are the film's sprocket holes. */
+.contact-sheet ol {
+  --holes: repeating-linear-gradient(90deg, transparent 0 10px, #4a4670 10px 20px);
+  display: grid;
+  grid-template-columns: repeat(6, 1fr);
+  gap: 0.9rem 0.7rem;
+  padding: 1.9rem 0.8rem;
+  background: var(--holes) 0 8px / 100% 10px no-repeat, var(--holes) 0 calc(100% - 8px) / 100% 10px no-repeat, #0a0814;
+}
+
+.contact-sheet li { display: grid; align-content: start; margin: 0; line-height: 1.3 }
+.contact-sheet canvas { width: 100%; margin-bottom: 0.35rem; border-radius: 3px }
+.contact-sheet small { color: var(--faint) }

@@ -1,7 +1,9 @@
 import widgets/shortcuts { Command, Listener }
+import ./rules/reviews { most_stars }
 import ./state/game
 import ./state/held_keys
 import ./views/call_sheet { CallSheet, PauseDialog }
+import ./views/contact_sheet { ContactSheet, Thumbnails }
 import ./views/stage { Mirror, Stage }
 import ./views/tally { Tally }
 
@@ -29,11 +31,19 @@ view Page() {
     <section class="desk">
       if game.is_shooting {
         <CallSheet/>
+        <Thumbnails/>
       } else {
         <button class="primary" on.click={game.start()}>"Start the shoot"</button>
+        if not game.photos.is_empty() {
+          <button on.click={game.open_sheet()}>"See your contact sheet"</button>
+        }
+        if game.best_stars > 0 {
+          <p>"Your best is {game.best_stars} of {most_stars} stars."</p>
+        }
       }
     </section>
     <aside class="count"><Mirror/><Tally/></aside>
     if game.is_paused { <PauseDialog/> }
+    if game.is_sheet_open { <ContactSheet/> }
   </main>
 }

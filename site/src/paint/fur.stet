@@ -6,7 +6,7 @@ import ../rules/coat { Coat }
 import ../rules/skin { root_count }
 import ../rules/viewpoint { Point, Viewpoint }
 import ./locks { Lock, visible_locks }
-import ./shapes { Pen, circle }
+import ./shapes { Pen, circle, fill, outline }
 
 // A ball that's drawn small needs only the `distant` layer.
 pub table Layer | length: F64 | width: F64 | height: F64 | brightness: F64 | strands: Int {
@@ -43,8 +43,7 @@ fn shade(brightness: F64) -> Text {
 
 pub fn paint_fur(pen: Pen, coat: Coat, viewpoint: Viewpoint, layers: [Layer] = full_coat) {
   circle(pen, vec2(0.0, 0.0), 1.0)
-  pen.fill_style = shades[shade_count / 4]
-  pen.fill()
+  fill(pen, shades[shade_count / 4])
 
   locks = visible_locks(coat, viewpoint)
   for layer in layers {
@@ -81,4 +80,16 @@ fn trace_sliver(pen: Pen, base: Point, bend: Point, tip: Point, width: F64) {
   pen.move_to(base.x, base.y)
   pen.quadratic_curve_to(bend.x + side.x, bend.y + side.y, tip.x, tip.y)
   pen.quadratic_curve_to(bend.x - side.x, bend.y - side.y, base.x, base.y)
+}
+
+// A cowlick as a cruel lens sees it, standing on end.
+pub fn paint_tuft(pen: Pen, base: Point) {
+  for i, quirk in quirks[..13] {
+    angle = 2.4 * F64(i)
+    reach = vec2(angle.cos(), angle.sin() + 0.3) * (0.42 - 0.012 * F64(i) + 0.08 * quirk.size)
+    pen.begin_path()
+    trace_sliver(pen, base, base + reach * 0.5 + reach.perpendicular() * 0.4, base + reach, 0.1)
+    fill(pen, shades[shade_count - 16 + i])
+    outline(pen, shades[4], 0.014)
+  }
 }

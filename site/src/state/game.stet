@@ -1,4 +1,5 @@
 // The shoot, if one has been started, and the clock that moves everything on.
+import storage
 import ../rules/photo { Photo, Verdict }
 import ../rules/shoot { Camera, Happening, Shoot }
 import ../rules/sphere { Patch, distance }
@@ -11,6 +12,7 @@ const longest_frame_seconds = 0.25
 
 pub var current: Shoot? = none
 pub var is_paused = false
+pub var is_sheet_open = false
 
 // A photo that was taken less than a second ago. `age` is in seconds.
 pub data Flash { patch: Patch, verdict: Verdict, age: F64 = 0.0 }
@@ -22,6 +24,9 @@ pub live cameras: List<Camera> = @current?.cameras else []
 pub live photos: List<Photo> = @current?.photos else []
 pub live stars = @current?.stars() else 0
 
+live record = storage.slot("best-stars", 0)
+pub live best_stars = @record.value
+
 pub fn time_left(camera: Camera) -> F64 { @current?.time_left(camera) else 0.0 }
 
 pub fn is_urgent(camera: Camera) -> Bool { time_left(camera) <= 5.0 }
@@ -29,6 +34,7 @@ pub fn is_urgent(camera: Camera) -> Bool { time_left(camera) <= 5.0 }
 pub fn start() {
   let_go()
   ball.groom()
+  @is_sheet_open = false
   @current = Shoot(Random.below(1 << 30))
 }
 
@@ -44,6 +50,13 @@ pub fn pause() {
 }
 
 pub fn resume() { @is_paused = false }
+
+pub fn open_sheet() {
+  let_go()
+  @is_sheet_open = true
+}
+
+pub fn close_sheet() { @is_sheet_open = false }
 
 // Turns to the camera after the one that's in front, or else to the most urgent.
 pub fn face_next_camera() {
@@ -85,6 +98,13 @@ fn advance(seconds: F64) {
   if not @is_shooting { return }
   happenings = if edit @current is some(shoot) { shoot.advance(ball.coat, seconds) } else { [] }
   for happening in happenings { respond_to(happening) }
+  if not @is_shooting { wrap_up() }
+}
+
+fn wrap_up() {
+  earned = @stars
+  @record.change(best => best = max(best, earned))
+  open_sheet()
 }
 
 fn respond_to(happening: Happening) {

@@ -3,6 +3,7 @@ import icons { Icon }
 import widgets/dialog
 import ../rules/bookings { shot_count }
 import ../rules/photo { Verdict, rate }
+import ../rules/reviews { caption }
 import ../rules/shoot { Camera }
 import ../state/ball
 import ../state/game
@@ -30,11 +31,8 @@ view CameraCard(camera: Camera) {
   >
     <b>"{camera.booking.number()}. {camera.booking.magazine}"</b>
     <span class="forecast">
-      if @rating.cowlicks > 0 {
-        "{@rating.cowlicks.with_noun("cowlick", "cowlicks")} in the patch"
-      } else {
-        <Stars verdict={@rating.verdict}/>" {@rating.smoothness}% smooth"
-      }
+      if @rating.verdict != :disaster { <Stars verdict={@rating.verdict}/> }
+      " {caption(@rating)}"
     </span>
     <span class="countdown">"{@seconds.to_fixed(0)}s"</span>
   </button>

@@ -1,0 +1,86 @@
+// A photograph, as its camera saw the coat. The verdict sets the pose and the backdrop.
+import browser
+import math { pi, tau }
+import vectors { vec2 }
+import ../rules/photo { Photo, Verdict }
+import ../rules/viewpoint { Point, Viewpoint }
+import ./face { Mood, paint_face }
+import ./fur { paint_fur, paint_tuft }
+import ./shapes { Pen, cream, fill, gold, ink, outline, placed, polygon, trace_patch }
+
+pub const portrait_reach = 1.38
+
+const wild_gazes = [vec2(0.0, 0.95), vec2(3.0, 2.0), vec2(0.0, 0.6), vec2(-3.0, 1.0)]
+
+table mood_for(verdict: Verdict) -> Mood {
+  :disaster         => :aghast
+  :passable         => :poised
+  :lovely or :cover => :pleased
+}
+
+// `number` varies the colors and the tilt, so that no two portraits on a sheet are alike.
+pub fn paint_portrait(pen: Pen, shot: Photo, number: Int) {
+  verdict = shot.rating.verdict
+  paint_backdrop(pen, verdict, hue: 150 + number * 77 % 190)
+
+  tilt = (2.4 * F64(number)).sin() * if verdict == :disaster { 0.6 } else { 0.25 }
+  placed(pen, vec2(0.0, -0.12), angle: tilt, () => paint_sitter(pen, shot, number))
+  if verdict == :cover { paint_sparkles(pen) }
+}
+
+fn paint_backdrop(pen: Pen, verdict: Verdict, hue: Int) {
+  pen.fill_style = "hsl({hue} {12 + 22 * verdict.stars}% {28 + 9 * verdict.stars}%)"
+  pen.fill_rect(-portrait_reach, -portrait_reach, 2.0 * portrait_reach, 2.0 * portrait_reach)
+  if verdict.stars < 2 { return }
+  for ray in 0..12 {
+    angle = tau * F64(ray) / 12.0
+    polygon(pen, [vec2(0.0, 0.0), polar(3.0, angle), polar(3.0, angle + tau / 24.0)])
+    fill(pen, "rgb(255 255 255 / 0.2)")
+  }
+}
+
+fn paint_sitter(pen: Pen, shot: Photo, number: Int) {
+  lens = Viewpoint.facing(shot.patch.center)
+  paint_fur(pen, shot.coat, lens)
+  is_disaster = shot.rating.verdict == :disaster
+  gaze = if is_disaster { wild_gazes[number % wild_gazes.size] } else { vec2(0.0, -1.0) }
+  is_blinking = is_disaster and number % 5 == 0
+  paint_face(pen, mood_for(shot.rating.verdict), gaze, is_blinking: is_blinking)
+  if shot.rating.verdict == :cover { paint_sunglasses(pen) }
+  if not is_disaster { return }
+
+  // The picture editor has ringed the trouble in red.
+  if trace_patch(pen, shot.patch, lens) {
+    outline(pen, cream, 0.08)
+    outline(pen, "#e0123c", 0.05)
+  }
+
+  for cowlick in shot.coat.cowlicks_in(shot.patch) {
+    paint_tuft(pen, lens.see(cowlick.place()).xy())
+  }
+}
+
+fn paint_sunglasses(pen: Pen) {
+  for side in [-1.0, 1.0] {
+    trace_star(pen, vec2(0.22 * side, 0.96), points: 5, outer: 0.33, inner: 0.21)
+    fill(pen, ink)
+    outline(pen, gold, 0.04)
+    trace_star(pen, vec2(0.22 * side - 0.06, 1.02), points: 4, outer: 0.08, inner: 0.02)
+    fill(pen, "white")
+  }
+}
+
+fn paint_sparkles(pen: Pen) {
+  for (x, y, size) in [(-1.05, 1.0, 0.25), (1.1, 0.85, 0.17), (1.05, -1.05, 0.22)] {
+    trace_star(pen, vec2(x, y), points: 4, outer: size, inner: size / 4.0)
+    fill(pen, "white")
+  }
+}
+
+fn trace_star(pen: Pen, center: Point, points: Int, outer: F64, inner: F64) {
+  polygon(pen, List.filled_by(2 * points, i => {
+    center + polar(if i % 2 == 0 { outer } else { inner }, pi / 2.0 + pi * F64(i) / F64(points))
+  }))
+}
+
+fn polar(radius: F64, angle: F64) -> Point { vec2(angle.cos(), angle.sin()) * radius }

@@ -1,0 +1,75 @@
+// The portraits: small ones during a shoot, and the whole sheet when it's over.
+import browser
+import widgets/dialog
+import ../paint/portrait { paint_portrait, portrait_reach }
+import ../paint/shapes { begin_picture }
+import ../rules/bookings { shot_count }
+import ../rules/photo { Photo }
+import ../rules/reviews { caption, headline, most_stars }
+import ../state/game
+import ./call_sheet { Stars }
+
+pub view Thumbnails() {
+  <ol class="thumbnails" aria-label="Photos so far">
+    for i in 0..shot_count {
+      <li>
+        if game.photos.get(i) is some(shot) {
+          <div class={shot.rating.verdict.name}>
+            <Portrait shot={shot} number={i + 1}/>
+            <Stars verdict={shot.rating.verdict}/>
+          </div>
+        } else {
+          "{i + 1}"
+        }
+      </li>
+    }
+  </ol>
+}
+
+// It opens while the player is still combing, so a stray click outside mustn't close it.
+pub view ContactSheet() {
+  <dialog.AlertDialog
+    class="contact-sheet"
+    aria-label="Contact sheet"
+    on.close={game.close_sheet()}
+  >
+    <h2 tabindex="-1" autofocus>{headline(game.stars)}</h2>
+    <p class="score">"{game.stars} of {most_stars} stars. Your best is {game.best_stars}."</p>
+    <ol>
+      for i, shot in game.photos key i {
+        <li class={shot.rating.verdict.name}>
+          <Portrait shot={shot} number={i + 1}/>
+          <b>{shot.magazine}</b>
+          <span class="verdict">
+            <Stars verdict={shot.rating.verdict}/>" {shot.rating.verdict.title}"
+          </span>
+          <small>{caption(shot.rating)}</small>
+        </li>
+      }
+    </ol>
+    <p>
+      "Ginger had at least two cowlicks in every one of these. The best that a comb can do is hide "
+      "them, and that’s the " <strong>"hairy ball theorem"</strong> "."
+    </p>
+    <footer class="row">
+      <button class="primary" on.click={game.start()}>"Shoot again"</button>
+      <button class="ghost" on.click={game.close_sheet()}>"Close"</button>
+    </footer>
+  </dialog.AlertDialog>
+}
+
+view Portrait(shot: Photo, number: Int) {
+  <canvas
+    width="360"
+    height="360"
+    role="img"
+    aria-label="{shot.magazine}: {shot.rating.verdict.title}"
+    on.mount={develop(element, shot, number)}
+  ></canvas>
+}
+
+fn develop(canvas: HTMLCanvasElement, shot: Photo, number: Int) {
+  pen = canvas.get_context("2d") else return
+  begin_picture(pen, portrait_reach)
+  paint_portrait(pen, shot, number)
+}

@@ -1,0 +1,45 @@
+import test_tabs { BrowserTab, TestColor, css, wait }
+import ./helpers { comb_middle_flat, start_shoot }
+
+with test_tabs
+
+// Whether the editor's red ring is on a portrait, whose patch has this radius.
+fn is_ringed(tab: BrowserTab, number: Int, radius: F64) -> Bool {
+  canvas = css(".contact-sheet li:nth-child({number}) canvas")
+  half = tab.bounding_box(canvas).width / 2.0
+  [0.0, 1.0, 2.0, 3.0, 4.0, 5.0].any(angle => {
+    (x, y) = (radius.sin() * angle.cos(), 0.12 + radius.sin() * angle.sin())
+    color = tab.color_at(canvas, half + x * half / 1.38, half + y * half / 1.38)
+    color == TestColor { r: 0xe0, g: 0x12, b: 0x3c, a: 255 }
+  })
+}
+
+test "the contact sheet shows each photo as it was taken, and the next shoot starts afresh" {
+  set_time_limit(3m)
+  tab = start_shoot()
+  comb_middle_flat(tab)
+  promised = tab.texts(css(".forecast"))[0].replace("★★★ ", "")
+  wait(100s)
+
+  frames = tab.texts(css(".contact-sheet li"))
+  expect frames.size == 12
+  expect frames[0] == "Vanity Fur ★★★ Cover shot {promised}"
+  expect frames[1] == "Rolling Comb ☆☆☆ Disaster 1 cowlick in the patch"
+  expect frames[2..].all(frame => frame.contains("☆☆☆ Disaster"))
+  expect not is_ringed(tab, 1, 0.36) and is_ringed(tab, 2, 0.38)
+  expect tab.is_visible("Bad hair day shocks nation")
+  expect tab.texts(css(".score")) == ["3 of 36 stars. Your best is 3."]
+
+  tab.click("Close")
+  tab.click("See your contact sheet")
+  expect tab.texts(css(".contact-sheet li")) == frames
+
+  tab.click("Shoot again")
+  expect tab.count(css(".thumbnails canvas")) == 0
+  wait(17s)
+  expect tab.texts(css(".thumbnails .stars")) == ["☆☆☆"]
+  wait(85s)
+  expect tab.texts(css(".score")) == ["0 of 36 stars. Your best is 3."]
+  tab.reload()
+  expect tab.is_visible("Your best is 3 of 36 stars.")
+}
