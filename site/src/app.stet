@@ -1,4 +1,5 @@
 import widgets/shortcuts { Command, Listener }
+import widgets/toasts
 import ./rules/reviews { most_stars }
 import ./state/game
 import ./state/held_keys
@@ -45,5 +46,6 @@ view Page() {
     <aside class="count"><Mirror/><Tally/></aside>
     if game.is_paused { <PauseDialog/> }
     if game.is_sheet_open { <ContactSheet/> }
+    <toasts.ToastList/>
   </main>
 }

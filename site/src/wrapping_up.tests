@@ -30,6 +30,14 @@ test "the contact sheet shows each photo as it was taken, and the next shoot sta
   expect tab.is_visible("Bad hair day shocks nation")
   expect tab.texts(css(".score")) == ["3 of 36 stars. Your best is 3."]
 
+  tab.click("Save as a picture")
+  expect test_tabs.becomes_true(5s, () => tab.downloads().size == 1)
+  picture = tab.downloads()[0]
+  expect picture.name == "contact-sheet.png" and picture.body[1..4] == "PNG".bytes
+
+  // A blank picture would pack much smaller than one that's full of fur.
+  expect picture.body.size > 1_000_000
+
   tab.click("Close")
   tab.click("See your contact sheet")
   expect tab.texts(css(".contact-sheet li")) == frames

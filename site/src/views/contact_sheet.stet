@@ -1,7 +1,10 @@
 // The portraits: small ones during a shoot, and the whole sheet when it's over.
 import browser
+import icons { Icon }
 import widgets/dialog
+import widgets/toasts
 import ../paint/portrait { paint_portrait, portrait_reach }
+import ../paint/print { paint_print }
 import ../paint/shapes { begin_picture }
 import ../rules/bookings { shot_count }
 import ../rules/photo { Photo }
@@ -53,6 +56,7 @@ pub view ContactSheet() {
     </p>
     <footer class="row">
       <button class="primary" on.click={game.start()}>"Shoot again"</button>
+      <button on.click={await save_picture()}><Icon name={icons.download}/>"Save as a picture"</button>
       <button class="ghost" on.click={game.close_sheet()}>"Close"</button>
     </footer>
   </dialog.AlertDialog>
@@ -72,4 +76,16 @@ fn develop(canvas: HTMLCanvasElement, shot: Photo, number: Int) {
   pen = canvas.get_context("2d") else return
   begin_picture(pen, portrait_reach)
   paint_portrait(pen, shot, number)
+}
+
+fn save_picture() {
+  canvas = document.create_element("canvas")
+  canvas.width = 1800
+  canvas.height = 1800
+  pen = canvas.get_context("2d") else return
+  paint_print(pen, game.photos, game.stars)
+  match await canvas.blob("image/png") {
+    some(png) => Files.download(File([png], "contact-sheet.png", type: "image/png"))
+    none => toasts.show("This browser couldn’t make the picture.", kind: :error)
+  }
 }

@@ -1,0 +1,35 @@
+// The whole contact sheet as one picture, to keep or to send to a friend.
+import browser
+import vectors { vec2 }
+import ../rules/photo { Photo }
+import ../rules/reviews { headline, most_stars }
+import ./cameras { verdict_color }
+import ./portrait { paint_portrait, portrait_reach }
+import ./shapes { Pen, begin_picture, cream, gold, ink, label, placed }
+
+const columns = 4
+const print_reach = 6.3
+
+pub fn paint_print(pen: Pen, photos: [Photo], stars: Int) {
+  begin_picture(pen, print_reach)
+  pen.fill_style = ink
+  pen.fill_rect(-print_reach, -print_reach, 2.0 * print_reach, 2.0 * print_reach)
+  label(pen, headline(stars), vec2(0.0, 5.7), 0.5, gold)
+  label(pen, "{stars} of {most_stars} stars in The Last Two Cowlicks", vec2(0.0, 5.1), 0.26, cream)
+
+  for i, shot in photos {
+    center = vec2(3.0 * F64(i % columns) - 4.5, 3.25 - 3.6 * F64(i / columns))
+    placed(pen, center, () => paint_frame(pen, shot, i + 1))
+  }
+}
+
+fn paint_frame(pen: Pen, shot: Photo, number: Int) {
+  verdict = shot.rating.verdict
+  label(pen, shot.magazine, vec2(0.0, -1.6), 0.2, cream)
+  label(pen, "{verdict.star_row()} {verdict.title}", vec2(0.0, -1.88), 0.2, verdict_color(verdict))
+
+  pen.begin_path()
+  pen.rect(-portrait_reach, -portrait_reach, 2.0 * portrait_reach, 2.0 * portrait_reach)
+  pen.clip()
+  paint_portrait(pen, shot, number)
+}
