@@ -38,6 +38,7 @@ body { background: var(--ink) }
 
 h1 { font-size: 2.6rem; font-weight: 700; line-height: 1; letter-spacing: -0.02em }
 h1 em { color: var(--gold) }
+.intro { margin-top: 1rem; font-size: 1rem; color: var(--faint) }
 
 .stage {
   grid-area: stage;
@@ -118,6 +119,36 @@ button.camera:hover { background: var(--line) }
 .forecast { grid-row: 2; color: var(--verdict) }
 .countdown { grid-area: 1 / 2 / 3; align-self: center; font: 700 1.7rem var(--font-heading) }
 .urgent .countdown { color: var(--verdict) }
+
+.tip { color: var(--faint); text-align: center }
+
+/* The dressing room */
+
+.lessons { display: grid; gap: 0.8rem; padding: 0; counter-reset: lesson }
+.lessons li { position: relative; display: grid; margin: 0; padding-inline-start: 2.4rem; line-height: 1.35 }
+.lessons b { font-size: 1rem }
+.lessons span { color: var(--faint) }
+
+.lessons li::before {
+  counter-increment: lesson;
+  content: counter(lesson);
+  position: absolute;
+  inset-inline-start: 0;
+  display: grid;
+  place-items: center;
+  width: 1.7rem;
+  height: 1.7rem;
+  border: 1px solid var(--faint);
+  border-radius: 50%;
+}
+
+.lessons .done::before { content: "✓"; border-color: #6ff0b0; color: var(--ink); background: #6ff0b0 }
+
+.discovery { padding: 0.8rem 1rem; border-radius: var(--radius); color: var(--ink); background: var(--whorl); animation: develop 0.5s ease-out }
+.discovery b { display: block; font: 700 1.3rem var(--font-heading) }
+
+.desk > footer { display: grid; gap: 0.5rem; margin-top: auto; color: var(--faint); text-align: center }
+button.start { min-height: 3.2rem; font-size: 1.15rem; font-weight: 700 }
 
 /* The portraits */
 

@@ -11,8 +11,10 @@ import ../rules/viewpoint { Point, Viewpoint }
 const longest_hop = 0.02
 const puff_seconds = 0.7
 
+pub const first_viewpoint = Viewpoint.facing(vec3(0.0, 0.0, 1.0))
+
 pub var coat = morning_coat()
-pub var viewpoint = Viewpoint.facing(vec3(0.0, 0.0, 1.0))
+pub var viewpoint = first_viewpoint
 
 pub var comb_point: Point? = none
 pub var comb_heading = vec2(0.0, -1.0)

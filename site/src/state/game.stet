@@ -6,6 +6,7 @@ import ../rules/sphere { Patch, distance }
 import ./ball
 import ./held_keys
 import ./pointer
+import ./practice
 
 // However long a frame takes, the game moves on by no more than this.
 const longest_frame_seconds = 0.25
@@ -93,6 +94,7 @@ task keep_time {
 fn advance(seconds: F64) {
   held_keys.advance(seconds)
   ball.advance(seconds)
+  practice.note_progress()
   for edit flash in @flashes { flash.age += seconds }
   @flashes.retain(flash => flash.age < 1.0)
   if not @is_shooting { return }

@@ -18,6 +18,9 @@ pub view CallSheet() {
       <li><CameraCard camera={camera}/></li>
     }
   </ul>
+  <p class="tip">
+    "Pick a camera to face its patch"<span class="wide-only">", or press N"</span>"."
+  </p>
 }
 
 view CameraCard(camera: Camera) {

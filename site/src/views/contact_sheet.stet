@@ -56,7 +56,9 @@ pub view ContactSheet() {
     </p>
     <footer class="row">
       <button class="primary" on.click={game.start()}>"Shoot again"</button>
-      <button on.click={await save_picture()}><Icon name={icons.download}/>"Save as a picture"</button>
+      <button on.click={await save_picture()}>
+        <Icon name={icons.download}/>"Save as a picture"
+      </button>
       <button class="ghost" on.click={game.close_sheet()}>"Close"</button>
     </footer>
   </dialog.AlertDialog>
