@@ -39,6 +39,7 @@ body { background: var(--ink) }
 h1 { font-size: 2.6rem; font-weight: 700; line-height: 1; letter-spacing: -0.02em }
 h1 em { color: var(--gold) }
 .intro { margin-top: 1rem; font-size: 1rem; color: var(--faint) }
+.tools { display: flex; gap: 0.5rem; margin-top: 1rem }
 
 .stage {
   grid-area: stage;
@@ -94,7 +95,15 @@ h1 em { color: var(--gold) }
 h2 { font: 700 1.6rem / 1.15 var(--font-heading); color: var(--gold) }
 h2 small { font: 0.85rem var(--font-sans); color: var(--faint) }
 
+h2:focus { outline: none }
+
+.studio button:not(.primary, .plain, .ghost) { border: 1px solid var(--line); background: var(--panel) }
+.studio button:not(.primary, .plain):hover { background: var(--line) }
+
 dialog { color: var(--cream); background: #211d3b }
+dialog p { color: inherit }
+dialog.help { --gap: 0.9rem; width: 54rem; max-width: calc(100vw - 1.5rem) }
+.help .columns { column-gap: 2.5rem }
 
 .disaster { --verdict: #ff7b8e }
 .passable, .lovely { --verdict: #ffe680 }
@@ -174,7 +183,7 @@ button.start { min-height: 3.2rem; font-size: 1.15rem; font-weight: 700 }
 @keyframes develop { from { scale: 1.3; rotate: -8deg; filter: brightness(3) } }
 
 dialog.contact-sheet { width: 66rem; max-width: calc(100vw - 1.5rem) }
-.contact-sheet h2 { font: 700 2rem / 1.1 var(--font-heading); outline: none }
+.contact-sheet h2 { font: 700 2rem / 1.1 var(--font-heading) }
 .contact-sheet p { font-size: 1rem }
 
 /* The two dashed bands are the film's sprocket holes. */

@@ -97,3 +97,17 @@ test "a camera stands in line with its patch, and a click on it brings that back
   wait(1s)
   expect shows(tab, spoiled_color, (0.352, 0.0))
 }
+
+test "the help stops the countdown too, and lets go of a key that was held" {
+  tab = start_shoot()
+  tab.key_down("right")
+  tab.click("Help")
+  tab.key_up("right")
+  expect tab.is_visible("Why always two?")
+  wait(30s)
+  before = helpers.colors_near(tab, "#fur", (0.0, 0.0))
+  tab.press("escape")
+  wait(1s)
+  expect tab.texts(css(".countdown")) == ["14s"]
+  expect helpers.colors_near(tab, "#fur", (0.0, 0.0)) == before
+}

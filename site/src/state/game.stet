@@ -12,8 +12,11 @@ import ./practice
 const longest_frame_seconds = 0.25
 
 pub var current: Shoot? = none
-pub var is_paused = false
-pub var is_sheet_open = false
+
+// Time stands still while one of these covers the stage.
+pub type Overlay = pause | sheet | help
+
+pub var overlay: Overlay? = none
 
 // A photo that was taken less than a second ago. `age` is in seconds.
 pub data Flash { patch: Patch, verdict: Verdict, age: F64 = 0.0 }
@@ -35,29 +38,25 @@ pub fn is_urgent(camera: Camera) -> Bool { time_left(camera) <= 5.0 }
 pub fn start() {
   let_go()
   ball.groom()
-  @is_sheet_open = false
+  resume()
   @current = Shoot(Random.below(1 << 30))
 }
 
 pub fn leave() {
   @current = none
-  @is_paused = false
+  resume()
+}
+
+pub fn open(shown: Overlay) {
+  let_go()
+  @overlay = shown
 }
 
 pub fn pause() {
-  if not @is_shooting { return }
-  let_go()
-  @is_paused = true
+  if @is_shooting and @overlay is none { open(:pause) }
 }
 
-pub fn resume() { @is_paused = false }
-
-pub fn open_sheet() {
-  let_go()
-  @is_sheet_open = true
-}
-
-pub fn close_sheet() { @is_sheet_open = false }
+pub fn resume() { @overlay = none }
 
 // Turns to the camera after the one that's in front, or else to the most urgent.
 pub fn face_next_camera() {
@@ -81,7 +80,7 @@ task pause_on_blur {
 }
 
 task keep_time {
-  run while not @is_paused
+  run while @overlay is none
 
   var last_frame = await Window.next_frame()
   loop {
@@ -106,7 +105,8 @@ fn advance(seconds: F64) {
 fn wrap_up() {
   earned = @stars
   @record.change(best => best = max(best, earned))
-  open_sheet()
+  @flashes = []
+  open(:sheet)
 }
 
 fn respond_to(happening: Happening) {

@@ -31,11 +31,7 @@ pub view Thumbnails() {
 
 // It opens while the player is still combing, so a stray click outside mustn't close it.
 pub view ContactSheet() {
-  <dialog.AlertDialog
-    class="contact-sheet"
-    aria-label="Contact sheet"
-    on.close={game.close_sheet()}
-  >
+  <dialog.AlertDialog class="contact-sheet" aria-label="Contact sheet" on.close={game.resume()}>
     <h2 tabindex="-1" autofocus>{headline(game.stars)}</h2>
     <p class="score">"{game.stars} of {most_stars} stars. Your best is {game.best_stars}."</p>
     <ol>
@@ -59,7 +55,7 @@ pub view ContactSheet() {
       <button on.click={await save_picture()}>
         <Icon name={icons.download}/>"Save as a picture"
       </button>
-      <button class="ghost" on.click={game.close_sheet()}>"Close"</button>
+      <button class="ghost" on.click={game.resume()}>"Close"</button>
     </footer>
   </dialog.AlertDialog>
 }

@@ -23,7 +23,7 @@ pub view DressingRoom() {
   </div>
   <footer>
     if not game.photos.is_empty() {
-      <button on.click={game.open_sheet()}>"See your contact sheet"</button>
+      <button on.click={game.open(:sheet)}>"See your contact sheet"</button>
     }
     <button class="primary start" on.click={game.start()}>
       <Icon name={icons.camera}/>"Start the shoot"

@@ -1,0 +1,56 @@
+import widgets/dialog
+import widgets/shortcuts
+import ../rules/photo { cover_smoothness, lovely_smoothness }
+import ../state/commands
+import ../state/game
+
+pub view HelpDialog() {
+  <dialog.Dialog class="help" aria-label="How to play" on.close={game.resume()}>
+    <div class="columns">
+      <div class="stack"><HowToPlay/></div>
+      <div class="stack"><Theorem/></div>
+    </div>
+    <footer class="row"><button class="primary" on.click={game.resume()}>"Got it"</button></footer>
+  </dialog.Dialog>
+}
+
+view HowToPlay() {
+  <h2 tabindex="-1" autofocus>"How to play"</h2>
+  <p>
+    <b>"Comb "</b>
+    "by dragging across the fur. If you start on a cowlick, it comes with you and leaves a ruffled "
+    "trail. A whorl and a parting cancel when they meet."
+  </p>
+  <p>
+    <b>"Turn "</b>
+    "the ball by dragging the backdrop, or with two fingers, the right button, the wheel or the "
+    "arrow keys. Hold C with the arrows to comb whatever passes the middle."
+  </p>
+  <p>
+    <b>"Score "</b>
+    "a star if a patch has no cowlick when its camera fires. That becomes two if it’s "
+    "{lovely_smoothness}% smooth, and three at {cover_smoothness}%, so comb it all one way."
+  </p>
+  <shortcuts.Sheet class="wide-only" commands={commands.all}/>
+}
+
+view Theorem() {
+  <h2>"Why always two?"</h2>
+  <p>
+    "Walk once round a cowlick, and watch the hair. Round a " <b class="whorls">"whorl"</b>
+    " it turns a full circle with you, which counts +1. Round a " <b class="partings">"parting"</b>
+    " it turns a full circle against you, which counts −1."
+  </p>
+  <p>
+    "Now walk round the outside of the comb. The hair there hasn’t moved, so it turns just as often "
+    "as it did before. Whatever the comb did inside, it can’t have changed the total."
+  </p>
+  <p>
+    "Hair that runs from pole to pole has two whorls, and any other style can be combed from that. "
+    "So every style adds up to two. Henri Poincaré proved this in 1885, and it’s known as the hairy "
+    "ball theorem."
+  </p>
+  <p>
+    "On a doughnut the total is zero, and it can be combed perfectly. Please don’t tell Ginger."
+  </p>
+}
