@@ -3,6 +3,7 @@ import widgets/toasts
 import ./state/commands
 import ./state/game
 import ./state/held_keys
+import ./state/sound
 import ./views/call_sheet { CallSheet, PauseDialog }
 import ./views/contact_sheet { ContactSheet, Thumbnails }
 import ./views/dressing_room { DressingRoom }
@@ -18,11 +19,7 @@ view Page() {
         "Ginger is famous, round and very hairy, and the press is closing in from every side. "
         "Comb each camera’s ringed patch smooth before the flash. One cowlick ruins the shot."
       </p>
-      <div class="tools">
-        <button on.click={game.open(:help)}>
-          <Icon name={icons.book_open}/><span>"Help"</span>
-        </button>
-      </div>
+      <Tools/>
     </header>
     <Stage/>
     <section class="desk">
@@ -42,4 +39,16 @@ view Page() {
     }
     <toasts.ToastList/>
   </main>
+}
+
+view Tools() {
+  <div class="tools">
+    <button aria-label="Help" on.click={game.open(:help)}>
+      <Icon name={icons.book_open}/><span class="wide-only">"Help"</span>
+    </button>
+    <button aria-label="Sound" aria-pressed={sound.is_on} on.click={sound.toggle()}>
+      <Icon name={if sound.is_on { icons.volume_2 } else { icons.volume_x }}/>
+      <span class="wide-only">"Sound"</span>
+    </button>
+  </div>
 }

@@ -48,3 +48,11 @@ test "the eyes follow the comb" {
     expect not shows(tab, helpers.ink, (0.175 - 0.07 * side, 0.92))
   }
 }
+
+test "sound that's turned off stays off" {
+  tab = open_page()
+  expect tab.attribute("Sound", "aria-pressed") == "true"
+  tab.click("Sound")
+  tab.reload()
+  expect tab.attribute("Sound", "aria-pressed") == "false"
+}

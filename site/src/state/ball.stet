@@ -6,6 +6,7 @@ import ../rules/cowlicks { Cowlick }
 import ../rules/gust { Gust }
 import ../rules/sphere { Vector, distance }
 import ../rules/viewpoint { Point, Viewpoint }
+import ./sound
 
 // The comb follows the pointer in hops no longer than this, however fast that moves.
 const longest_hop = 0.02
@@ -38,7 +39,10 @@ pub fn advance(seconds: F64) {
   @puffs.retain(puff => puff.age < 1.0)
 }
 
-pub fn add_gust(gust: Gust) { @gusts.push(gust) }
+pub fn add_gust(gust: Gust) {
+  @gusts.push(gust)
+  sound.play(:gust)
+}
 
 pub fn groom() {
   @coat = Coat.groomed(@viewpoint.right)
@@ -103,7 +107,10 @@ fn hop_to(point: Point) {
     if was_on_ball { stroke.move_to(edit @coat, place) } else { stroke.resume_at(place) }
   }
 
-  if @coat.cowlicks.size < count_before { @puffs.push(Puff { place }) }
+  if @coat.cowlicks.size < count_before {
+    @puffs.push(Puff { place })
+    sound.play(:pop)
+  }
 }
 
 pub fn lift_comb() { @stroke = none }

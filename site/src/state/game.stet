@@ -7,6 +7,7 @@ import ./ball
 import ./held_keys
 import ./pointer
 import ./practice
+import ./sound
 
 // However long a frame takes, the game moves on by no more than this.
 const longest_frame_seconds = 0.25
@@ -111,8 +112,22 @@ fn wrap_up() {
 
 fn respond_to(happening: Happening) {
   match happening {
-    :arrival(booking) => if booking.number() == 1 { face_next_camera() }
+    :arrival(booking) => {
+      sound.play(:arrival)
+      if booking.number() == 1 { face_next_camera() }
+    }
     :gust(gust) => ball.add_gust(gust)
-    :photo(taken) => @flashes.push(Flash { patch: taken.patch, verdict: taken.rating.verdict })
+    :photo(taken) => {
+      sound.play(if taken.rating.verdict == :disaster { :groan } else { :cheer })
+      @flashes.push(Flash { patch: taken.patch, verdict: taken.rating.verdict })
+    }
   }
+}
+
+live next_countdown = @cameras.first().map(camera => time_left(camera).ceil())
+
+task tick_last_seconds {
+  restart on @next_countdown
+
+  if @next_countdown is some(seconds) and seconds <= 3.0 { sound.play(:tick) }
 }
