@@ -20,6 +20,7 @@ body { background: var(--ink) }
 /* The frame */
 
 .studio {
+  --spotlight: 48% 46dvh;
   --left: 15rem;
   --right: 18rem;
   display: grid;
@@ -31,12 +32,13 @@ body { background: var(--ink) }
   min-height: 100dvh;
   padding-inline: 1.25rem;
   color: var(--cream);
-  background: radial-gradient(circle at 48% 46%, #35507a 0, #252a55 38vmin, var(--ink) 85vmin);
+  background: radial-gradient(circle at var(--spotlight), #35507a 0, #252a55 38vmin, var(--ink) 85vmin);
 }
 
 .studio > header { grid-area: title; padding-top: 1.5rem }
 
 h1 { font-size: 2.6rem; font-weight: 700; line-height: 1; letter-spacing: -0.02em }
+.studio :is(h1, h2) { margin-block: 0 }
 h1 em { color: var(--gold) }
 .intro { margin-top: 1rem; font-size: 1rem; color: var(--faint) }
 .tools { display: flex; gap: 0.5rem; margin-top: 1rem }
@@ -109,7 +111,7 @@ dialog.help { --gap: 0.9rem; width: 54rem; max-width: calc(100vw - 1.5rem) }
 .passable, .lovely { --verdict: #ffe680 }
 .cover { --verdict: #6ff0b0 }
 
-.cameras { display: grid; align-content: start; gap: 0.5rem; min-height: 13rem; padding: 0; list-style: none; outline: none }
+.cameras { display: grid; align-content: start; gap: 0.5rem; min-height: 12.2rem; padding: 0; list-style: none; outline: none }
 .cameras li { margin: 0 }
 
 button.camera {
@@ -199,3 +201,57 @@ dialog.contact-sheet { width: 66rem; max-width: calc(100vw - 1.5rem) }
 .contact-sheet li { display: grid; align-content: start; margin: 0; line-height: 1.3 }
 .contact-sheet canvas { width: 100%; margin-bottom: 0.35rem; border-radius: 3px }
 .contact-sheet small { color: var(--faint) }
+
+/* Short windows, narrow ones and phones */
+
+@media (max-height: 760px) {
+  .thumbnails { grid-template-columns: repeat(4, 1fr) }
+  .lessons, .desk, .count { gap: 0.55rem }
+  .intro { font-size: 0.9rem }
+  .mirror canvas { width: 19dvh }
+}
+
+@media (max-width: 1040px) {
+  .studio {
+    --spotlight: calc(50% - 9rem) 46dvh;
+    grid-template:
+      "stage title" auto
+      "stage desk" 1fr
+      "stage count" auto
+      / minmax(0, 100dvh) var(--right);
+  }
+
+  .studio > header { display: grid; grid-template-columns: 1fr auto; align-items: center; gap: 0.4rem; padding-top: 0.7rem }
+  h1 { font-size: 1.5rem }
+  .tools { grid-area: 1 / 2; margin: 0 }
+  .tools span, .shooting .intro { display: none }
+  .intro { grid-column: 1 / 3; margin: 0; font-size: 0.9rem; line-height: 1.35 }
+  .stage { position: sticky; top: 0; align-self: start }
+  .desk { gap: 0.55rem; padding-block: 0.7rem }
+  .thumbnails { grid-template-columns: repeat(6, 1fr) }
+  .count { grid-template-columns: auto 1fr; align-items: center; gap: 1.1rem; padding: 0.4rem 0 0.6rem 6px }
+  .mirror canvas { width: 4.2rem }
+  .mirror figcaption { display: none }
+  .tally { padding-block: 0.3rem }
+  .contact-sheet ol { grid-template-columns: repeat(4, 1fr) }
+}
+
+@media (max-width: 1040px) and (orientation: portrait) {
+  .studio {
+    --spotlight: 50% 35dvh;
+    grid-template: "title" auto "stage" auto "count" auto "desk" 1fr / minmax(0, 62dvh);
+    padding-inline: 0.75rem;
+  }
+
+  .studio.shooting { grid-template-areas: "title" "stage" "desk" "count" }
+  .stage { position: relative; width: auto; margin-inline: -0.75rem }
+  .desk > [role="status"], .desk > footer { order: -1; margin: 0 }
+}
+
+@media (max-width: 600px) {
+  .contact-sheet ol { grid-template-columns: repeat(2, 1fr) }
+}
+
+@media (prefers-reduced-motion: reduce) {
+  .thumbnails li > div, .discovery { animation: none }
+}

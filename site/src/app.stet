@@ -12,7 +12,12 @@ import ./views/stage { Mirror, Stage }
 import ./views/tally { Tally }
 
 view Page() {
-  <main class="studio dark" on.keydown={commands.press(event)} on.keyup={held_keys.release(event)}>
+  <main
+    class="studio dark"
+    class.shooting={game.is_shooting}
+    on.keydown={commands.press(event)}
+    on.keyup={held_keys.release(event)}
+  >
     <header>
       <h1>"The Last " <em>"Two"</em> " Cowlicks"</h1>
       <p class="intro">

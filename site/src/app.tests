@@ -56,3 +56,16 @@ test "sound that's turned off stays off" {
   tab.reload()
   expect tab.attribute("Sound", "aria-pressed") == "false"
 }
+
+test "the stage and the first camera's card are both in view, on any screen" {
+  (width, height) = each((360, 640), (844, 390), (820, 1180), (1366, 650))
+  tab = open_page()
+  tab.resize(width, height)
+  expect not tab.overflows_horizontally(css("html"))
+  tab.click("Start the shoot")
+  next_frame()
+  expect not tab.overflows_horizontally(css("html"))
+  for box in tab.bounding_boxes(css(".stage, .camera")) {
+    expect box.y >= 0.0 and box.y + box.height <= F64(height)
+  }
+}

@@ -1,4 +1,5 @@
 // The shoot, if one has been started, and the clock that moves everything on.
+import browser
 import storage
 import ../rules/photo { Photo, Verdict }
 import ../rules/shoot { Camera, Happening, Shoot }
@@ -41,6 +42,7 @@ pub fn start() {
   ball.groom()
   resume()
   @current = Shoot(Random.below(1 << 30))
+  window.scroll_to(0, 0)
 }
 
 pub fn leave() {
