@@ -38,7 +38,7 @@ body { background: var(--ink) }
 .studio > header { grid-area: title; padding-top: 1.5rem }
 
 h1 { font-size: 2.6rem; font-weight: 700; line-height: 1; letter-spacing: -0.02em }
-.studio :is(h1, h2) { margin-block: 0 }
+h1, .desk h2 { margin-block: 0 }
 h1 em { color: var(--gold) }
 .intro { margin-top: 1rem; font-size: 1rem; color: var(--faint) }
 .tools { display: flex; gap: 0.5rem; margin-top: 1rem }

@@ -24,7 +24,7 @@ pub fn paint_face(pen: Pen, mood: Mood, gaze: Point, is_blinking: Bool = false) 
     look = (gaze - center).normalize_or_zero()
     placed(pen, center, scale: 0.17, () => {
       paint_eye(pen, look, mood.pupil)
-      paint_lid(pen, side, if is_blinking { 0.96 } else { mood.lids })
+      paint_lid(pen, side, if is_blinking { 0.85 } else { mood.lids })
       placed(pen, vec2(0.15 * side, 1.3), () => paint_brow(pen), angle: -side * mood.brow)
     })
   }

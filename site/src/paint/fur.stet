@@ -83,13 +83,14 @@ fn trace_sliver(pen: Pen, base: Point, bend: Point, tip: Point, width: F64) {
 }
 
 // A cowlick as a cruel lens sees it, standing on end.
-pub fn paint_tuft(pen: Pen, base: Point) {
-  for i, quirk in quirks[..13] {
-    angle = 2.4 * F64(i)
-    reach = vec2(angle.cos(), angle.sin() + 0.3) * (0.42 - 0.012 * F64(i) + 0.08 * quirk.size)
+pub fn paint_tuft(pen: Pen, base: Point, variety: Int) {
+  for i in 0..16 {
+    quirk = quirks[(16 * variety + i) % quirks.size]
+    reach = vec2(1.2 * quirk.across, 0.5 + 0.5 * quirk.along) * (0.5 - 0.01 * F64(i))
+    bend = vec2(0.2 * reach.x + 0.1 * quirk.slant, reach.y + 0.5 * reach.x.abs())
     pen.begin_path()
-    trace_sliver(pen, base, base + reach * 0.5 + reach.perpendicular() * 0.4, base + reach, 0.1)
-    fill(pen, shades[shade_count - 16 + i])
-    outline(pen, shades[4], 0.014)
+    trace_sliver(pen, base + vec2(0.06 * quirk.across, 0.0), base + bend, base + reach, 0.06)
+    outline(pen, shades[3], 0.024)
+    fill(pen, shades[shade_count - 31 + 2 * i])
   }
 }

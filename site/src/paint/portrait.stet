@@ -10,6 +10,14 @@ import ./shapes { Pen, cream, fill, gold, ink, outline, placed, polygon, trace_p
 
 pub const portrait_reach = 1.38
 
+table Eyewear | points: Int | outer: F64 | inner: F64 | frame: Str {
+  round       | 12          | 0.23       | 0.23       | cream
+  stars       | 5           | 0.33       | 0.21       | gold
+  daisies     | 10          | 0.27       | 0.22       | "#ff7bc8"
+  diamonds    | 2           | 0.27       | 0.3        | "#66e0ff"
+  hexagons    | 3           | 0.25       | 0.25       | "#6ff0b0"
+}
+
 const wild_gazes = [vec2(0.0, 0.95), vec2(3.0, 2.0), vec2(0.0, 0.6), vec2(-3.0, 1.0)]
 
 table mood_for(verdict: Verdict) -> Mood {
@@ -46,7 +54,10 @@ fn paint_sitter(pen: Pen, shot: Photo, number: Int) {
   gaze = if is_disaster { wild_gazes[number % wild_gazes.size] } else { vec2(0.0, -1.0) }
   is_blinking = is_disaster and number % 5 == 0
   paint_face(pen, mood_for(shot.rating.verdict), gaze, is_blinking: is_blinking)
-  if shot.rating.verdict == :cover { paint_sunglasses(pen) }
+  if shot.rating.verdict == :cover {
+    paint_sunglasses(pen, Eyewear.all[number % Eyewear.all.size])
+  }
+
   if not is_disaster { return }
 
   // The picture editor has ringed the trouble in red.
@@ -56,15 +67,15 @@ fn paint_sitter(pen: Pen, shot: Photo, number: Int) {
   }
 
   for cowlick in shot.coat.cowlicks_in(shot.patch) {
-    paint_tuft(pen, lens.see(cowlick.place()).xy())
+    paint_tuft(pen, lens.see(cowlick.place()).xy(), variety: cowlick.cell)
   }
 }
 
-fn paint_sunglasses(pen: Pen) {
+fn paint_sunglasses(pen: Pen, style: Eyewear) {
   for side in [-1.0, 1.0] {
-    trace_star(pen, vec2(0.22 * side, 0.96), points: 5, outer: 0.33, inner: 0.21)
+    trace_star(pen, vec2(0.22 * side, 0.96), style.points, style.outer, style.inner)
     fill(pen, ink)
-    outline(pen, gold, 0.04)
+    outline(pen, style.frame, 0.045)
     trace_star(pen, vec2(0.22 * side - 0.06, 1.02), points: 4, outer: 0.08, inner: 0.02)
     fill(pen, "white")
   }

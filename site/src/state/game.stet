@@ -25,7 +25,8 @@ pub data Flash { patch: Patch, verdict: Verdict, age: F64 = 0.0 }
 
 pub var flashes: List<Flash> = []
 
-pub live is_shooting = @current is some(shoot) and not shoot.is_over()
+// A shoot lasts until its final flash has faded.
+pub live is_shooting = @current is some(shoot) and not (shoot.is_over() and @flashes.is_empty())
 pub live cameras: List<Camera> = @current?.cameras else []
 pub live photos: List<Photo> = @current?.photos else []
 pub live stars = @current?.stars() else 0
@@ -47,6 +48,7 @@ pub fn start() {
 
 pub fn leave() {
   @current = none
+  @flashes = []
   resume()
 }
 
@@ -97,9 +99,12 @@ fn advance(seconds: F64) {
   held_keys.advance(seconds)
   ball.advance(seconds)
   practice.note_progress()
+  if @is_shooting { advance_shoot(seconds) }
+}
+
+fn advance_shoot(seconds: F64) {
   for edit flash in @flashes { flash.age += seconds }
   @flashes.retain(flash => flash.age < 1.0)
-  if not @is_shooting { return }
   happenings = if edit @current is some(shoot) { shoot.advance(ball.coat, seconds) } else { [] }
   for happening in happenings { respond_to(happening) }
   if not @is_shooting { wrap_up() }
@@ -108,7 +113,6 @@ fn advance(seconds: F64) {
 fn wrap_up() {
   earned = @stars
   @record.change(best => best = max(best, earned))
-  @flashes = []
   open(:sheet)
 }
 
