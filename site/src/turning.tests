@@ -49,6 +49,15 @@ test "a touch that's interrupted lets go of its cowlick" {
   expect tally(tab) == untouched
 }
 
+test "a mouse that's nudged doesn't pull the comb from under a finger" {
+  tab = open_page()
+  (x, y) = pixels_of(tab, first_whorl)
+  tab.finger_down(css(".stage"), x, y)
+  point_at(tab, (-0.7, 0.0))
+  tab.finger_up()
+  expect tally(tab) == untouched
+}
+
 test "an arrow turns the ball until it's let go, and combs only while C is held" {
   is_combing = each(false, true)
   tab = open_page()

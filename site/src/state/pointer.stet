@@ -9,9 +9,11 @@ import ./held_keys
 
 var pointers = Pointers()
 var is_turning = false
+var last_pressed_id = 0
 
 pub fn press(event: PointerEvent) {
   @pointers.press(event)
+  @last_pressed_id = event.id
   is_alone = @pointers.count() == 1 and event.button == 0
   @is_turning = not (is_alone and ball.press_comb(point_of(event)))
   if @is_turning { ball.put_comb_away() }
@@ -19,12 +21,16 @@ pub fn press(event: PointerEvent) {
 
 pub fn move(event: PointerEvent) {
   motion = @pointers.move(event)
-  if held_keys.is_combing { return }
+  if is_another_combing(event) { return }
   if not @is_turning {
     ball.move_comb(point_of(event))
   } else if motion is some(drag) {
     turn(drag, event.width)
   }
+}
+
+fn is_another_combing(event: PointerEvent) -> Bool {
+  held_keys.is_combing or (ball.stroke is not none and event.id != @last_pressed_id)
 }
 
 // If this ends a tap on the backdrop, it returns where that was.
