@@ -69,3 +69,10 @@ test "the stage and the first camera's card are both in view, on any screen" {
     expect box.y >= 0.0 and box.y + box.height <= F64(height)
   }
 }
+
+test "the page survives someone who presses things at random" {
+  set_time_limit(3m)
+  tab = open_page()
+  tab.run_random_steps(60)
+  expect tab.texts(css(".tally b")).last() == "2"
+}

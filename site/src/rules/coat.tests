@@ -1,5 +1,7 @@
+import math { pi, tau }
 import random
 import vectors { vec3 }
+import ./skin { CellId, cell_center, cell_count }
 import ./sphere { distance, random_place }
 
 // A cowlick is reported at the center of its cell, which is at most this far from its true place.
@@ -26,6 +28,36 @@ test "hair that runs uphill has a whorl at each peak and pit, and a parting at e
     expect has_cowlick(coat, :parting, vec3(0.0, end, 0.0))
     expect has_cowlick(coat, :whorl, vec3(0.0, 0.0, end))
   }
+}
+
+// A plain model, which looks straight at a cell and uses none of the skin's twists. It has no
+// answer if two hairs are so nearly opposite that rounding decides which way the fur bends between
+// them.
+fn turns_by_eye(coat: Coat, cell: CellId) -> Int? {
+  (a, b, c) = skin.corners[cell]
+  var total = 0.0
+  for (from, to) in [(a, b), (b, c), (c, a)] {
+    (one, other) = (coat.hair(from), coat.hair(to))
+    bend = one.cross(other).dot(cell_center(cell)).atan2(one.dot(other))
+    if bend.abs() > pi - 0.01 { return none }
+    total += bend
+  }
+
+  (total / tau).round().to_int()
+}
+
+test "in hair that points every which way, each cell's cowlick is the one that's seen there" {
+  var rng = random.new(each(0..20))
+  coat = Coat(_ => random_place(edit rng))
+  var listed = List.filled(cell_count, 0), compared = 0
+  for cowlick in coat.cowlicks { listed[cowlick.cell] += cowlick.kind.sign }
+  for cell in 0..cell_count {
+    seen = turns_by_eye(coat, cell) else continue
+    expect listed[cell] == seen
+    compared += 1
+  }
+
+  expect compared > 5000 and coat.cowlicks.size == listed.count(turns => turns != 0)
 }
 
 test "a restyled patch lies the new way, and loses its whorl to the rim" {
