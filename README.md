@@ -55,7 +55,8 @@ focus aren't tested.
 - Combing across the grain can raise a pair, as a gust does. Nothing else moves the hair, and it
   never settles by itself.
 - A stroke that doubles back keeps laying the fur its first way, so scrubbing smooths it.
-- Patches never overlap, and no gust starts on one that has less than eight seconds left.
+- Patches are kept apart, and gusts start away from any with under eight seconds left. Both are
+  only tested.
 - Each hair is drawn as a lock that bends with its neighbors, so the picture can stir a little
   beyond the comb's ring.
 

@@ -59,6 +59,7 @@ fn list_cowlicks(turns: [Int]) -> List<Cowlick> {
 
   var found = List<Cowlick>()
   for cell, count in turns {
+    // The list so far accounts for all the turns in the cells before this one.
     invariant signed_count(found) == turns[..cell].sum()
 
     kind: Kind = if count > 0 { :whorl } else { :parting }
