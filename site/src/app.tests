@@ -1,6 +1,6 @@
-import test_tabs { css }
+import test_tabs { BrowserTab, css }
 import ./helpers {
-  colors_near, crown, drag, first_parting, first_whorl, next_frame, open_page, parting_color,
+  Spot, colors_near, crown, drag, first_parting, first_whorl, next_frame, open_page, parting_color,
   point_at, shows, tally, whorl_color,
 }
 
@@ -75,4 +75,21 @@ test "the page survives someone who presses things at random" {
   tab = open_page()
   tab.run_random_steps(60)
   expect tab.texts(css(".tally b")).last() == "2"
+}
+
+// How much the fur's color changes from pixel to pixel, on a short line through a spot.
+fn roughness(tab: BrowserTab, spot: Spot, dx: F64, dy: F64) -> Int {
+  (x, y) = helpers.pixels_of(tab, spot)
+  line =
+    List.filled_by(31, i => tab.color_at(css("#fur"), x + dx * F64(i - 15), y + dy * F64(i - 15)))
+  List.filled_by(30, i => (line[i + 1].g - line[i].g).abs()).sum()
+}
+
+test "the fur is painted in streaks that run the way that it was combed" {
+  tab = open_page()
+  spot = (-0.2, -0.3)
+  drag(tab, [(-0.8, -0.3), (0.4, -0.3)])
+  expect 2 * roughness(tab, spot, 1.0, 0.0) < roughness(tab, spot, 0.0, 1.0)
+  drag(tab, [(-0.2, 0.4), (-0.2, -0.8)])
+  expect 2 * roughness(tab, spot, 0.0, 1.0) < roughness(tab, spot, 1.0, 0.0)
 }
