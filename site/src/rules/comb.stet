@@ -20,6 +20,8 @@ pub type Grip = flattening(lay: Vector) | dragging(kind: Kind, place: Vector) | 
 pub type Stroke { pub readonly place: Vector, pub readonly grip: Grip }
 
 pub fn Stroke.new(coat: Coat, place: Vector) -> Stroke {
+  claim identical(result.place, place)
+
   caught = catchable(coat, place).first()
     else return Stroke { place, grip: :flattening(Vector.zero()) }
   Stroke { place, grip: :dragging(caught.kind, caught.place()) }
@@ -35,22 +37,38 @@ pub fn catchable(coat: Coat, place: Vector) -> List<Cowlick> {
 pub fn under_comb(place: Vector) -> Patch { Patch { center: place, radius: comb_radius } }
 
 pub fn Stroke.move_to(edit self, edit coat: Coat, target: Vector) {
-  // A hair changes only if the comb passed over it.
-  claim every root, place in skin.roots {
-    coat.angles[root] == (old coat).angles[root] or is_passed_over(place, old @place, target)
-  }
+  claim differs_only_along(coat, old coat, old @place, target)
+
+  // The comb is left at its last stop, so the next move takes up the same path.
+  claim identical(@place, after_steps(old @place, target, whole_steps(old @place, target)))
 
   for stop in stops_between(@place, target) { @step(edit coat, stop) }
 }
 
 // Puts the comb back down after it has run off the edge of the ball, where it dropped any cowlick.
 pub fn Stroke.resume_at(edit self, place: Vector) {
+  claim identical(@place, place)
+
   @place = place
   if @grip is :dragging(_, _) { @grip = :spent }
 }
 
-spec fn is_passed_over(place: Vector, from: Vector, to: Vector) -> Bool {
-  any stop in stops_between(from, to) { under_comb(stop).covers(place) }
+// A hair differs only if it's within 0.3 radians of a stop on the way from one place to the other.
+// These three spec functions have their own figures, so that they don't follow a slip in the code.
+pub spec fn differs_only_along(after: Coat, before: Coat, from: Vector, to: Vector) -> Bool {
+  every root, place in skin.roots {
+    after.angles[root] == before.angles[root] or any steps in 1..=whole_steps(from, to) {
+      after_steps(from, to, steps).dot(place) >= 0.3.cos()
+    }
+  }
+}
+
+spec fn whole_steps(from: Vector, to: Vector) -> Int {
+  (distance(from, to) / 0.03).to_int_clamped(0, 1000)
+}
+
+spec fn after_steps(from: Vector, to: Vector, steps: Int) -> Vector {
+  if steps == 0 { from } else { walk(from, to, F64(steps) * 0.03) }
 }
 
 fn stops_between(from: Vector, to: Vector) -> List<Vector> {
@@ -60,6 +78,7 @@ fn stops_between(from: Vector, to: Vector) -> List<Vector> {
 
 fn Stroke.step(edit self, edit coat: Coat, stop: Vector) {
   claim differs_only_in(coat, old coat, under_comb(stop))
+  claim identical(@place, stop)
 
   match @grip {
     :flattening(lay) => @grip = flatten(edit coat, under_comb(stop), -tangent(stop, @place), lay)
