@@ -1,5 +1,6 @@
 import vectors { vec3 }
 import ./comb { Stroke, catchable }
+import ./helpers { blow_out }
 import ./sphere { tangent }
 
 const groomed = Coat.groomed(vec3(0.0, 1.0, 0.0))
@@ -18,10 +19,6 @@ fn play(seed: Int, groom: fn(edit Coat, Patch)) -> Shoot {
   }
 
   shoot
-}
-
-fn blow_out(take gust: Gust, edit coat: Coat) {
-  while not gust.is_over() { gust.blow(edit coat, 1.0) }
 }
 
 fn drag_cowlicks_out(edit coat: Coat, patch: Patch) {
