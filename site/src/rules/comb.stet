@@ -22,6 +22,13 @@ pub type Stroke { pub readonly place: Vector, pub readonly grip: Grip }
 pub fn Stroke.new(coat: Coat, place: Vector) -> Stroke {
   claim identical(result.place, place)
 
+  // A stroke drags just when it starts on a cowlick.
+  claim match result.grip {
+    :dragging(kind, _) => is_in_teeth(coat, kind, place)
+    :flattening(_) => every kind: Kind { not is_in_teeth(coat, kind, place) }
+    :spent => false
+  }
+
   caught = catchable(coat, place).first()
     else return Stroke { place, grip: :flattening(Vector.zero()) }
   Stroke { place, grip: :dragging(caught.kind, caught.place()) }
@@ -41,6 +48,12 @@ pub fn Stroke.move_to(edit self, edit coat: Coat, target: Vector) {
 
   // The comb is left at its last stop, so the next move takes up the same path.
   claim identical(@place, after_steps(old @place, target, whole_steps(old @place, target)))
+
+  // A drag goes on only while a cowlick of the kind that it caught is keeping up with the comb.
+  claim if @grip is :dragging(kind, _) {
+    is_dragging(old @grip, kind)
+      and (whole_steps(old @place, target) == 0 or is_in_teeth(coat, kind, @place))
+  }
 
   for stop in stops_between(@place, target) { @step(edit coat, stop) }
 }
@@ -71,6 +84,12 @@ spec fn after_steps(from: Vector, to: Vector, steps: Int) -> Vector {
   if steps == 0 { from } else { walk(from, to, F64(steps) * 0.03) }
 }
 
+spec fn is_dragging(grip: Grip, kind: Kind) -> Bool { grip is :dragging(held, _) and held == kind }
+
+spec fn is_in_teeth(coat: Coat, kind: Kind, comb: Vector) -> Bool {
+  any cowlick in coat.cowlicks { cowlick.kind == kind and comb.dot(cowlick.place()) >= 0.12.cos() }
+}
+
 fn stops_between(from: Vector, to: Vector) -> List<Vector> {
   count = (distance(from, to) / step_length).to_int_clamped(0, 1000)
   List.filled_by(count, i => walk(from, to, F64(i + 1) * step_length))
@@ -79,6 +98,9 @@ fn stops_between(from: Vector, to: Vector) -> List<Vector> {
 fn Stroke.step(edit self, edit coat: Coat, stop: Vector) {
   claim differs_only_in(coat, old coat, under_comb(stop))
   claim identical(@place, stop)
+  claim if @grip is :dragging(kind, _) {
+    is_dragging(old @grip, kind) and is_in_teeth(coat, kind, stop)
+  }
 
   match @grip {
     :flattening(lay) => @grip = flatten(edit coat, under_comb(stop), -tangent(stop, @place), lay)

@@ -1,0 +1,121 @@
+// What a drag promises when there are other cowlicks in its way.
+import random
+import ./coat { Coat }
+import ./comb { Stroke }
+import ./cowlicks { Cowlick, Kind }
+import ./helpers { arc, windswept }
+import ./sphere { Vector, random_place, walk }
+
+fn cowlicks_near(coat: Coat, place: Vector, reach: F64) -> List<Cowlick> {
+  coat.cowlicks.filter(cowlick => arc(cowlick.place(), place) < reach)
+}
+
+fn has_near(coat: Coat, kind: Kind, place: Vector, reach: F64) -> Bool {
+  cowlicks_near(coat, place, reach).any(cowlick => cowlick.kind == kind)
+}
+
+// One step of a drag, which left the comb at `place`.
+data Step { kind: Kind, place: Vector, before: Coat, after: Coat, is_spent: Bool }
+
+// Drags one cowlick of a windswept coat toward another, for 1.8 radians or until it's spent.
+fn drag_at_random(seed: Int) -> List<Step> {
+  var rng = random.new(seed), steps = List<Step>()
+  var coat = windswept(edit rng)
+  caught = coat.cowlicks[rng.below(coat.cowlicks.size)]
+  toward = coat.cowlicks[rng.below(coat.cowlicks.size)].place()
+  var stroke = Stroke(coat, caught.place())
+  for i in 1..=60 {
+    before = copy coat
+    stroke.move_to(edit coat, walk(caught.place(), toward, 0.03 * F64(i) + 0.001))
+    is_spent = stroke.grip == :spent
+    steps.push(Step { kind: caught.kind, place: stroke.place, before, after: coat, is_spent })
+    if is_spent { break }
+  }
+
+  steps
+}
+
+fn Step.meets_opposite(self) -> Bool {
+  cowlicks_near(@before, @place, 0.12).any(cowlick => cowlick.kind != @kind)
+}
+
+fn Step.meets_like(self) -> Bool {
+  cowlicks_near(@before, @place, 0.15).count(cowlick => cowlick.kind == @kind) > 1
+}
+
+test "a dragged cowlick keeps up with the comb until its opposite is in the teeth" (seed: u32) {
+  for step in drag_at_random(seed) {
+    expect step.is_spent == step.meets_opposite()
+    expect step.is_spent or has_near(step.after, step.kind, step.place, 0.12)
+  }
+}
+
+test "in 150 drags, each that meets its opposite cancels it, unless it has run into its like" {
+  set_time_limit(2m)
+  var canceled = 0, knotted = 0
+  for seed in 0..150 {
+    last = drag_at_random(seed).last() else panic("a drag has a step")
+    if not last.is_spent { continue }
+    lost = last.before.cowlicks.size - last.after.cowlicks.size
+    expect lost == 2 or (lost == 0 and last.meets_like())
+    if lost == 2 { canceled += 1 } else { knotted += 1 }
+  }
+
+  expect canceled > 60 and knotted > 0
+}
+
+// About one meeting in 3,000 goes like this.
+test "canceling a pair in ruffled fur can raise another, but only under the comb" {
+  last = drag_at_random(each(8668, 9259)).last() else panic("a drag has a step")
+  expect last.is_spent and not last.meets_like()
+  gone = last.before.cowlicks.filter(cowlick => not last.after.cowlicks.has(cowlick))
+  raised = last.after.cowlicks.filter(cowlick => not last.before.cowlicks.has(cowlick))
+  expect gone.size == 2 and gone == cowlicks_near(last.before, last.place, 0.12)
+  expect raised.size == 2 and raised == cowlicks_near(last.after, last.place, 0.3)
+}
+
+// Drags one of the last two whorls onto the other by a random route, and then `beyond` it. Returns
+// the coat, and where the other was.
+fn bring_last_two_together(seed: Int, beyond: F64) -> (Coat, Vector) {
+  var rng = random.new(seed)
+  var coat = Coat.groomed(random_place(edit rng))
+  (one, other) = (coat.cowlicks[0].place(), coat.cowlicks[1].place())
+  halfway = walk(one, random_place(edit rng), 1.57)
+  var stroke = Stroke(coat, one)
+  stroke.move_to(edit coat, halfway)
+  stroke.move_to(edit coat, walk(other, halfway, -beyond))
+  (coat, other)
+}
+
+fn tally(coat: Coat) -> (Int, Int) { (coat.count(:whorl), coat.count(:parting)) }
+
+// A cell has room for one turn, so two whorls in one place can show as three round a parting.
+test "the last two end side by side or in a knot, if one is let go right on the other" {
+  set_time_limit(2m)
+  var tallies = List<(Int, Int)>()
+  for seed in 0..40 {
+    (coat, place) = bring_last_two_together(seed, beyond: 0.0)
+    expect cowlicks_near(coat, place, 0.2) == coat.cowlicks
+    if not tallies.has(tally(coat)) { tallies.push(tally(coat)) }
+  }
+
+  expect tallies.sorted() == [(2, 0), (3, 1)]
+}
+
+test "the last two stay two, if the drag stops short or carries on through" {
+  (coat, _) = bring_last_two_together(each(0..20), beyond: each(-0.2, 0.5))
+  expect tally(coat) == (2, 0)
+}
+
+test "another stroke undoes a knot, from whichever of its cowlicks it starts" {
+  seed = each(0..20)
+  (knotted, _) = bring_last_two_together(seed, beyond: 0.0)
+  if tally(knotted) == (2, 0) { return }
+  var rng = random.new(seed)
+  for caught in knotted.cowlicks {
+    var coat = copy knotted
+    var stroke = Stroke(coat, caught.place())
+    stroke.move_to(edit coat, walk(caught.place(), random_place(edit rng), 0.5))
+    expect tally(coat) == (2, 0)
+  }
+}
