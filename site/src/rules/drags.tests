@@ -3,7 +3,9 @@ import random
 import ./coat { Coat }
 import ./comb { Stroke }
 import ./cowlicks { Cowlick, Kind }
-import ./helpers { arc, windswept }
+import ./gust { Gust }
+import ./helpers { arc, blow_out, windswept }
+import ./lessons { have_last_two_met }
 import ./sphere { Vector, random_place, walk }
 
 fn cowlicks_near(coat: Coat, place: Vector, reach: F64) -> List<Cowlick> {
@@ -118,4 +120,17 @@ test "another stroke undoes a knot, from whichever of its cowlicks it starts" {
     stroke.move_to(edit coat, walk(caught.place(), random_place(edit rng), 0.5))
     expect tally(coat) == (2, 0)
   }
+}
+
+test "the last two have met once they're close, even in a knot" {
+  (beyond, have_met) = each((0.0, true), (-0.4, false))
+  (coat, _) = bring_last_two_together(each(0..10), beyond)
+  expect have_last_two_met(coat) == have_met
+}
+
+test "two whorls that meet aren't the last two, while there's a pair somewhere else" {
+  (together, place) = bring_last_two_together(each(0..4), beyond: 0.0)
+  var coat = copy together, rng = random.new(0)
+  blow_out(Gust(-place, edit rng), edit coat)
+  expect not have_last_two_met(coat)
 }

@@ -18,7 +18,7 @@ pub table hint(lesson: Lesson) -> Str {
   :last_two => "Cancel every parting, then drag what’s left together."
 }
 
+// They may have met in a knot, which shows as three whorls and a parting.
 pub fn have_last_two_met(coat: Coat) -> Bool {
-  [one, other] = coat.cowlicks else return false
-  distance(one.place(), other.place()) < 0.25
+  coat.cowlicks.all(one => coat.cowlicks.all(other => distance(one.place(), other.place()) < 0.25))
 }
