@@ -87,7 +87,9 @@ spec fn after_steps(from: Vector, to: Vector, steps: Int) -> Vector {
 spec fn is_dragging(grip: Grip, kind: Kind) -> Bool { grip is :dragging(held, _) and held == kind }
 
 spec fn is_in_teeth(coat: Coat, kind: Kind, comb: Vector) -> Bool {
-  any cowlick in coat.cowlicks { cowlick.kind == kind and comb.dot(cowlick.place()) >= 0.12.cos() }
+  any cowlick in coat.cowlicks {
+    cowlick.kind == kind and comb.dot(cowlick.place()) >= 0.12.cos()
+  }
 }
 
 fn stops_between(from: Vector, to: Vector) -> List<Vector> {

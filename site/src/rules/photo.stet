@@ -23,6 +23,10 @@ pub fn rate(coat: Coat, patch: Patch) -> Rating {
   // Nobody is failed without being told of a cowlick, or given a star in spite of one.
   claim (result.verdict.stars == 0) == (result.cowlicks > 0)
 
+  // A pass earns a second star at 70% smooth, and a third at 90%.
+  claim (result.verdict.stars >= 2) == (is_clear(coat, patch) and result.smoothness >= 70)
+  claim (result.verdict.stars == 3) == (is_clear(coat, patch) and result.smoothness >= 90)
+
   cowlicks = coat.cowlicks_in(patch).size
   smoothness = (100.0 * coat.grain_in(patch).length()).round().to_int_clamped(0, 100)
   Rating { cowlicks, smoothness, verdict: verdict_on(cowlicks, smoothness) }
@@ -46,7 +50,11 @@ pub type Photo {
   pub readonly rating: Rating,
 }
   claim (@rating.verdict != :disaster) == is_clear(@coat, @patch)
+  // It gets the rating that its camera's card was showing.
+  claim @rating == rate(@coat, @patch)
 
 pub fn Photo.new(magazine: Str, coat: Coat, patch: Patch) -> Photo {
+  claim result.magazine == magazine and result.coat == coat and identical(result.patch, patch)
+
   Photo { magazine, coat, patch, rating: rate(coat, patch) }
 }

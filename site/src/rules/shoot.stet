@@ -26,6 +26,9 @@ pub type Shoot {
   rng: Rng,
 }
   claim @photos.size + @cameras.size <= shot_count
+  // The photographers come in the order of their bookings, with none skipped or repeated.
+  claim every i, camera in @cameras { Int(camera.booking) == @photos.size + i }
+  claim every camera in @cameras { camera.patch.radius == camera.booking.radius }
 
 pub fn Shoot.new(seed: Int) -> Shoot { Shoot { rng: random.new(seed) } }
 
@@ -41,6 +44,14 @@ pub fn Shoot.advance(edit self, coat: Coat, seconds: F64) -> List<Happening> {
   claim every i, photo in old @photos { identical(@photos[i], photo) }
   claim every i in old @photos.size..@photos.size { @photos[i].coat == coat }
 
+  // A camera fires just when its time is up, and at the patch that it marked. Until then it keeps
+  // that patch, and no photo is taken by a camera that wasn't waiting.
+  claim identical(@seconds, old @seconds + seconds)
+  claim @photos.size <= old @photos.size + old @cameras.size
+  claim every camera in old @cameras {
+    if camera.booking.fires <= @seconds { @has_photo_by(camera) } else { @is_waiting(camera) }
+  }
+
   @seconds += seconds
   var happenings = List<Happening>()
   @fire_cameras(coat, edit happenings)
@@ -49,8 +60,22 @@ pub fn Shoot.advance(edit self, coat: Coat, seconds: F64) -> List<Happening> {
   happenings
 }
 
+spec fn Shoot.has_photo_by(self, camera: Camera) -> Bool {
+  taken = @photos.get(Int(camera.booking)) else return false
+  identical(taken.patch, camera.patch) and taken.magazine == camera.booking.magazine
+}
+
+spec fn Shoot.is_waiting(self, camera: Camera) -> Bool {
+  @cameras.get(Int(camera.booking) - @photos.size) is some(waiting) and identical(waiting, camera)
+}
+
 fn Shoot.fire_cameras(edit self, coat: Coat, edit happenings: List<Happening>) {
   while @cameras.size > 0 and @time_left(@cameras[0]) <= 0.0 {
+    // Each camera is either still in the line, or has taken its photo.
+    invariant every queued in old @cameras {
+      if Int(queued.booking) < @photos.size { @has_photo_by(queued) } else { @is_waiting(queued) }
+    }
+
     camera = @cameras.remove(0)
     taken = Photo(camera.booking.magazine, coat, camera.patch)
     happenings.push(:photo(taken))
