@@ -29,6 +29,12 @@ pub type Shoot {
   // The photographers come in the order of their bookings, with none skipped or repeated.
   claim every i, camera in @cameras { Int(camera.booking) == @photos.size + i }
   claim every camera in @cameras { camera.patch.radius == camera.booking.radius }
+  // There's at least 0.3 radians between the rims of any two patches.
+  claim every later, camera in @cameras {
+    every earlier in 0..later {
+      is_far_from(camera.patch.center, @cameras[earlier].patch, camera.patch.radius + 0.3)
+    }
+  }
 
 pub fn Shoot.new(seed: Int) -> Shoot { Shoot { rng: random.new(seed) } }
 
@@ -52,6 +58,9 @@ pub fn Shoot.advance(edit self, coat: Coat, seconds: F64) -> List<Happening> {
     if camera.booking.fires <= @seconds { @has_photo_by(camera) } else { @is_waiting(camera) }
   }
 
+  // No gust starts on a patch that has under eight seconds left.
+  claim every happening in result { @is_fair(happening) }
+
   @seconds += seconds
   var happenings = List<Happening>()
   @fire_cameras(coat, edit happenings)
@@ -69,7 +78,24 @@ spec fn Shoot.is_waiting(self, camera: Camera) -> Bool {
   @cameras.get(Int(camera.booking) - @photos.size) is some(waiting) and identical(waiting, camera)
 }
 
+spec fn Shoot.is_fair(self, happening: Happening) -> Bool {
+  :gust(gust) = happening else return true
+  every camera in @cameras {
+    if camera.booking.fires - @seconds < 8.0 {
+      is_far_from(gust.center, camera.patch, gust.patch().radius)
+    }
+  }
+}
+
+spec fn is_far_from(place: Vector, patch: Patch, least: F64) -> Bool {
+  distance(place, patch.center) - patch.radius >= least
+}
+
 fn Shoot.fire_cameras(edit self, coat: Coat, edit happenings: List<Happening>) {
+  claim if (old happenings).is_empty() {
+    every happening in happenings { happening is :photo(_) }
+  }
+
   while @cameras.size > 0 and @time_left(@cameras[0]) <= 0.0 {
     // Each camera is either still in the line, or has taken its photo.
     invariant every queued in old @cameras {
@@ -85,20 +111,28 @@ fn Shoot.fire_cameras(edit self, coat: Coat, edit happenings: List<Happening>) {
 
 // A photographer aims near a cowlick. If the others have those covered, a gust supplies a pair.
 fn Shoot.admit_camera(edit self, coat: Coat, edit happenings: List<Happening>) {
+  proved require every happening in happenings { happening is :photo(_) }
+  claim every happening in happenings { @is_fair(happening) }
+
   booking = Booking.all.get(@photos.size + @cameras.size) else return
   if @seconds < booking.arrives { return }
 
   near_cowlick = @aim_at_cowlick(coat, booking.radius)
   center = near_cowlick else @find_room()
+
+  // If the search was unlucky, the photographer tries again at the next call.
+  if not keeps_clear(center, booking.radius + patch_gap, @cameras) { return }
   @cameras.push(Camera { booking, patch: Patch { center, radius: booking.radius } })
   happenings.push(:arrival(booking))
-  if near_cowlick is none { happenings.push(:gust(Gust(center, edit @rng))) }
+  if near_cowlick is none and @allows_gust_at(center) {
+    happenings.push(:gust(Gust(center, edit @rng)))
+  }
 }
 
 fn Shoot.aim_at_cowlick(edit self, coat: Coat, radius: F64) -> Vector? {
   aside = random_place(edit @rng)
   aims = coat.cowlicks.map(cowlick => walk(cowlick.place(), aside, 0.4 * radius))
-  free = aims.filter(aim => clearance(aim, @cameras) >= radius + patch_gap)
+  free = aims.filter(aim => keeps_clear(aim, radius + patch_gap, @cameras))
   @rng.choice(free)
 }
 
@@ -115,20 +149,33 @@ fn Shoot.find_room(edit self) -> Vector {
 
 // A gust that would be unfair is held back, and another place is tried at the next call.
 fn Shoot.stir_wind(edit self, edit happenings: List<Happening>) {
+  proved require every happening in happenings { @is_fair(happening) }
+  claim every happening in happenings { @is_fair(happening) }
+
   if @seconds < @next_gust or @is_over() { return }
   center = random_place(edit @rng)
-  about_to_fire = @cameras.filter(camera => @time_left(camera) < calm_seconds)
-  if clearance(center, about_to_fire) < gust_radius { return }
+  if not @allows_gust_at(center) { return }
   happenings.push(:gust(Gust(center, edit @rng)))
   @next_gust += seconds_between_gusts
+}
+
+fn Shoot.allows_gust_at(self, center: Vector) -> Bool {
+  about_to_fire = @cameras.filter(camera => @time_left(camera) < calm_seconds)
+  keeps_clear(center, gust_radius, about_to_fire)
+}
+
+fn keeps_clear(place: Vector, room: F64, cameras: [Camera]) -> Bool {
+  cameras.all(camera => distance_from_rim(place, camera.patch) >= room)
 }
 
 // How far a place is from the rim of the nearest camera's patch.
 fn clearance(place: Vector, cameras: [Camera]) -> F64 {
   var least = F64.infinity()
-  for camera in cameras {
-    least = min(least, distance(place, camera.patch.center) - camera.patch.radius)
-  }
+  for camera in cameras { least = min(least, distance_from_rim(place, camera.patch)) }
 
   least
+}
+
+fn distance_from_rim(place: Vector, patch: Patch) -> F64 {
+  distance(place, patch.center) - patch.radius
 }

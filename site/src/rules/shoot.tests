@@ -79,4 +79,51 @@ test "patches keep apart, and gusts keep off those that are about to be shot" (s
   }
 }
 
+test "they also keep clear in a real shoot, where gusts and the comb move the cowlicks" (
+  seed: u32,
+) {
+  var rng = random.new(seed), shoot = Shoot(seed)
+  var coat = Coat.groomed(random_place(edit rng))
+  while not shoot.is_over() {
+    happenings = shoot.advance(coat, 0.25 * rng.float())
+    for i, camera in shoot.cameras {
+      expect shoot.cameras[..i].all(other => gap(other.patch, camera.patch) >= 0.3)
+    }
+
+    for happening in happenings {
+      :gust(gust) = happening else continue
+      about_to_fire = shoot.cameras.filter(camera => camera.booking.fires < shoot.seconds + 8.0)
+      expect about_to_fire.all(camera => gap(gust.patch(), camera.patch) >= 0.0)
+      before = copy coat
+      blow_out(gust, edit coat)
+      for camera in about_to_fire {
+        expect coat.grain_in(camera.patch) == before.grain_in(camera.patch)
+      }
+    }
+
+    if rng.chance(0.01) and rng.choice(shoot.cameras) is some(camera) {
+      drag_cowlicks_out(edit coat, camera.patch)
+    }
+
+    // Nobody is kept waiting for room.
+    arrived = Booking.all.count(booking => booking.arrives <= shoot.seconds)
+    expect shoot.photos.size + shoot.cameras.size == arrived
+  }
+}
+
+test "the wind blows once in each ten seconds from the eighteenth" (seed: u16) {
+  var shoot = Shoot(seed), decades = List<Int>()
+  while shoot.seconds < 97.0 {
+    for happening in shoot.advance(groomed, 0.05) {
+      :gust(gust) = happening else continue
+
+      // This one came with a photographer.
+      if shoot.cameras.any(camera => camera.patch.center == gust.center) { continue }
+      decades.push(((shoot.seconds - 18.0) / 10.0).floor().to_int_clamped(-9, 9))
+    }
+  }
+
+  expect decades == [0, 1, 2, 3, 4, 5, 6, 7]
+}
+
 fn gap(a: Patch, b: Patch) -> F64 { distance(a.center, b.center) - a.radius - b.radius }
