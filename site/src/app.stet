@@ -1,8 +1,14 @@
 import icons { Icon }
 import widgets/toasts
+import ./rules/coat { Coat }
+import ./rules/comb { Stroke }
+import ./rules/cowlicks { find_cowlicks }
+import ./state/ball
 import ./state/commands
 import ./state/game
 import ./state/held_keys
+import ./state/pointer
+import ./state/practice
 import ./state/sound
 import ./views/call_sheet { CallSheet, PauseDialog }
 import ./views/contact_sheet { ContactSheet, Thumbnails }
@@ -10,6 +16,16 @@ import ./views/dressing_room { DressingRoom }
 import ./views/help { HelpDialog }
 import ./views/stage { Mirror, Stage }
 import ./views/tally { Tally }
+
+// Only the comb, a gust or the start of a shoot changes the coat. These cover every handler and
+// task, and the claims in state/ball.stet say which hairs the comb and the gusts may move.
+claim never uses find_cowlicks except [Coat.new, Coat.restyle]
+claim never uses Coat.new except [ball.morning_coat, game.start]
+claim never uses Coat.restyle except [ball.morning_coat, ball.comb_to, ball.advance]
+
+// Only a press puts the comb down, and only the player or the shoot raises a gust.
+claim never uses Stroke.new except [pointer.press, held_keys.press]
+claim never uses ball.add_gust except [practice.blow_gust, game.advance_shoot]
 
 view Page() {
   <main

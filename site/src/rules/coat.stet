@@ -84,3 +84,9 @@ pub proof fn two_whorls_always_remain(coat: Coat) {
 fn angle_at(place: Vector, direction: Vector) -> Angle {
   to_angle(Compass.at(place).angle_of(direction))
 }
+
+// The prover has to see that there is a coat, before it will reason about a var that holds one.
+pub spec fn example_coat() -> Coat { eastward_coat }
+
+const eastward: List<Angle> = List.filled(root_count, 0)
+const eastward_coat = Coat { cowlicks: find_cowlicks(eastward), angles: eastward }

@@ -24,6 +24,7 @@ pub fn Gust.is_over(self) -> Bool { @progress >= 1.0 }
 
 pub fn Gust.blow(edit self, edit coat: Coat, seconds: F64) {
   claim differs_only_in(coat, old coat, old @patch())
+  claim identical(@patch(), old @patch())
 
   next = min(@progress + seconds / gust_seconds, 1.0)
   tease(edit coat, @patch(), :whorl, @place_of(:whorl, @progress), @place_of(:whorl, next))

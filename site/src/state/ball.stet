@@ -1,9 +1,10 @@
 // The ball as it is now, and the comb that's working on it.
 import vectors { vec2, vec3 }
 import ../rules/coat { Coat }
-import ../rules/comb { Stroke, catchable }
+import ../rules/comb { Stroke, catchable, differs_only_along }
 import ../rules/cowlicks { Cowlick }
 import ../rules/gust { Gust }
+import ../rules/skin { skin }
 import ../rules/sphere { Vector, distance }
 import ../rules/viewpoint { Point, Viewpoint }
 import ./sound
@@ -31,12 +32,40 @@ pub var gusts: List<Gust> = []
 // The place that's swinging round to the front by itself.
 var swing_target: Vector? = none
 
+// A stroke is never more than a step from the comb that's drawn, whatever has moved or turned.
+tested claim if @stroke is some(stroke) {
+  @swing_target is none
+    and @comb_point is some(point)
+    and if @viewpoint.place_under(point) is some(place) { distance(stroke.place, place) < 0.0301 }
+}
+
 pub fn advance(seconds: F64) {
+  // As time passes, no hair moves unless a gust is blowing on it.
+  claim every root, place in skin.roots {
+    @coat.angles[root] == (old @coat).angles[root] or is_windy(place, old @gusts)
+  }
+
   swing(seconds)
-  for edit gust in @gusts { gust.blow(edit @coat, seconds) }
-  @gusts.retain(gust => not gust.is_over())
-  for edit puff in @puffs { puff.age += seconds / puff_seconds }
-  @puffs.retain(puff => puff.age < 1.0)
+  blow_gusts(edit @gusts, edit @coat, seconds)
+  age_puffs(edit @puffs, seconds)
+}
+
+fn blow_gusts(edit blowing: List<Gust>, edit blown: Coat, seconds: F64) {
+  claim every root, place in skin.roots {
+    blown.angles[root] == (old blown).angles[root] or is_windy(place, old blowing)
+  }
+
+  for edit gust in blowing { gust.blow(edit blown, seconds) }
+  blowing.retain(gust => not gust.is_over())
+}
+
+spec fn is_windy(place: Vector, blowing: [Gust]) -> Bool {
+  any gust in blowing { gust.patch().covers(place) }
+}
+
+fn age_puffs(edit showing: List<Puff>, seconds: F64) {
+  for edit puff in showing { puff.age += seconds / puff_seconds }
+  showing.retain(puff => puff.age < 1.0)
 }
 
 pub fn add_gust(gust: Gust) {
@@ -50,6 +79,8 @@ pub fn groom() {
 }
 
 pub fn bring_round(place: Vector) {
+  claim @coat == old @coat and @stroke is none
+
   lift_comb()
   @swing_target = place
 }
@@ -79,6 +110,8 @@ pub fn caught() -> Cowlick? {
 
 // Returns false if the point is off the ball.
 pub fn press_comb(point: Point) -> ignorable Bool {
+  claim @coat == old @coat
+
   place = @viewpoint.place_under(point) else return false
   @comb_point = point
   @swing_target = none
@@ -87,6 +120,8 @@ pub fn press_comb(point: Point) -> ignorable Bool {
 }
 
 pub fn move_comb(target: Point) {
+  claim if old @stroke is none { @coat == old @coat and @stroke is none }
+
   start = @comb_point else target
   hops = count_hops(target - start)
   for hop in 1..=hops { hop_to(start.mix(target, F64(hop) / F64(hops))) }
@@ -99,29 +134,45 @@ fn steer_comb(movement: Point) {
 }
 
 fn hop_to(point: Point) {
+  claim if old @stroke is none { @coat == old @coat and @stroke is none }
+
   was_on_ball = @comb_point is some(last) and @viewpoint.place_under(last) is not none
   @comb_point = point
   place = @viewpoint.place_under(point) else return
   count_before = @coat.cowlicks.size
-  if edit @stroke is some(stroke) {
-    if was_on_ball { stroke.move_to(edit @coat, place) } else { stroke.resume_at(place) }
-  }
-
+  comb_to(place, was_on_ball)
   if @coat.cowlicks.size < count_before {
     @puffs.push(Puff { place })
     sound.play(:pop)
   }
 }
 
+fn comb_to(place: Vector, was_on_ball: Bool) {
+  // Hair changes only if the comb is down and on the ball, and then only on its way to the place.
+  claim if was_on_ball and old @stroke is some(stroke) {
+    differs_only_along(@coat, old @coat, stroke.place, place)
+  } else {
+    @coat == old @coat
+  }
+
+  if edit @stroke is some(stroke) {
+    if was_on_ball { stroke.move_to(edit @coat, place) } else { stroke.resume_at(place) }
+  }
+}
+
 pub fn lift_comb() { @stroke = none }
 
 pub fn put_comb_away() {
+  claim @coat == old @coat and @stroke is none
+
   lift_comb()
   @comb_point = none
 }
 
 // If the comb is down, the fur that passes under it is combed.
 pub fn turn(push: Point) {
+  claim if old @stroke is none { @coat == old @coat and @stroke is none }
+
   @swing_target = none
   hops = count_hops(push)
   for _ in 0..hops {

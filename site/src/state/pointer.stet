@@ -12,6 +12,8 @@ var is_turning = false
 var last_pressed_id = 0
 
 pub fn press(event: PointerEvent) {
+  claim ball.coat == old ball.coat
+
   @pointers.press(event)
   @last_pressed_id = event.id
   is_alone = @pointers.count() == 1 and event.button == 0
@@ -20,6 +22,8 @@ pub fn press(event: PointerEvent) {
 }
 
 pub fn move(event: PointerEvent) {
+  claim if old ball.stroke is none { ball.coat == old ball.coat and ball.stroke is none }
+
   motion = @pointers.move(event)
   if is_another_combing(event) { return }
   if not @is_turning {
@@ -35,6 +39,8 @@ fn is_another_combing(event: PointerEvent) -> Bool {
 
 // If this ends a tap on the backdrop, it returns where that was.
 pub fn lift(event: PointerEvent) -> Point? {
+  claim ball.coat == old ball.coat and ball.stroke is none
+
   is_backdrop_tap = @pointers.lift(event) and @is_turning
   ball.lift_comb()
   if @pointers.count() == 0 { @is_turning = false }
