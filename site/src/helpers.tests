@@ -49,6 +49,27 @@ pub fn colors_near(tab: BrowserTab, canvas: Str, spot: Spot) -> List<TestColor> 
   List.filled_by(9, i => tab.color_at(css(canvas), x + F64(i % 3 * 7 - 7), y + F64(i / 3 * 7 - 7)))
 }
 
+// Spots all over the ball, close enough together that no stroke could pass between them.
+pub fn spots_on_ball() -> List<Spot> {
+  grid = List.filled_by(169, i => (F64(i % 13 - 6) * 0.15, F64(i / 13 - 6) * 0.15))
+  grid.filter(((x, y)) => x * x + y * y < 0.9)
+}
+
+// The fur's color at each of those spots.
+pub fn fur_sample(tab: BrowserTab) -> List<TestColor> {
+  half = tab.bounding_box(css(".stage")).width / 2.0
+  spots_on_ball().map(((x, y)) => {
+    tab.color_at(css("#fur"), half + x * half / 1.55, half - y * half / 1.55)
+  })
+}
+
+// Rolls the front of the ball upward by this many radians.
+pub fn turn_by_wheel(tab: BrowserTab, angle: F64) {
+  pixels = (tab.bounding_box(css(".stage")).width * angle / 4.65).round()
+  tab.scroll_by(css(".stage"), 0.0, pixels)
+  next_frame()
+}
+
 pub fn shows(tab: BrowserTab, color: TestColor, spot: Spot) -> Bool {
   colors_near(tab, "#props", spot).has(color)
 }

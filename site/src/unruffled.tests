@@ -1,0 +1,77 @@
+// What must leave the fur alone. The tally and the badges can stay the same while hairs move, so
+// these turn the ball back to where it was, and compare the fur itself.
+import test_tabs { BrowserTab, css, wait }
+import ./helpers {
+  drag, fur_sample, next_frame, open_page, pixels_of, point_at, spots_on_ball, turn_by_wheel,
+}
+
+with test_tabs
+
+type Control = backdrop | wheel | fingers | arrows
+
+// `way` is 1 or -1.
+fn turn(tab: BrowserTab, control: Control, way: F64) {
+  match control {
+    :backdrop => drag(tab, [(-1.2 * way, 0.0), (-0.4 * way, 0.0)])
+    :wheel => turn_by_wheel(tab, way)
+    :fingers => {
+      (x, y) = pixels_of(tab, (0.0, -0.3))
+      tab.finger_down(css(".stage"), x, y)
+      tab.finger_down(css(".stage"), x, y + 60.0, finger: 2)
+      tab.finger_move(css(".stage"), x + 120.0 * way, y)
+      tab.finger_up()
+      tab.finger_move(css(".stage"), x + 120.0 * way, y + 60.0, finger: 2)
+      tab.finger_up(finger: 2)
+    }
+    :arrows => {
+      key = if way > 0.0 { "right" } else { "left" }
+      tab.key_down(key)
+      wait(600ms)
+      tab.key_up(key)
+    }
+  }
+
+  next_frame()
+}
+
+test "turning the ball and turning it back leaves the fur as it was" {
+  set_time_limit(3m)
+  control = each(Control.all)
+  tab = open_page()
+  next_frame()
+  before = fur_sample(tab)
+  turn(tab, control, 1.0)
+  expect fur_sample(tab) != before
+  turn(tab, control, -1.0)
+  expect fur_sample(tab) == before
+}
+
+test "hovering, clicking and waiting leave the fur as it was, even just after a stroke" {
+  tab = open_page()
+  drag(tab, [(0.3, -0.3), (0.3, -0.7)])
+  before = fur_sample(tab)
+  point_at(tab, (-0.7, 0.0))
+  drag(tab, [helpers.first_whorl])
+  point_at(tab, (0.7, 0.2))
+  tab.press("c")
+  wait(5s)
+  expect fur_sample(tab) == before
+}
+
+test "turning the ball under the comb repaints the fur that passes under it, and no other" {
+  tab = open_page()
+  before = fur_sample(tab)
+  turn_by_wheel(tab, 0.3)
+  tab.key_down("c")
+  turn_by_wheel(tab, 0.5)
+  tab.key_up("c")
+  turn_by_wheel(tab, -0.5)
+  turn_by_wheel(tab, -0.3)
+  after = fur_sample(tab)
+
+  // The comb went down the middle from 0.3 radians to 0.8. A lock is painted beyond its root.
+  for i, (x, y) in spots_on_ball() {
+    if x.abs() < 0.1 and -0.7 < y < -0.4 { expect after[i] != before[i] }
+    if x.abs() > 0.55 or y > 0.25 { expect after[i] == before[i] }
+  }
+}
