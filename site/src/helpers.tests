@@ -10,6 +10,7 @@ pub const first_whorl = (-0.02, 0.0)
 pub const crown = (0.8, 0.36)
 
 pub const ink = TestColor { r: 0x15, g: 0x12, b: 0x26, a: 255 }
+pub const cream = TestColor { r: 0xff, g: 0xf6, b: 0xe5, a: 255 }
 pub const spoiled_color = TestColor { r: 0xff, g: 0x7b, b: 0x8e, a: 255 }
 pub const cover_color = TestColor { r: 0x6f, g: 0xf0, b: 0xb0, a: 255 }
 pub const whorl_color = TestColor { r: 0xd9, g: 0xb3, b: 0xff, a: 255 }

@@ -111,3 +111,22 @@ test "the help stops the countdown too, and lets go of a key that was held" {
   expect tab.texts(css(".countdown")) == ["14s"]
   expect helpers.colors_near(tab, "#fur", (0.0, 0.0)) == before
 }
+
+test "a window that loses the focus pauses the shoot, until it's resumed" {
+  tab = start_shoot()
+  tab.hide()
+  tab.show()
+  wait(30s)
+  tab.click("Resume")
+  expect tab.texts(css(".countdown")) == ["15s"]
+  wait(2s)
+  expect tab.texts(css(".countdown")) == ["13s"]
+}
+
+test "a window that loses the focus leaves the help open" {
+  tab = start_shoot()
+  tab.click("Help")
+  tab.hide()
+  tab.show()
+  expect tab.is_visible("Why always two?") and not tab.is_visible("Resume")
+}

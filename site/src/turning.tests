@@ -84,3 +84,18 @@ test "the mirror shows the whorl on the far side" {
   )
   expect near.has(whorl_color)
 }
+
+// A page test can't hold the right button down, so the drag is left to pointer.stet's claims.
+test "the right button takes hold of the ball, and puts the comb away" {
+  uses_right = each(false, true)
+  tab = open_page()
+  point_at(tab, (0.3, -0.5))
+  if uses_right { tab.right_click(css(".stage")) } else { drag(tab, [(0.3, -0.5)]) }
+  next_frame()
+  expect shows(tab, helpers.cream, (0.3, -0.34)) == not uses_right
+
+  // Once it's let go, the pointer brings the comb back and doesn't turn the ball.
+  point_at(tab, (0.3, -0.7))
+  next_frame()
+  expect shows(tab, helpers.cream, (0.3, -0.54)) and shows(tab, whorl_color, first_whorl)
+}

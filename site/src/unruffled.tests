@@ -75,3 +75,22 @@ test "turning the ball under the comb repaints the fur that passes under it, and
     if x.abs() > 0.55 or y > 0.25 { expect after[i] == before[i] }
   }
 }
+
+test "a window that loses the focus lets go of the comb and the keys" {
+  uses_keys = each(false, true)
+  tab = open_page()
+  before = fur_sample(tab)
+  point_at(tab, (0.3, -0.3))
+  if uses_keys {
+    tab.key_down("c")
+    tab.key_down("right")
+  } else {
+    tab.pointer_down()
+  }
+
+  tab.hide()
+  tab.show()
+  point_at(tab, (-0.5, -0.3))
+  wait(1s)
+  expect fur_sample(tab) == before and not tab.is_visible("Resume")
+}

@@ -14,6 +14,9 @@ var last_pressed_id = 0
 pub fn press(event: PointerEvent) {
   claim ball.coat == old ball.coat
 
+  // Any button but the main one starts a turn, even on the ball.
+  claim if event.button != 0 { @is_turning and ball.stroke is none }
+
   @pointers.press(event)
   @last_pressed_id = event.id
   is_alone = @pointers.count() == 1 and event.button == 0
@@ -23,6 +26,13 @@ pub fn press(event: PointerEvent) {
 
 pub fn move(event: PointerEvent) {
   claim if old ball.stroke is none { ball.coat == old ball.coat and ball.stroke is none }
+
+  // Once a turn has started, each motion turns the ball, unless something else has the comb down.
+  claim if old @is_turning {
+    after Pointers.move(_, _) returned some(_) {
+      ball.turn called or is_another_combing returned true
+    }
+  }
 
   motion = @pointers.move(event)
   if is_another_combing(event) { return }
