@@ -88,6 +88,31 @@ test "the ring is drawn at the rim of the patch, in the color of its verdict" {
   expect rim.all(spot => shows(tab, cover_color, spot))
 }
 
+// The camera's beam may have paled the ring.
+fn is_on_ring(tab: BrowserTab, spot: helpers.Spot) -> Bool {
+  helpers.colors_near(tab, "#props", spot).any(c => c.a == 255 and c.r == 255 and c.g < c.b < 200)
+}
+
+// The patch's radius is 0.36. After a turn of t its near rim is at sin(t − 0.36), and it crosses
+// the ball's edge where x is cos(0.36) / sin(t).
+test "the ring keeps to the rim as its patch goes over the edge of the ball" {
+  tab = start_shoot()
+  helpers.drag(tab, [(-1.3, 0.0), (-0.5, 0.0)])  // 1.2 radians
+  expect [(0.745, 0.0), (1.0, 0.0), (0.872, -0.352)].all(spot => is_on_ring(tab, spot))
+  expect not [(0.67, 0.0), (0.87, -0.1), (0.872, -0.43)].any(spot => is_on_ring(tab, spot))
+
+  helpers.drag(tab, [(-1.3, 0.0), (-1.1, 0.0)])  // 1.5 radians
+  expect [(0.909, 0.0), (0.98, -0.2), (0.938, -0.346)].all(spot => is_on_ring(tab, spot))
+  expect not [(0.84, 0.0), (0.9, -0.43)].any(spot => is_on_ring(tab, spot))
+
+  helpers.drag(tab, [(-1.3, 0.0), (-1.04, 0.0)])  // 1.89 radians
+  expect [(1.0, 0.0), (0.99, -0.14)].all(spot => is_on_ring(tab, spot))
+  expect not [(0.96, 0.28), (0.96, -0.28)].any(spot => is_on_ring(tab, spot))
+
+  helpers.drag(tab, [(-1.3, 0.0), (-1.2, 0.0)])  // 2.04 radians
+  expect not is_on_ring(tab, (1.0, 0.0))
+}
+
 test "a camera stands in line with its patch, and a click on it brings that back" {
   tab = start_shoot()
   expect not shows(tab, helpers.ink, (1.33, 0.0))

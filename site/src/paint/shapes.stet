@@ -1,7 +1,7 @@
 // Helpers for drawing in the stage's units, in which the ball's radius is 1 and y runs up.
 import browser
 import math { tau }
-import ../rules/sphere { Compass, Patch, walk }
+import ../rules/sphere { Patch }
 import ../rules/viewpoint { Point, Viewpoint }
 
 pub type Pen = CanvasRenderingContext2D
@@ -67,16 +67,8 @@ pub fn label(pen: Pen, text: Str, center: Point, size: F64, color: Str) {
 
 // Traces the part of a patch that's on the near side, and returns false if none of it is.
 pub fn trace_patch(pen: Pen, patch: Patch, viewpoint: Viewpoint) -> Bool {
-  center = viewpoint.see(patch.center)
-  if center.z < -patch.radius.sin() { return false }
-  compass = Compass.at(center)
-  pen.begin_path()
-  for i in 0..64 {
-    rim = walk(center, compass.direction(tau * F64(i) / 64.0), patch.radius)
-    point = if rim.z >= 0.0 { rim.xy() } else { rim.xy().normalize_or_zero() }
-    pen.line_to(point.x, point.y)
-  }
-
-  pen.close_path()
+  corners = viewpoint.outline_of(patch)
+  if corners.is_empty() { return false }
+  polygon(pen, corners)
   true
 }

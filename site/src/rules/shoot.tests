@@ -79,9 +79,7 @@ test "patches keep apart, and gusts keep off those that are about to be shot" (s
   }
 }
 
-test "they also keep clear in a real shoot, where gusts and the comb move the cowlicks" (
-  seed: u32,
-) {
+test "patches and gusts keep clear in a shoot whose cowlicks are on the move" (seed: u32) {
   var rng = random.new(seed), shoot = Shoot(seed)
   var coat = Coat.groomed(random_place(edit rng))
   while not shoot.is_over() {

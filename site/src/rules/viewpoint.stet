@@ -1,8 +1,9 @@
 // Which way the ball is turned. On the stage, x runs right, y runs up and z comes toward the
 // player, and the ball is a circle of radius 1 in the middle.
+import math { tau }
 import vectors { Vec2, vec3 }
 import extra/space { Quat }
-import ./sphere { Compass, Vector, distance, tangent }
+import ./sphere { Compass, Patch, Vector, distance, tangent, walk }
 
 // A point on the stage.
 pub type Point = Vec2<F64>
@@ -24,6 +25,25 @@ pub fn Viewpoint.see(self, place: Vector) -> Vector {
 pub fn Viewpoint.place_under(self, point: Point) -> Vector? {
   if point.length_squared() > 1.0 { return none }
   @right * point.x + @top * point.y + @front * (1.0 - point.length_squared()).sqrt()
+}
+
+// The corners of a ring round the part of a patch that's on the near side, if any of it is.
+pub fn Viewpoint.outline_of(self, patch: Patch) -> List<Point> {
+  seen = Patch { ..patch, center: @see(patch.center) }
+  compass = Compass.at(seen.center)
+  var corners = List<Point>()
+  for i in 0..64 {
+    rim = walk(seen.center, compass.direction(tau * F64(i) / 64.0), seen.radius)
+    if rim.z >= 0.0 {
+      corners.push(rim.xy())
+    } else {
+      // Where the rim is hidden, the ring follows as much of the ball's edge as is in the patch.
+      edge = vec3(rim.x, rim.y, 0.0).normalize_or_zero()
+      if seen.covers(edge) { corners.push(edge.xy()) }
+    }
+  }
+
+  corners
 }
 
 // Rolls the ball, so that what was in front moves by `push`.

@@ -1,5 +1,6 @@
 import random
 import vectors { vec2 }
+import ./helpers { arc }
 import ./sphere { distance, random_place }
 
 test "the place under a point is seen at that point" (seed: u32) {
@@ -20,4 +21,48 @@ test "any place can be brought to the front, even from straight behind" {
   place = each(vec3(0.0, 0.0, 1.0), vec3(0.0, 0.0, -1.0), vec3(0.48, -0.64, -0.6))
   turned = Viewpoint.facing(vec3(0.0, 0.0, 1.0)).turned_toward(place, share: 1.0)
   expect distance(turned.front, place) < 1e-9
+}
+
+// A patch of a camera's size, anywhere from well in front to wholly behind the edge of the ball.
+fn patch_near_edge(viewpoint: Viewpoint, edit rng: random.Rng) -> Patch {
+  center = walk(viewpoint.front, random_place(edit rng), 0.8 + 1.4 * rng.float())
+  Patch { center, radius: 0.36 + 0.14 * rng.float() }
+}
+
+// A point is inside if a line from it to the right crosses the outline an odd number of times.
+fn encloses(corners: [Point], point: Point) -> Bool {
+  var is_inside = false
+  for i, from in corners {
+    to = corners[(i + 1) % corners.size]
+    if (from.y > point.y) == (to.y > point.y) { continue }
+    if from.mix(to, (point.y - from.y) / (to.y - from.y)).x > point.x { is_inside = not is_inside }
+  }
+
+  is_inside
+}
+
+test "a ring encloses just what shows of its patch, even at the ball's edge" (seed: u32) {
+  var rng = random.new(seed)
+  viewpoint = Viewpoint.facing(random_place(edit rng))
+  patch = patch_near_edge(viewpoint, edit rng)
+  corners = viewpoint.outline_of(patch)
+  for _ in 0..50 {
+    toward = random_place(edit rng)
+    for share in [0.5, 0.98, 1.02, 1.5] {
+      seen = viewpoint.see(walk(patch.center, toward, share * patch.radius))
+
+      // A place that's any nearer to the edge than this is under the line itself.
+      if seen.z > 0.1 { expect encloses(corners, seen.xy()) == (share < 1.0) }
+    }
+  }
+}
+
+test "a ring never strays outside its patch" (seed: u32) {
+  var rng = random.new(seed)
+  viewpoint = Viewpoint.facing(random_place(edit rng))
+  patch = patch_near_edge(viewpoint, edit rng)
+  for corner in viewpoint.outline_of(patch) {
+    place = viewpoint.place_under(corner * (1.0 - 1e-12)) else panic("that's on the ball")
+    expect arc(place, patch.center) < patch.radius + 1e-4
+  }
 }
