@@ -76,6 +76,16 @@ test "turning the ball under the comb repaints the fur that passes under it, and
   }
 }
 
+test "a stroke that goes round below the ball doesn't comb its underside" {
+  tab = open_page()
+  turn_by_wheel(tab, 1.5)
+  underside = helpers.colors_near(tab, "#fur", (0.0, 0.0))
+  turn_by_wheel(tab, -1.5)
+  drag(tab, [(-0.6, -0.5), (-1.3, -0.5), (-1.3, -1.3), (1.3, -1.3), (1.3, -0.5), (0.6, -0.5)])
+  turn_by_wheel(tab, 1.5)
+  expect helpers.colors_near(tab, "#fur", (0.0, 0.0)) == underside
+}
+
 test "a window that loses the focus lets go of the comb and the keys" {
   uses_keys = each(false, true)
   tab = open_page()

@@ -155,6 +155,9 @@ fn comb_to(place: Vector, was_on_ball: Bool) {
     @coat == old @coat
   }
 
+  // A comb that comes back onto the ball starts from there, and not from where it went off.
+  claim if not was_on_ball and @stroke is some(stroke) { identical(stroke.place, place) }
+
   if edit @stroke is some(stroke) {
     if was_on_ball { stroke.move_to(edit @coat, place) } else { stroke.resume_at(place) }
   }
