@@ -34,19 +34,48 @@ round each cell.
    as is that the list of cowlicks is never out of date. It rests on one sum over the net of cells,
    which the compiler works out and checks. That each cowlick is in the cell where you'd see it is
    only tested, against a plain model and against coats whose cowlicks are known.
-2. **A photograph passes exactly when no cowlick lies in its patch.** This is proved, and so is that
-   a shoot photographs the coat that it's given, and never loses or changes a photo. That a patch
-   covers the right part of the ball, that each camera fires on time at its own patch, and how many
-   stars a pass earns are only tested.
-3. **Combing changes only the hair under the comb.** It's proved that a stroke changes a hair only
-   if the comb's circle covered its root at one of the stops on its path. That those stops follow
-   the pointer is only tested. It's also proved that a gust changes nothing outside its own circle.
+2. **A photograph passes exactly when no cowlick lies in its patch.** This is proved, as are the
+   stars that each smoothness earns. So is that a waiting camera keeps its patch, and photographs
+   that patch just when its time is up, and that a shoot never loses or changes a photo. It's only
+   tested that a patch covers the right part of the ball, that its ring shows that part even at the
+   ball's edge, how smoothness is measured, that cameras arrive on time, and that the page gives the
+   shoot the present coat and the right time.
+3. **Combing changes only the hair under the comb.** It's proved that a move changes only hair
+   within 0.3 radians of its stops, which come each 0.03 radians toward the pointer, and that it
+   leaves the comb at the last one. The claim has its own figures, but shares the code's `walk` and
+   `distance`. So it's only tested that this follows the pointer, by zigzags and turns on gust-blown
+   fur, and by a check after each event of every page test. The comb trails the pointer by up to a
+   step, and can cut a corner by that much.
+4. **Only the comb, a gust or the start of a shoot changes the coat.** The compiler checks that no
+   handler or task makes or restyles a coat in any other way, and that only a press puts the comb
+   down. It's proved that turning the ball or moving the pointer changes no hair while the comb is
+   up, and that the ball changes with time only inside a gust's circle. These wouldn't notice new
+   code in state/ball.stet that put back an old coat, so page tests also compare the fur before and
+   after turning, hovering and waiting.
+5. **Patches keep 0.3 radians apart, and no gust starts on one with under eight seconds left.** A
+   shoot checks each place that it picks, and tries again if that fails. It's proved that no patch
+   or gust of a shoot's gets past that check. That they all still come on time is only tested.
 
-No proof covers the handlers or the drawing. Page tests play with a mouse, fingers and keys, and
-read back the tally, the countdowns, the score, the contact sheet and pixels of the canvases.
-Ordinary tests show that a gust on smooth fur makes one pair, and that dragging them together
-cancels them. What the sounds are like, the right button, and the pause when the window loses the
-focus aren't tested.
+The proofs about the page's vars rest on Stet's experimental model of a page, and no proof covers
+the drawing. Page tests play with a mouse, fingers and keys, take away the window's focus, and read
+back the tally, the countdowns, the score, the contact sheet and pixels of the canvases. They can
+click the right button but can't hold it. So it's proved that it starts a turn and lifts the comb,
+and how far a turn goes is tested with the main button. What the sounds are like isn't tested.
+
+## What a drag promises
+
+It's proved that a stroke drags just when it starts within 0.12 radians of a cowlick. Each step
+checks that one of that kind is still as near, and lets go if it isn't. The rest is only tested.
+
+- The cowlick keeps up with the comb until an opposite one is that near. The stroke is then spent,
+  and only softens the fur.
+- Those two cancel, as the pair that a gust makes on smooth fur does. But a drag doesn't promise
+  fewer cowlicks: in ruffled fur it can raise a new pair under the comb, on its way or, about once
+  in 3,000 meetings, as the old pair cancels.
+- Two of a kind never cancel. If one is dragged right onto the other, about half the time they make
+  a knot, which is three of their kind round one of the other. So the last two can show as three
+  whorls and a parting, and a stroke can be spent on a knot of its own making. Carrying on through
+  the last two, or starting another stroke on their knot, undoes it.
 
 ## Where the brief was silent
 
@@ -55,8 +84,7 @@ focus aren't tested.
 - Combing across the grain can raise a pair, as a gust does. Nothing else moves the hair, and it
   never settles by itself.
 - A stroke that doubles back keeps laying the fur its first way, so scrubbing smooths it.
-- Patches are kept apart, and gusts start away from any with under eight seconds left. Both are
-  only tested.
+- When the window loses the focus, the comb and the keys are let go, and a shoot pauses.
 - Each hair is drawn as a lock that bends with its neighbors, so the picture can stir a little
   beyond the comb's ring.
 

@@ -19,7 +19,7 @@ view HowToPlay() {
   <p>
     <b>"Comb "</b>
     "by dragging across the fur. If you start on a cowlick, it comes with you and leaves a ruffled "
-    "trail. A whorl and a parting cancel when they meet."
+    "trail. A whorl and a parting cancel when they meet, but two of a kind can only tangle."
   </p>
   <p>
     <b>"Turn "</b>
