@@ -46,8 +46,10 @@ pub fn advance(seconds: F64) {
   }
 
   swing(seconds)
-  blow_gusts(edit @gusts, edit @coat, seconds)
   age_puffs(edit @puffs, seconds)
+
+  // Editing the coat makes each card rate it again, even if no hair has moved.
+  if not @gusts.is_empty() { blow_gusts(edit @gusts, edit @coat, seconds) }
 }
 
 fn blow_gusts(edit blowing: List<Gust>, edit blown: Coat, seconds: F64) {
