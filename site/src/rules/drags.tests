@@ -91,8 +91,7 @@ fn bring_last_two_together(seed: Int, beyond: F64) -> (Coat, Vector) {
 
 fn tally(coat: Coat) -> (Int, Int) { (coat.count(:whorl), coat.count(:parting)) }
 
-// A cell has room for one turn, so two whorls in one place can show as three round a parting.
-test "the last two end side by side or in a knot, if one is let go right on the other" {
+test "the last two end side by side, if one is let go right on the other" {
   set_time_limit(2m)
   var tallies = List<(Int, Int)>()
   for seed in 0..40 {
@@ -101,7 +100,7 @@ test "the last two end side by side or in a knot, if one is let go right on the 
     if not tallies.has(tally(coat)) { tallies.push(tally(coat)) }
   }
 
-  expect tallies.sorted() == [(2, 0), (3, 1)]
+  expect tallies == [(2, 0)]
 }
 
 test "the last two stay two, if the drag stops short or carries on through" {
