@@ -52,18 +52,18 @@ test "a dragged cowlick keeps up with the comb until its opposite is in the teet
   }
 }
 
-test "in 150 drags, each that meets its opposite cancels it, unless it has run into its like" {
+test "in 150 drags, none raises a pair, and each that meets its opposite cancels it" {
   set_time_limit(2m)
-  var canceled = 0, knotted = 0
+  var canceled = 0
   for seed in 0..150 {
-    last = drag_at_random(seed).last() else panic("a drag has a step")
-    if not last.is_spent { continue }
-    lost = last.before.cowlicks.size - last.after.cowlicks.size
-    expect lost == 2 or (lost == 0 and last.meets_like())
-    if lost == 2 { canceled += 1 } else { knotted += 1 }
+    for step in drag_at_random(seed) {
+      lost = step.before.cowlicks.size - step.after.cowlicks.size
+      expect lost == if step.is_spent { 2 } else { 0 }
+      if step.is_spent { canceled += 1 }
+    }
   }
 
-  expect canceled > 60 and knotted > 0
+  expect canceled > 60
 }
 
 // About one meeting in 3,000 goes like this.
@@ -106,6 +106,18 @@ test "the last two end side by side, if one is let go right on the other" {
 test "the last two stay two, if the drag stops short or carries on through" {
   (coat, _) = bring_last_two_together(each(0..20), beyond: each(-0.2, 0.5))
   expect tally(coat) == (2, 0)
+}
+
+test "the comb keeps hold of one of the last two while it's rubbed over the other" (seed: u32) {
+  (together, other) = bring_last_two_together(seed, beyond: -0.3)
+  var coat = copy together, rng = random.new(seed)
+  one = coat.cowlicks.first_where(cowlick => arc(cowlick.place(), other) > 0.15)
+    else panic("the drag stopped short")
+  var stroke = Stroke(coat, one.place())
+  for _ in 0..6 {
+    stroke.move_to(edit coat, walk(other, random_place(edit rng), 0.2 * rng.float()))
+    expect tally(coat) == (2, 0) and stroke.grip is :dragging(:whorl, _)
+  }
 }
 
 test "another stroke undoes a knot, from whichever of its cowlicks it starts" {
