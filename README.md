@@ -70,12 +70,11 @@ checks that one of that kind is still as near, and lets go if it isn't. The rest
 - The cowlick keeps up with the comb until an opposite one is that near. The stroke is then spent,
   and only softens the fur.
 - Those two cancel, as the pair that a gust makes on smooth fur does. But a drag doesn't promise
-  fewer cowlicks: in ruffled fur it can raise a new pair under the comb, on its way or, about once
-  in 3,000 meetings, as the old pair cancels.
-- Two of a kind never cancel. If one is dragged right onto the other, about half the time they make
-  a knot, which is three of their kind round one of the other. So the last two can show as three
-  whorls and a parting, and a stroke can be spent on a knot of its own making. Carrying on through
-  the last two, or starting another stroke on their knot, undoes it.
+  fewer cowlicks. In gust-blown fur, about one drag in 700 raises a new pair under the comb on its
+  way, and about one meeting in 3,000 leaves as many as there were.
+- Two of a kind never cancel, and one that's dragged onto the other steps round it. If anything else
+  forces them together they can show as a knot, which is three of their kind round one of the other.
+  Starting a stroke on a knot undoes it.
 
 ## Where the brief was silent
 

@@ -13,6 +13,9 @@ const step_length = 0.03
 // A cowlick this near to the middle of the comb is caught in its teeth.
 const catch_radius = 0.12
 
+// How far a dragged cowlick may go out of its way, to get round another.
+const sidesteps = [0.05, 0.1]
+
 // A stroke that begins on a cowlick drags it, and any other lays the fur flat. Once a dragged
 // cowlick has canceled, the stroke is spent, and its follow-through only softens the fur.
 pub type Grip = flattening(lay: Vector) | dragging(kind: Kind, place: Vector) | spent
@@ -129,12 +132,50 @@ fn soften(edit coat: Coat, comb: Patch) { coat.restyle(comb, hair => hair.grain)
 
 // Brings the cowlick at `from` to the middle of the comb, or onto its opposite if one is there.
 fn drag(edit coat: Coat, comb: Patch, kind: Kind, from: Vector) -> Grip {
+  count = coat.cowlicks.size
   if catchable(coat, comb.center).first_where(near => near.kind != kind) is some(opposite) {
-    tease(edit coat, comb, kind, from, opposite.place())
+    _ = land(edit coat, comb, kind, from, opposite.place(), tried => tried.cowlicks.size < count)
     return :spent
   }
 
-  tease(edit coat, comb, kind, from, comb.center)
-  is_held = catchable(coat, comb.center).any(near => near.kind == kind)
-  if is_held { :dragging(kind, comb.center) } else { :spent }
+  place = land(edit coat, comb, kind, from, comb.center, tried => {
+    tried.cowlicks.size <= count and is_holding(tried, comb, kind)
+  })
+
+  if is_holding(coat, comb, kind) { :dragging(kind, place) } else { :spent }
+}
+
+fn is_holding(coat: Coat, comb: Patch, kind: Kind) -> Bool {
+  catchable(coat, comb.center).any(near => near.kind == kind)
+}
+
+// Moves a cowlick to `aim`, or just beside it if only that leaves the coat tidy, and returns where
+// it went. A cell has room for one cowlick, so landing right on another of its kind raises a pair.
+fn land(
+  edit coat: Coat,
+  comb: Patch,
+  kind: Kind,
+  from: Vector,
+  aim: Vector,
+  is_tidy: fn(Coat) -> Bool,
+) -> Vector {
+  for place in places_round(aim, from) {
+    var tried = copy coat
+    tease(edit tried, comb, kind, from, place)
+    if is_tidy(tried) {
+      coat = tried
+      return place
+    }
+  }
+
+  tease(edit coat, comb, kind, from, aim)
+  aim
+}
+
+// The nearest come first, and each ring of them starts on the side toward `from`.
+fn places_round(aim: Vector, from: Vector) -> List<Vector> {
+  back = tangent(aim, from)
+  aside = aim.cross(back)
+  ways = [back, back + aside, back - aside, aside, -aside, aside - back, -aside - back, -back]
+  [aim] + sidesteps.flat_map(length => ways.map(way => walk(aim, way, length)))
 }

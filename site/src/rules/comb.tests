@@ -102,7 +102,6 @@ test "a gust's pair cancels when either is dragged over the other" (seed: u32) {
   expect coat.cowlicks == Coat.groomed(top).cowlicks
 }
 
-// By other routes they can end in a knot, as drags.tests shows.
 test "the last two don't cancel, even when one is dragged onto the other" {
   var coat = Coat.groomed(top)
   var stroke = Stroke(coat, top)

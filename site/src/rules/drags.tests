@@ -1,12 +1,13 @@
 // What a drag promises when there are other cowlicks in its way.
 import random
 import ./coat { Coat }
-import ./comb { Stroke }
+import ./comb { Stroke, under_comb }
 import ./cowlicks { Cowlick, Kind }
 import ./gust { Gust }
 import ./helpers { arc, blow_out, windswept }
 import ./lessons { have_last_two_met }
 import ./sphere { Vector, random_place, walk }
+import ./tease { tease }
 
 fn cowlicks_near(coat: Coat, place: Vector, reach: F64) -> List<Cowlick> {
   coat.cowlicks.filter(cowlick => arc(cowlick.place(), place) < reach)
@@ -58,7 +59,9 @@ test "in 150 drags, none raises a pair, and each that meets its opposite cancels
   for seed in 0..150 {
     for step in drag_at_random(seed) {
       lost = step.before.cowlicks.size - step.after.cowlicks.size
-      expect lost == if step.is_spent { 2 } else { 0 }
+
+      // Another pair that's all but touching may cancel as the comb goes by.
+      expect lost == 2 or (lost == 0 and not step.is_spent)
       if step.is_spent { canceled += 1 }
     }
   }
@@ -74,6 +77,16 @@ test "canceling a pair in ruffled fur can raise another, but only under the comb
   raised = last.after.cowlicks.filter(cowlick => not last.before.cowlicks.has(cowlick))
   expect gone.size == 2 and gone == cowlicks_near(last.before, last.place, 0.12)
   expect raised.size == 2 and raised == cowlicks_near(last.after, last.place, 0.3)
+}
+
+// About one drag in 700 has a step like this, in fur so twisted that no sidestep helps.
+test "a drag through ruffled fur can raise a pair, but only under the comb" {
+  steps = drag_at_random(each(510, 639))
+  step = steps.first_where(step => step.after.cowlicks.size > step.before.cowlicks.size)
+    else panic("this drag raises a pair")
+  near = (cowlicks_near(step.before, step.place, 0.3), cowlicks_near(step.after, step.place, 0.3))
+  expect step.after.cowlicks.size == step.before.cowlicks.size + 2
+    and near.1.size == near.0.size + 2
 }
 
 // Drags one of the last two whorls onto the other by a random route, and then `beyond` it. Returns
@@ -120,9 +133,26 @@ test "the comb keeps hold of one of the last two while it's rubbed over the othe
   }
 }
 
+// Pushes the last two closer than a drag would. They may then show as three round a parting.
+fn force_last_two_together(seed: Int) -> Coat {
+  (together, place) = bring_last_two_together(seed, beyond: 0.0)
+  var coat = copy together
+  tease(
+    edit coat,
+    under_comb(place),
+    :whorl,
+    together.cowlicks[0].place(),
+    together.cowlicks[1].place(),
+  )
+  coat
+}
+
+expect List.filled_by(20, seed => tally(force_last_two_together(seed))).count(it => it == (3, 1))
+  >= 5
+
 test "another stroke undoes a knot, from whichever of its cowlicks it starts" {
   seed = each(0..20)
-  (knotted, _) = bring_last_two_together(seed, beyond: 0.0)
+  knotted = force_last_two_together(seed)
   if tally(knotted) == (2, 0) { return }
   var rng = random.new(seed)
   for caught in knotted.cowlicks {
@@ -135,8 +165,10 @@ test "another stroke undoes a knot, from whichever of its cowlicks it starts" {
 
 test "the last two have met once they're close, even in a knot" {
   (beyond, have_met) = each((0.0, true), (-0.4, false))
-  (coat, _) = bring_last_two_together(each(0..10), beyond)
+  seed = each(0..10)
+  (coat, _) = bring_last_two_together(seed, beyond)
   expect have_last_two_met(coat) == have_met
+  expect have_last_two_met(force_last_two_together(seed))
 }
 
 test "two whorls that meet aren't the last two, while there's a pair somewhere else" {
