@@ -54,7 +54,7 @@ view Page() {
     <aside class="count"><Mirror/><Tally/></aside>
     match game.overlay {
       some(:pause) => <PauseDialog/>
-      some(:sheet) => <ContactSheet/>
+      some(:sheet) => if game.finished is some(finished) { <ContactSheet finished={finished}/> }
       some(:help) => <HelpDialog/>
       none => {}
     }

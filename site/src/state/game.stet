@@ -31,22 +31,42 @@ pub live cameras: List<Camera> = @current?.cameras else []
 pub live photos: List<Photo> = @current?.photos else []
 pub live stars = @current?.stars() else 0
 
+// The latest shoot to have taken all of its photos, which is the one on the contact sheet.
+pub live finished: Shoot? = if @current is some(shoot) and shoot.is_over() {
+  @current
+} else {
+  none
+}
+
 live record = storage.slot("best-stars", 0)
 pub live best_stars = @record.value
+
+// A shoot is on the contact sheet, and counts toward the best score, as soon as it's over.
+tested claim if @current is some(shoot) and shoot.is_over() {
+  @finished?.photos == some(shoot.photos) and @best_stars >= shoot.stars()
+}
 
 pub fn time_left(camera: Camera) -> F64 { @current?.time_left(camera) else 0.0 }
 
 pub fn is_urgent(camera: Camera) -> Bool { time_left(camera) <= 5.0 }
 
 pub fn start() {
-  let_go()
-  ball.groom()
-  resume()
-  @current = Shoot(Random.below(1 << 30))
+  set_up_shoot(Random.below(1 << 30))
   window.scroll_to(0, 0)
 }
 
+fn set_up_shoot(seed: Int) {
+  claim identical(@finished, old @finished)
+
+  let_go()
+  ball.groom()
+  resume()
+  @current = Shoot(seed)
+}
+
 pub fn leave() {
+  claim identical(@finished, old @finished)
+
   @current = none
   @flashes = []
   resume()

@@ -9,6 +9,7 @@ import ../paint/shapes { begin_picture }
 import ../rules/bookings { shot_count }
 import ../rules/photo { Photo }
 import ../rules/reviews { caption, headline, most_stars }
+import ../rules/shoot { Shoot }
 import ../state/game
 import ./call_sheet { Stars }
 
@@ -30,12 +31,12 @@ pub view Thumbnails() {
 }
 
 // It opens while the player is still combing, so a stray click outside mustn't close it.
-pub view ContactSheet() {
+pub view ContactSheet(finished: Shoot) {
   <dialog.AlertDialog class="contact-sheet" aria-label="Contact sheet" on.close={game.resume()}>
-    <h2 tabindex="-1" autofocus>{headline(game.stars)}</h2>
-    <p class="score">"{game.stars} of {most_stars} stars. Your best is {game.best_stars}."</p>
+    <h2 tabindex="-1" autofocus>{headline(finished.stars())}</h2>
+    <p class="score">"{finished.stars()} of {most_stars} stars. Your best is {game.best_stars}."</p>
     <ol>
-      for i, shot in game.photos key i {
+      for i, shot in finished.photos key i {
         <li class={shot.rating.verdict.name}>
           <Portrait shot={shot} number={i + 1}/>
           <b>{shot.magazine}</b>
@@ -52,7 +53,7 @@ pub view ContactSheet() {
     </p>
     <footer class="row">
       <button class="primary" on.click={game.start()}>"Shoot again"</button>
-      <button on.click={await save_picture()}>
+      <button on.click={await save_picture(finished)}>
         <Icon name={icons.download}/>"Save as a picture"
       </button>
       <button class="ghost" on.click={game.resume()}>"Close"</button>
@@ -76,12 +77,12 @@ fn develop(canvas: HTMLCanvasElement, shot: Photo, number: Int) {
   paint_portrait(pen, shot, number)
 }
 
-fn save_picture() {
+fn save_picture(finished: Shoot) {
   canvas = document.create_element("canvas")
   canvas.width = 1800
   canvas.height = 1800
   pen = canvas.get_context("2d") else return
-  paint_print(pen, game.photos, game.stars)
+  paint_print(pen, finished.photos, finished.stars())
   match await canvas.blob("image/png") {
     some(png) => Files.download(File([png], "contact-sheet.png", type: "image/png"))
     none => toasts.show("This browser couldn’t make the picture.", kind: :error)

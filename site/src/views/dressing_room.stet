@@ -22,7 +22,7 @@ pub view DressingRoom() {
     if practice.learned.has(:last_two) { <Discovery/> }
   </div>
   <footer>
-    if not game.photos.is_empty() {
+    if game.finished is not none {
       <button on.click={game.open(:sheet)}>"See your contact sheet"</button>
     }
     <button class="primary start" on.click={game.start()}>
