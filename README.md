@@ -21,8 +21,8 @@ only been tried in Chromium.
 - **Face a camera** by clicking it or its card, or by pressing N. P pauses.
 - **Score** a star for a patch with no cowlick, two if it's also 70% smooth, and three at 90%.
 
-Your best score and the sound setting are kept in the browser. A contact sheet lasts until the next
-shoot or a reload, and can be saved as a picture.
+Your best score and the sound setting are kept in the browser. A contact sheet lasts until you
+finish another shoot or reload, and can be saved as a picture.
 
 ## The rules that it keeps
 

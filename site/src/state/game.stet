@@ -32,11 +32,7 @@ pub live photos: List<Photo> = @current?.photos else []
 pub live stars = @current?.stars() else 0
 
 // The latest shoot to have taken all of its photos, which is the one on the contact sheet.
-pub live finished: Shoot? = if @current is some(shoot) and shoot.is_over() {
-  @current
-} else {
-  none
-}
+pub var finished: Shoot? = none
 
 live record = storage.slot("best-stars", 0)
 pub live best_stars = @record.value
@@ -127,13 +123,13 @@ fn advance_shoot(seconds: F64) {
   @flashes.retain(flash => flash.age < 1.0)
   happenings = if edit @current is some(shoot) { shoot.advance(ball.coat, seconds) } else { [] }
   for happening in happenings { respond_to(happening) }
-  if not @is_shooting { wrap_up() }
+  if not @is_shooting { open(:sheet) }
 }
 
-fn wrap_up() {
-  earned = @stars
+fn keep(shoot: Shoot) {
+  @finished = shoot
+  earned = shoot.stars()
   @record.change(best => best = max(best, earned))
-  open(:sheet)
 }
 
 fn respond_to(happening: Happening) {
@@ -146,6 +142,7 @@ fn respond_to(happening: Happening) {
     :photo(taken) => {
       sound.play(if taken.rating.verdict == :disaster { :groan } else { :cheer })
       @flashes.push(Flash { patch: taken.patch, verdict: taken.rating.verdict })
+      if @current is some(shoot) and shoot.is_over() { keep(shoot) }
     }
   }
 }
