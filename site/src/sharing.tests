@@ -1,6 +1,6 @@
 // The mouse, fingers and the keyboard share one comb.
-import test_tabs { wait }
-import ./helpers { open_page, point_at, tally }
+import test_tabs { BrowserTab, css, wait }
+import ./helpers { first_whorl, open_page, pixels_of, point_at, tally }
 
 with test_tabs
 
@@ -13,5 +13,80 @@ test "a mouse that slips off the stage doesn't end the keyboard's stroke" {
   tab.hover("Help")
   tab.key_down("right")
   wait(1s)
+  expect tally(tab) == canceled
+}
+
+type Device = mouse | finger | keyboard
+
+fn catch_first_whorl(tab: BrowserTab, device: Device) {
+  (x, y) = pixels_of(tab, first_whorl)
+  match device {
+    :mouse => {
+      point_at(tab, first_whorl)
+      tab.pointer_down()
+    }
+    :finger => tab.finger_down(css(".stage"), x, y)
+    :keyboard => tab.key_down("c")
+  }
+}
+
+// Each way that a device can let go.
+table Ending      | device: Device {
+  mouse_up        | :mouse
+  mouse_gone      | :mouse
+  finger_up       | :finger
+  finger_canceled | :finger
+  key_up          | :keyboard
+}
+
+fn let_go(tab: BrowserTab, ending: Ending) {
+  match ending {
+    :mouse_up => tab.pointer_up()
+    :mouse_gone => {
+      tab.pointer_up()
+      tab.hover("Help")
+    }
+    :finger_up => tab.finger_up()
+    :finger_canceled => tab.cancel_touch()
+    :key_up => tab.key_up("c")
+  }
+}
+
+// Rolls the first parting under the middle of the stage, to see whether the whorl is held there.
+fn is_whorl_held(tab: BrowserTab) -> Bool {
+  tab.key_down("right")
+  wait(1s)
+  tally(tab) == canceled
+}
+
+test "a stroke belongs to the device that pressed last, and ends just when that lets go" {
+  set_time_limit(3m)
+  ending = each(Ending.all)
+  is_taken_over = each(false, true)
+  tab = open_page()
+  catch_first_whorl(tab, ending.device)
+
+  // A pointer can't take over from another, since two together turn the ball.
+  if is_taken_over {
+    catch_first_whorl(tab, if ending.device == :keyboard { :mouse } else { :keyboard })
+  }
+
+  let_go(tab, ending)
+  expect is_whorl_held(tab) == is_taken_over
+}
+
+test "neither a mouse that leaves the stage nor Ctrl+C ends a finger's stroke" {
+  uses_mouse = each(false, true)
+  tab = open_page()
+  point_at(tab, (1.4, 1.4))
+  catch_first_whorl(tab, :finger)
+  if uses_mouse { tab.hover("Help") } else { tab.press("ctrl+c") }
+  expect is_whorl_held(tab)
+}
+
+test "a mouse that takes the comb from the keyboard can move it" {
+  tab = open_page()
+  tab.key_down("c")
+  helpers.drag(tab, [first_whorl, helpers.first_parting])
   expect tally(tab) == canceled
 }
