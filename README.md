@@ -83,6 +83,8 @@ checks that one of that kind is still as near, and lets go if it isn't. The rest
 - Combing across the grain can raise a pair, as a gust does. Nothing else moves the hair, and it
   never settles by itself.
 - A stroke that doubles back keeps laying the fur its first way, so scrubbing smooths it.
+- A stroke belongs to the mouse, finger or key that began it, until that lets go or another presses.
+  Facing a camera lifts the comb too, so it takes a fresh press.
 - When the window loses the focus, the comb and the keys are let go, and a shoot pauses.
 - Each hair is drawn as a lock that bends with its neighbors, so the picture can stir a little
   beyond the comb's ring.

@@ -22,6 +22,11 @@ pub var comb_point: Point? = none
 pub var comb_heading = vec2(0.0, -1.0)
 pub var stroke: Stroke? = none
 
+// What put the comb down last. While that stroke lasts, nothing else may move or lift the comb.
+pub type Hand = keyboard | pointer(id: Int)
+
+pub var holder = Hand.keyboard
+
 // Where the comb has just canceled a pair. `age` runs from 0 to 1.
 pub data Puff { place: Vector, age: F64 = 0.0 }
 
@@ -110,14 +115,17 @@ pub fn caught() -> Cowlick? {
   catchable(@coat, try @viewpoint.place_under(try @comb_point)).first()
 }
 
+pub fn is_another_combing(hand: Hand) -> Bool { @stroke is not none and @holder != hand }
+
 // Returns false if the point is off the ball.
-pub fn press_comb(point: Point) -> ignorable Bool {
+pub fn press_comb(point: Point, hand: Hand) -> ignorable Bool {
   claim @coat == old @coat
 
   place = @viewpoint.place_under(point) else return false
   @comb_point = point
   @swing_target = none
   @stroke = Stroke(@coat, place)
+  @holder = hand
   true
 }
 

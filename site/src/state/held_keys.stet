@@ -17,7 +17,6 @@ table key_for(code: Str) -> Key? {
 }
 
 var held = Set<Key>()
-pub live is_combing = @held.has(:comb)
 
 pub fn press(event: KeyEvent) {
   if event.ctrl or event.meta or event.alt { return }
@@ -27,7 +26,7 @@ pub fn press(event: KeyEvent) {
   @held.add(key)
 
   if key == :comb {
-    ball.press_comb(vec2(0.0, 0.0))
+    ball.press_comb(vec2(0.0, 0.0), :keyboard)
   } else if ball.comb_point is none {
     ball.move_comb(vec2(0.0, 0.0))
   }
@@ -36,7 +35,7 @@ pub fn press(event: KeyEvent) {
 pub fn release(event: KeyEvent) {
   key = key_for(event.code) else return
   @held.swap_remove(key)
-  if key == :comb { ball.lift_comb() }
+  if key == :comb and not ball.is_another_combing(:keyboard) { ball.lift_comb() }
 }
 
 pub fn release_all() {
@@ -49,7 +48,7 @@ pub fn advance(seconds: F64) {
   direction = push.normalize() else return
 
   // Combing takes more care than looking around does.
-  care = if @is_combing { 0.5 } else { 1.0 }
+  care = if @held.has(:comb) { 0.5 } else { 1.0 }
   ball.turn(direction * (radians_per_second * care * seconds))
 }
 

@@ -5,11 +5,9 @@ import extra/gestures { Motion, Pointers }
 import ../paint/shapes { stage_reach }
 import ../rules/viewpoint { Point }
 import ./ball
-import ./held_keys
 
 var pointers = Pointers()
 var is_turning = false
-var last_pressed_id = 0
 
 pub fn press(event: PointerEvent) {
   claim ball.coat == old ball.coat
@@ -18,9 +16,8 @@ pub fn press(event: PointerEvent) {
   claim if event.button != 0 { @is_turning and ball.stroke is none }
 
   @pointers.press(event)
-  @last_pressed_id = event.id
   is_alone = @pointers.count() == 1 and event.button == 0
-  @is_turning = not (is_alone and ball.press_comb(point_of(event)))
+  @is_turning = not (is_alone and ball.press_comb(point_of(event), :pointer(event.id)))
   if @is_turning { ball.put_comb_away() }
 }
 
@@ -44,17 +41,34 @@ pub fn move(event: PointerEvent) {
 }
 
 fn is_another_combing(event: PointerEvent) -> Bool {
-  held_keys.is_combing or (ball.stroke is not none and event.id != @last_pressed_id)
+  ball.is_another_combing(:pointer(event.id))
 }
 
 // If this ends a tap on the backdrop, it returns where that was.
 pub fn lift(event: PointerEvent) -> Point? {
-  claim ball.coat == old ball.coat and ball.stroke is none
+  claim ball.coat == old ball.coat
+
+  // It ends its own stroke, and no other.
+  claim if old ball.holder != :pointer(event.id) {
+    identical(ball.stroke, old ball.stroke)
+  } else {
+    ball.stroke is none
+  }
 
   is_backdrop_tap = @pointers.lift(event) and @is_turning
-  ball.lift_comb()
+  if not is_another_combing(event) { ball.lift_comb() }
   if @pointers.count() == 0 { @is_turning = false }
   if is_backdrop_tap { point_of(event) } else { none }
+}
+
+pub fn cancel(event: PointerEvent) {
+  @pointers.cancel(event)
+  if @pointers.count() == 0 { @is_turning = false }
+  leave(event)
+}
+
+pub fn leave(event: PointerEvent) {
+  if not is_another_combing(event) { ball.put_comb_away() }
 }
 
 pub fn release_all() {

@@ -21,8 +21,8 @@ pub view Stage() {
     on.pointerdown={pointer.press(event)}
     on.pointermove={pointer.move(event)}
     on.pointerup={if pointer.lift(event) is some(tapped) { face_camera_at(tapped) }}
-    on.pointercancel={pointer.release_all()}
-    on.pointerleave={ball.put_comb_away()}
+    on.pointercancel={pointer.cancel(event)}
+    on.pointerleave={pointer.leave(event)}
     on.wheel={pointer.scroll(event)}
     on.contextmenu={event.prevent_default()}
   >
