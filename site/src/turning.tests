@@ -99,3 +99,11 @@ test "the right button takes hold of the ball, and puts the comb away" {
   next_frame()
   expect shows(tab, helpers.cream, (0.3, -0.54)) and shows(tab, whorl_color, first_whorl)
 }
+
+test "an arrow that's held goes on turning the ball after a tap of D" {
+  tab = open_page()
+  tab.key_down("right")
+  tab.press("d")
+  wait(1s)
+  expect not shows(tab, whorl_color, first_whorl)
+}
