@@ -100,10 +100,21 @@ test "the right button takes hold of the ball, and puts the comb away" {
   expect shows(tab, helpers.cream, (0.3, -0.54)) and shows(tab, whorl_color, first_whorl)
 }
 
-test "an arrow that's held goes on turning the ball after a tap of D" {
+test "either key for a direction turns the ball that way, even after a tap of the other" {
+  set_time_limit(2m)
+  (arrow, letter, x, y) = each(
+    ("right", "d", 1.0, 0.0),
+    ("left", "a", -1.0, 0.0),
+    ("up", "w", 0.0, 1.0),
+    ("down", "s", 0.0, -1.0),
+  )
+  (held, tapped) = each((arrow, letter), (letter, arrow))
   tab = open_page()
-  tab.key_down("right")
-  tab.press("d")
-  wait(1s)
-  expect not shows(tab, whorl_color, first_whorl)
+  next_frame()
+  tab.key_down(held)
+  tab.press(tapped)
+  wait(400ms)  // This turns it by 0.76 radians, whose sine is 0.69.
+  tab.key_up(held)
+  next_frame()
+  expect shows(tab, whorl_color, (first_whorl.0 + 0.69 * x, 0.69 * y))
 }
