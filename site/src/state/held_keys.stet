@@ -16,14 +16,17 @@ table key_for(code: Str) -> Key? {
   else                   => none
 }
 
-var held = Set<Key>()
+// These are kept by their codes, since two keys can mean the same.
+var held = Map<Text, Key>()
+
+fn is_held(key: Key) -> Bool { @held.any((_, down) => down == key) }
 
 pub fn press(event: KeyEvent) {
   if event.ctrl or event.meta or event.alt { return }
   key = key_for(event.code) else return
   event.prevent_default()
-  if @held.has(key) { return }
-  @held.add(key)
+  if @held.has(event.code) { return }
+  @held[event.code] = key
 
   if key == :comb {
     ball.press_comb(vec2(0.0, 0.0), :keyboard)
@@ -33,13 +36,12 @@ pub fn press(event: KeyEvent) {
 }
 
 pub fn release(event: KeyEvent) {
-  key = key_for(event.code) else return
-  @held.swap_remove(key)
+  key = @held.swap_remove(event.code) else return
   if key == :comb and not ball.is_another_combing(:keyboard) { ball.lift_comb() }
 }
 
 pub fn release_all() {
-  @held = Set<Key>()
+  @held = Map<Text, Key>()
   ball.lift_comb()
 }
 
@@ -48,10 +50,10 @@ pub fn advance(seconds: F64) {
   direction = push.normalize() else return
 
   // Combing takes more care than looking around does.
-  care = if @held.has(:comb) { 0.5 } else { 1.0 }
+  care = if is_held(:comb) { 0.5 } else { 1.0 }
   ball.turn(direction * (radians_per_second * care * seconds))
 }
 
 fn pressure(key: Key) -> F64 {
-  if @held.has(key) { 1.0 } else { 0.0 }
+  if is_held(key) { 1.0 } else { 0.0 }
 }
