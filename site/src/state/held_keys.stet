@@ -7,7 +7,9 @@ const radians_per_second = 1.9
 
 type Key = left | right | up | down | comb
 
-table key_for(code: Str) -> Key? {
+fn key_for(event: KeyEvent) -> Key? { key_at(event.code) }
+
+table key_at(code: Str) -> Key? {
   "ArrowLeft" or "KeyA"  => :left
   "ArrowRight" or "KeyD" => :right
   "ArrowUp" or "KeyW"    => :up
@@ -23,7 +25,7 @@ fn is_held(key: Key) -> Bool { @held.any((_, down) => down == key) }
 
 pub fn press(event: KeyEvent) {
   if event.ctrl or event.meta or event.alt { return }
-  key = key_for(event.code) else return
+  key = key_for(event) else return
   event.prevent_default()
   if @held.has(event.code) { return }
   @held[event.code] = key
