@@ -7,7 +7,10 @@ const radians_per_second = 1.9
 
 type Key = left | right | up | down | comb
 
-fn key_for(event: KeyEvent) -> Key? { key_at(event.code) }
+// The help names C by its letter, which some layouts put in another place.
+fn key_for(event: KeyEvent) -> Key? {
+  if event.key is "c" | "C" { :comb } else { key_at(event.code) }
+}
 
 table key_at(code: Str) -> Key? {
   "ArrowLeft" or "KeyA"  => :left
