@@ -1,6 +1,9 @@
 // The mouse, fingers and the keyboard share one comb.
 import test_tabs { BrowserTab, css, wait }
-import ./helpers { first_whorl, open_page, pixels_of, point_at, tally }
+import ./helpers {
+  Spot, cream, drag, first_parting, first_whorl, next_frame, open_page, pixels_of, point_at, shows,
+  tally,
+}
 
 with test_tabs
 
@@ -87,6 +90,21 @@ test "neither a mouse that leaves the stage nor Ctrl+C ends a finger's stroke" {
 test "a mouse that takes the comb from the keyboard can move it" {
   tab = open_page()
   tab.key_down("c")
-  helpers.drag(tab, [first_whorl, helpers.first_parting])
+  drag(tab, [first_whorl, first_parting])
   expect tally(tab) == canceled
+}
+
+test "an arrow shows where C will comb, even if the mouse was left on the backdrop" {
+  tab = open_page()
+  point_at(tab, (1.4, 1.4))
+  tab.press("up")
+  next_frame()
+  expect is_comb_at(tab, (0.0, 0.0))
+}
+
+// The comb's back is 0.175 from the middle of its ring, on one side or another.
+fn is_comb_at(tab: BrowserTab, spot: Spot) -> Bool {
+  [0.0, 1.0, 2.0, 3.0, 4.0, 5.0].any(angle => {
+    shows(tab, cream, (spot.0 + 0.175 * angle.cos(), spot.1 + 0.175 * angle.sin()))
+  })
 }
