@@ -94,12 +94,29 @@ test "a mouse that takes the comb from the keyboard can move it" {
   expect tally(tab) == canceled
 }
 
-test "an arrow shows where C will comb, even if the mouse was left on the backdrop" {
+type Parking = off_stage | backdrop | ball
+
+test "an arrow brings up the comb in the middle, unless the mouse has it on the ball" {
+  parking = each(Parking.all)
   tab = open_page()
-  point_at(tab, (1.4, 1.4))
+  point_at(tab, if parking == :ball { (0.3, -0.5) } else { (1.4, 1.4) })
+  if parking == :off_stage { tab.hover("Help") }
   tab.press("up")
   next_frame()
-  expect is_comb_at(tab, (0.0, 0.0))
+  expect is_comb_at(tab, (0.0, 0.0)) == (parking != :ball)
+  expect is_comb_at(tab, (0.3, -0.5)) == (parking == :ball)
+}
+
+test "an arrow doesn't pull a stroke that has run off the ball back across it" {
+  tab = open_page()
+  point_at(tab, (0.9, 0.0))
+  tab.pointer_down()
+  point_at(tab, (1.3, 0.0))
+  next_frame()
+  before = helpers.fur_sample(tab)
+  tab.press("up")
+  next_frame()
+  expect helpers.fur_sample(tab) == before
 }
 
 // The comb's back is 0.175 from the middle of its ring, on one side or another.
