@@ -115,6 +115,10 @@ pub fn caught() -> Cowlick? {
   catchable(@coat, try @viewpoint.place_under(try @comb_point)).first()
 }
 
+pub fn is_comb_on_ball() -> Bool {
+  @comb_point is some(point) and @viewpoint.place_under(point) is not none
+}
+
 pub fn is_another_combing(hand: Hand) -> Bool { @stroke is not none and @holder != hand }
 
 // Returns false if the point is off the ball.
@@ -146,7 +150,7 @@ fn steer_comb(movement: Point) {
 fn hop_to(point: Point) {
   claim if old @stroke is none { @coat == old @coat and @stroke is none }
 
-  was_on_ball = @comb_point is some(last) and @viewpoint.place_under(last) is not none
+  was_on_ball = is_comb_on_ball()
   @comb_point = point
   place = @viewpoint.place_under(point) else return
   count_before = @coat.cowlicks.size

@@ -35,7 +35,7 @@ pub fn press(event: KeyEvent) {
 
   if key == :comb {
     ball.press_comb(vec2(0.0, 0.0), :keyboard)
-  } else if ball.comb_point is none {
+  } else if ball.stroke is none and not ball.is_comb_on_ball() {
     ball.move_comb(vec2(0.0, 0.0))
   }
 }
