@@ -53,3 +53,12 @@ test "bringing the last two together reveals the theorem" {
   expect done(tab) == ["Cancel a pair", "Look round the back", "Try to lose the last two"]
   expect tab.has_text(css(".discovery"), "hairy ball theorem")
 }
+
+test "a shoot that's only watched ticks off no lesson" {
+  tab = start_shoot()
+  wait(20s)
+  tab.press("p")
+  tab.click("Abandon this shoot")
+  next_frame()
+  expect done(tab).is_empty()
+}
