@@ -54,11 +54,21 @@ test "bringing the last two together reveals the theorem" {
   expect tab.has_text(css(".discovery"), "hairy ball theorem")
 }
 
-test "a shoot that's only watched ticks off no lesson" {
+test "nothing that a shoot does by itself ticks off a lesson, even once it's been left" {
+  set_time_limit(2m)
+
+  // It's left before its first gust, during that or after it, with the ball perhaps still swinging.
+  watched = each(0s, 17s, 20s)
   tab = start_shoot()
-  wait(20s)
+  wait(watched)
+  tab.press("n")
   tab.press("p")
   tab.click("Abandon this shoot")
-  next_frame()
+  wait(2s)
   expect done(tab).is_empty()
+
+  helpers.turn_by_wheel(tab, 0.9)
+  expect done(tab).is_empty()
+  helpers.turn_by_wheel(tab, 0.2)
+  expect done(tab) == ["Look round the back"]
 }
