@@ -13,10 +13,11 @@ import ./sound
 const longest_hop = 0.02
 const puff_seconds = 0.7
 
-pub const first_viewpoint = Viewpoint.facing(vec3(0.0, 0.0, 1.0))
-
 pub var coat = morning_coat()
-pub var viewpoint = first_viewpoint
+pub var viewpoint = Viewpoint.facing(vec3(0.0, 0.0, 1.0))
+
+// The sum of the player's own turns, which leaves out any swing toward a camera.
+pub var turned_by_hand = vec2(0.0, 0.0)
 
 pub var comb_point: Point? = none
 pub var comb_heading = vec2(0.0, -1.0)
@@ -191,6 +192,7 @@ pub fn turn(push: Point) {
   claim if old @stroke is none { @coat == old @coat and @stroke is none }
 
   @swing_target = none
+  @turned_by_hand += push
   hops = count_hops(push)
   for _ in 0..hops {
     @viewpoint = @viewpoint.turned(push / F64(hops))

@@ -2,7 +2,7 @@
 import random
 import ../rules/gust { Gust }
 import ../rules/lessons { Lesson, have_last_two_met }
-import ../rules/sphere { distance, random_place, walk }
+import ../rules/sphere { random_place, walk }
 import ./ball
 
 // Holding a key down would otherwise start enough gusts to slow the page.
@@ -15,20 +15,16 @@ pub fn blow_gust() {
   var rng = random.new(Random.below(1 << 30))
   center = walk(ball.viewpoint.front, random_place(edit rng), 0.6 * rng.float())
   ball.add_gust(Gust(center, edit rng))
+  learn(:gust)
 }
 
 pub fn note_progress() {
-  for lesson in Lesson.all {
-    if not @learned.has(lesson) and is_happening(lesson) { @learned.add(lesson) }
-  }
+  if not ball.puffs.is_empty() { learn(:cancel) }
+  if ball.stroke?.grip is some(:flattening(lay)) and lay.length() > 0.0 { learn(:flatten) }
+  if ball.turned_by_hand.length() > 1.0 { learn(:turn) }
+  if have_last_two_met(ball.coat) { learn(:last_two) }
 }
 
-fn is_happening(lesson: Lesson) -> Bool {
-  match lesson {
-    :cancel => not ball.puffs.is_empty()
-    :flatten => ball.stroke?.grip is some(:flattening(lay)) and lay.length() > 0.0
-    :turn => distance(ball.viewpoint.front, ball.first_viewpoint.front) > 1.0
-    :gust => not ball.gusts.is_empty()
-    :last_two => have_last_two_met(ball.coat)
-  }
+fn learn(lesson: Lesson) {
+  if not @learned.has(lesson) { @learned.add(lesson) }
 }
