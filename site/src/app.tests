@@ -70,6 +70,12 @@ test "the stage and the first camera's card are both in view, on any screen" {
   }
 }
 
+test "the ball still shows on a laptop that's zoomed to 400%" {
+  tab = open_page()
+  tab.resize(320, 256)
+  expect tab.bounding_box(css(".stage")).width >= 200.0
+}
+
 test "the page survives someone who presses things at random" {
   set_time_limit(3m)
   tab = open_page()
