@@ -70,10 +70,16 @@ test "the stage and the first camera's card are both in view, on any screen" {
   }
 }
 
-test "the ball still shows on a laptop that's zoomed to 400%" {
+// The smallest of these are laptops that are zoomed to 400%.
+test "the stage is big enough to comb and small enough to see, in a window of any shape" {
   tab = open_page()
-  tab.resize(320, 256)
-  expect tab.bounding_box(css(".stage")).width >= 200.0
+  for width in [320, 400, 480, 540, 541, 700, 1040, 1041, 1920] {
+    for height in [200, 256, 400, 700, 1200] {
+      tab.resize(width, height)
+      expect 200.0 <= tab.bounding_box(css(".stage")).width <= F64(min(width, height))
+      expect not tab.overflows_horizontally(css("html"))
+    }
+  }
 }
 
 test "the page survives someone who presses things at random" {
