@@ -236,15 +236,15 @@ dialog.contact-sheet { width: 66rem; max-width: calc(100vw - 1.5rem) }
   .contact-sheet ol { grid-template-columns: repeat(4, 1fr) }
 }
 
-@media (max-width: 1040px) and (orientation: portrait) {
+@media (max-width: 1040px) and (orientation: portrait), (max-width: 540px) {
   .studio {
     --spotlight: 50% 35dvh;
-    grid-template: "title" auto "stage" auto "count" auto "desk" 1fr / minmax(0, 62dvh);
+    grid-template: "title" auto "stage" auto "count" auto "desk" 1fr / minmax(0, max(62dvh, var(--right)));
     padding-inline: 0.75rem;
   }
 
   .studio.shooting { grid-template-areas: "title" "stage" "desk" "count" }
-  .stage { position: relative; width: auto; margin-inline: -0.75rem }
+  .stage { position: relative; justify-self: center; width: min(100% + 1.5rem, 100dvh) }
   .desk > [role="status"], .desk > footer { order: -1; margin: 0 }
 }
 
