@@ -159,6 +159,8 @@ fn land(
   aim: Vector,
   is_tidy: fn(Coat) -> Bool,
 ) -> Vector {
+  claim differs_only_in(coat, old coat, comb)
+
   for place in places_round(aim, from) {
     var tried = copy coat
     tease(edit tried, comb, kind, from, place)
