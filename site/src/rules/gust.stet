@@ -18,7 +18,12 @@ pub fn Gust.new(center: Vector, edit rng: Rng) -> Gust {
   Gust { center, heading: tangent(center, random_place(edit rng)) }
 }
 
-pub fn Gust.patch(self) -> Patch { Patch { center: @center, radius: gust_radius } }
+pub fn Gust.patch(self) -> Patch {
+  // The claims about the wind allow it anything in this patch, so its size has its own figure.
+  claim identical(result.center, @center) and result.radius <= 0.62
+
+  Patch { center: @center, radius: gust_radius }
+}
 
 pub fn Gust.is_over(self) -> Bool { @progress >= 1.0 }
 
