@@ -13,6 +13,18 @@ That's the hairy ball theorem, and the dressing room lets you find it with no cl
 It's written in Stet, and needs Node 22.15 or later. Stet's pages are experimental, and this one has
 only been tried in Chromium.
 
+## Questions for the owner
+
+- **Should a contact sheet outlast a reload?** Today a reload loses it without warning, along with
+  any shoot in progress and the ticked lessons. The browser could keep the latest sheet.
+- **Must a whorl and a parting always cancel?** In very twisted fur the comb can raise a new pair as
+  it cancels one (see "What a drag promises"). It could instead refuse that step and drop its
+  cowlick.
+- **Should the comb reach round the edge of the ball?** At the rim it moves hair up to 0.3 radians
+  behind, where its ring doesn't show, and so could spoil a patch there. It could stop at the edge.
+- **Should only the picture inside the comb's ring change?** Locks are longer than the gaps between
+  their roots, so they stir a little beyond it. Shorter ones would stir less, and look less furry.
+
 ## Playing
 
 - **Comb** by dragging across the fur. A stroke that starts on a cowlick drags it along.
@@ -49,12 +61,17 @@ round each cell.
 4. **Only the comb, a gust or the start of a shoot changes the coat.** The compiler checks that no
    handler or task makes or restyles a coat in any other way, and that only a press puts the comb
    down. It's proved that turning the ball or moving the pointer changes no hair while the comb is
-   up, and that the ball changes with time only inside a gust's circle. These wouldn't notice new
-   code in state/ball.stet that put back an old coat, so page tests also compare the fur before and
-   after turning, hovering and waiting.
+   up, and that the ball changes with time only within 0.62 radians of a gust. These wouldn't notice
+   new code in state/ball.stet that put back an old coat, so page tests also compare the fur before
+   and after turning, hovering and waiting. They'd also hold if the comb and the wind moved nothing,
+   so what those do to the hair is only tested.
 5. **Patches keep 0.3 radians apart, and no gust starts on one with under eight seconds left.** A
    shoot checks each place that it picks, and tries again if that fails. It's proved that no patch
-   or gust of a shoot's gets past that check. That they all still come on time is only tested.
+   or gust of a shoot's gets past that check, as the code's own `distance` measures it. That they
+   all still come on time is only tested.
+6. **A finished shoot is kept until another is finished, or the page is closed or reloaded.** It's
+   proved that setting up or abandoning a shoot leaves it alone. That it's kept, with the best
+   score, from the moment of its last photo is only tested.
 
 The proofs about the page's vars rest on Stet's experimental model of a page, and no proof covers
 the drawing. Page tests play with a mouse, fingers and keys, take away the window's focus, and read

@@ -1,8 +1,8 @@
 // The mouse, fingers and the keyboard share one comb.
 import test_tabs { BrowserTab, css, wait }
 import ./helpers {
-  Spot, cream, drag, first_parting, first_whorl, next_frame, open_page, pixels_of, point_at, shows,
-  tally,
+  Spot, cream, drag, first_parting, first_whorl, fur_sample, next_frame, open_page, pixels_of,
+  point_at, shows, tally,
 }
 
 with test_tabs
@@ -113,10 +113,10 @@ test "an arrow doesn't pull a stroke that has run off the ball back across it" {
   tab.pointer_down()
   point_at(tab, (1.3, 0.0))
   next_frame()
-  before = helpers.fur_sample(tab)
+  before = fur_sample(tab)
   tab.press("up")
   next_frame()
-  expect helpers.fur_sample(tab) == before
+  expect fur_sample(tab) == before
 }
 
 // The comb's back is 0.175 from the middle of its ring, on one side or another.

@@ -17,5 +17,5 @@ pub table Booking | magazine: Str         | arrives: F64 | fires: F64 | radius: 
 
 pub const shot_count = Booking.all.size
 
-// The number that's on a camera, on its patch and on its photo.
+// The number that's on a camera and on its card.
 pub fn Booking.number(self) -> Int { Int(self) + 1 }

@@ -40,9 +40,7 @@ pub fn move(event: PointerEvent) {
   }
 }
 
-fn is_another_combing(event: PointerEvent) -> Bool {
-  ball.is_another_combing(:pointer(event.id))
-}
+fn is_another_combing(event: PointerEvent) -> Bool { ball.is_another_combing(:pointer(event.id)) }
 
 // If this ends a tap on the backdrop, it returns where that was.
 pub fn lift(event: PointerEvent) -> Point? {
