@@ -53,6 +53,10 @@ test "a dragged cowlick keeps up with the comb until its opposite is in the teet
   }
 }
 
+test "a drag keeps hold of the whorl that's left, when one of two cancels beside the comb" {
+  expect drag_at_random(2557938280).all(step => step.is_spent == step.meets_opposite())
+}
+
 test "in 150 drags, none raises a pair, and each that meets its opposite cancels it" {
   set_time_limit(2m)
   var canceled = 0
