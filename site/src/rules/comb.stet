@@ -132,6 +132,14 @@ fn soften(edit coat: Coat, comb: Patch) { coat.restyle(comb, hair => hair.grain)
 
 // Brings the cowlick at `from` to the middle of the comb, or onto its opposite if one is there.
 fn drag(edit coat: Coat, comb: Patch, kind: Kind, from: Vector) -> Grip {
+  // The next step pulls at a place where there really is such a cowlick.
+  claim if result is :dragging(_, at) {
+    any cowlick in coat.cowlicks {
+      cowlick.kind == kind
+        and (identical(cowlick.place(), at) or at.dot(cowlick.place()) >= 0.06.cos())
+    }
+  }
+
   count = coat.cowlicks.size
   if catchable(coat, comb.center).first_where(near => near.kind != kind) is some(opposite) {
     _ = land(edit coat, comb, kind, from, opposite.place(), tried => tried.cowlicks.size < count)
