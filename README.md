@@ -82,12 +82,13 @@ and how far a turn goes is tested with the main button. What the sounds are like
 ## What a drag promises
 
 It's proved that a stroke drags just when it starts within 0.12 radians of a cowlick. Each step
-checks that one of that kind is still as near, and lets go if it isn't. The rest is only tested.
+checks that one of that kind is still as near, and lets go if it isn't. It's also proved that a step
+leaves the comb pulling at a place where there is one. The rest is only tested.
 
 - The cowlick keeps up with the comb until an opposite one is that near. The stroke is then spent,
   and only softens the fur.
 - Those two cancel, as the pair that a gust makes on smooth fur does. But a drag doesn't promise
-  fewer cowlicks. In gust-blown fur, about one drag in 700 raises a new pair under the comb on its
+  fewer cowlicks. In gust-blown fur, about one drag in 900 raises a new pair under the comb on its
   way, and about one meeting in 3,000 leaves as many as there were.
 - Two of a kind never cancel, and one that's dragged onto the other steps round it. If anything else
   forces them together they can show as a knot, which is three of their kind round one of the other.

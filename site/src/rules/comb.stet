@@ -13,6 +13,9 @@ const step_length = 0.03
 // A cowlick this near to the middle of the comb is caught in its teeth.
 const catch_radius = 0.12
 
+// A cowlick is found at the center of its cell, which is at most this far from where it was put.
+const cell_reach = 0.06
+
 // How far a dragged cowlick may go out of its way, to get round another.
 const sidesteps = [0.05, 0.1]
 
@@ -147,14 +150,17 @@ fn drag(edit coat: Coat, comb: Patch, kind: Kind, from: Vector) -> Grip {
   }
 
   place = land(edit coat, comb, kind, from, comb.center, tried => {
-    tried.cowlicks.size <= count and is_holding(tried, comb, kind)
+    tried.cowlicks.size <= count and nearest_in_teeth(tried, comb, kind) is not none
   })
 
-  if is_holding(coat, comb, kind) { :dragging(kind, place) } else { :spent }
+  // If the cowlick didn't arrive, the comb goes on with the one that's in its teeth.
+  held = nearest_in_teeth(coat, comb, kind) else return :spent
+  has_arrived = coat.cowlicks_in(Patch { center: place, radius: cell_reach }).any(near => near.kind == kind)
+  :dragging(kind, if has_arrived { place } else { held.place() })
 }
 
-fn is_holding(coat: Coat, comb: Patch, kind: Kind) -> Bool {
-  catchable(coat, comb.center).any(near => near.kind == kind)
+fn nearest_in_teeth(coat: Coat, comb: Patch, kind: Kind) -> Cowlick? {
+  catchable(coat, comb.center).first_where(near => near.kind == kind)
 }
 
 // Moves a cowlick to `aim`, or just beside it if only that leaves the coat tidy, and returns where

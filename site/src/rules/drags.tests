@@ -83,14 +83,15 @@ test "canceling a pair in ruffled fur can raise another, but only under the comb
   expect raised.size == 2 and raised == cowlicks_near(last.after, last.place, 0.3)
 }
 
-// About one drag in 700 has a step like this, in fur so twisted that no sidestep helps.
+// About one drag in 900 has a step like this, in fur so twisted that no sidestep helps.
 test "a drag through ruffled fur can raise a pair, but only under the comb" {
-  steps = drag_at_random(each(510, 639))
+  (seed, raised) = each((510, 2), (5719, 4))
+  steps = drag_at_random(seed)
   step = steps.first_where(step => step.after.cowlicks.size > step.before.cowlicks.size)
     else panic("this drag raises a pair")
   near = (cowlicks_near(step.before, step.place, 0.3), cowlicks_near(step.after, step.place, 0.3))
-  expect step.after.cowlicks.size == step.before.cowlicks.size + 2
-    and near.1.size == near.0.size + 2
+  expect step.after.cowlicks.size == step.before.cowlicks.size + raised
+    and near.1.size == near.0.size + raised
 }
 
 // Drags one of the last two whorls onto the other by a random route, and then `beyond` it. Returns
