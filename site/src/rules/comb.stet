@@ -155,7 +155,8 @@ fn drag(edit coat: Coat, comb: Patch, kind: Kind, from: Vector) -> Grip {
 
   // If the cowlick didn't arrive, the comb goes on with the one that's in its teeth.
   held = nearest_in_teeth(coat, comb, kind) else return :spent
-  has_arrived = coat.cowlicks_in(Patch { center: place, radius: cell_reach }).any(near => near.kind == kind)
+  landing = Patch { center: place, radius: cell_reach }
+  has_arrived = coat.cowlicks_in(landing).any(near => near.kind == kind)
   :dragging(kind, if has_arrived { place } else { held.place() })
 }
 
