@@ -2,7 +2,8 @@
 // these turn the ball back to where it was, and compare the fur itself.
 import test_tabs { BrowserTab, css, wait }
 import ./helpers {
-  drag, fur_sample, next_frame, open_page, pixels_of, point_at, spots_on_ball, turn_by_wheel,
+  Spot, drag, first_parting, first_whorl, fur_sample, next_frame, open_page, pixels_of, point_at,
+  spots_on_ball, start_shoot, tally, turn_by_wheel,
 }
 
 with test_tabs
@@ -51,7 +52,7 @@ test "hovering, clicking and waiting leave the fur as it was, even just after a 
   drag(tab, [(0.3, -0.3), (0.3, -0.7)])
   before = fur_sample(tab)
   point_at(tab, (-0.7, 0.0))
-  drag(tab, [helpers.first_whorl])
+  drag(tab, [first_whorl])
   point_at(tab, (0.7, 0.2))
   tab.press("c")
   wait(5s)
@@ -103,4 +104,62 @@ test "a window that loses the focus lets go of the comb and the keys" {
   point_at(tab, (-0.5, -0.3))
   wait(1s)
   expect fur_sample(tab) == before and not tab.is_visible("Resume")
+}
+
+// Makes a stroke, and expects it to be there still after each of the clicks.
+fn expect_stroke_outlasts(tab: BrowserTab, path: [Spot], clicks: [Text]) {
+  uncombed = fur_sample(tab)
+  drag(tab, path)
+  combed = (fur_sample(tab), tally(tab))
+  expect combed.0 != uncombed
+  for target in clicks {
+    tab.click(target)
+    next_frame()
+    expect (fur_sample(tab), tally(tab)) == combed
+  }
+}
+
+test "a canceled pair stays canceled when the help is opened and closed" {
+  tab = open_page()
+  expect_stroke_outlasts(tab, [first_whorl, first_parting], ["Help", "Got it"])
+  expect tally(tab) == "2 whorls − 0 partings = 2 always"
+}
+
+test "a stroke outlasts pausing, facing a camera, switching the sound and abandoning the shoot" {
+  set_time_limit(2m)
+  tab = start_shoot()
+
+  // A swing stops just short, so it takes a few before another leaves every pixel where it was.
+  for _ in 0..6 {
+    tab.press("n")
+    next_frame()
+  }
+
+  clicks: List<Text> = [
+    "Pause", "Resume", css(".camera"), "Sound", "Sound", "Pause", "Abandon this shoot",
+  ]
+  expect_stroke_outlasts(tab, [(-0.6, -0.5), (0.6, -0.5)], clicks)
+}
+
+test "a stroke outlasts opening, saving and closing the contact sheet" {
+  set_time_limit(3m)
+  tab = start_shoot()
+  wait(100s)
+  tab.click("Close")
+  wait(2s)  // Any gust has blown out by then.
+  clicks: List<Text> = ["See your contact sheet", "Save as a picture", "Close"]
+  expect_stroke_outlasts(tab, [(-0.6, -0.5), (0.6, -0.5)], clicks)
+}
+
+test "a stroke outlasts the shortcuts, a countdown, a photo and the loss of the focus" {
+  set_time_limit(2m)
+  tab = start_shoot()
+  drag(tab, [(-0.6, -0.5), (0.6, -0.5)])
+  combed = fur_sample(tab)
+  for key in ["?", "escape", "p", "escape", "g"] { tab.press(key) }
+  wait(15s)
+  tab.hide()
+  tab.show()
+  next_frame()
+  expect tab.count(css(".thumbnails canvas")) == 1 and fur_sample(tab) == combed
 }
