@@ -6,6 +6,7 @@ import ./rules/cowlicks { find_cowlicks }
 import ./state/ball
 import ./state/commands
 import ./state/game
+import ./state/hairdo
 import ./state/held_keys
 import ./state/pointer
 import ./state/practice
@@ -20,8 +21,8 @@ import ./views/tally { Tally }
 // Only the comb, a gust or the start of a shoot changes the coat. These cover every handler and
 // task, and the claims in state/ball.stet say which hairs the comb and the gusts may move.
 claim never uses find_cowlicks except [Coat.new, Coat.restyle]
-claim never uses Coat.new except [ball.morning_coat, game.start]
-claim never uses Coat.restyle except [ball.morning_coat, ball.comb_to, ball.advance]
+claim never uses Coat.new except [hairdo.morning_coat, game.start]
+claim never uses Coat.restyle except [hairdo.morning_coat, ball.comb_to, ball.advance]
 
 // Only a press puts the comb down, and only the player or the shoot raises a gust.
 claim never uses Stroke.new except [pointer.press, held_keys.press]

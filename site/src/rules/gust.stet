@@ -2,6 +2,7 @@
 import random { Rng }
 import ./coat { Coat, differs_only_in }
 import ./cowlicks { Kind }
+import ./skin { skin }
 import ./sphere { Patch, Vector, random_place, tangent, walk }
 import ./tease { tease }
 
@@ -39,4 +40,17 @@ pub fn Gust.blow(edit self, edit coat: Coat, seconds: F64) {
 
 fn Gust.place_of(self, kind: Kind, progress: F64) -> Vector {
   walk(@center, @heading, F64(kind.sign) * spread * progress)
+}
+
+pub fn blow_gusts(edit blowing: List<Gust>, edit blown: Coat, seconds: F64) {
+  claim every root, place in skin.roots {
+    blown.angles[root] == (old blown).angles[root] or is_windy(place, old blowing)
+  }
+
+  for edit gust in blowing { gust.blow(edit blown, seconds) }
+  blowing.retain(gust => not gust.is_over())
+}
+
+pub spec fn is_windy(place: Vector, blowing: [Gust]) -> Bool {
+  any gust in blowing { gust.patch().covers(place) }
 }

@@ -1,19 +1,18 @@
 // The ball as it is now, and the comb that's working on it.
 import vectors { vec2, vec3 }
-import ../rules/coat { Coat }
 import ../rules/comb { Stroke, catchable, differs_only_along }
 import ../rules/cowlicks { Cowlick }
-import ../rules/gust { Gust }
+import ../rules/gust { Gust, is_windy }
 import ../rules/skin { skin }
 import ../rules/sphere { Vector, distance }
 import ../rules/viewpoint { Point, Viewpoint }
+import ./hairdo
 import ./sound
 
 // The comb follows the pointer in hops no longer than this, however fast that moves.
 const longest_hop = 0.02
 const puff_seconds = 0.7
 
-pub var coat = morning_coat()
 pub var viewpoint = Viewpoint.facing(vec3(0.0, 0.0, 1.0))
 
 // The sum of the player's own turns, which leaves out any swing toward a camera.
@@ -48,27 +47,14 @@ tested claim if @stroke is some(stroke) {
 pub fn advance(seconds: F64) {
   // As time passes, no hair moves unless a gust is blowing on it.
   claim every root, place in skin.roots {
-    @coat.angles[root] == (old @coat).angles[root] or is_windy(place, old @gusts)
+    hairdo.coat.angles[root] == (old hairdo.coat).angles[root] or is_windy(place, old @gusts)
   }
 
   swing(seconds)
   age_puffs(edit @puffs, seconds)
 
   // Editing the coat makes each card rate it again, even if no hair has moved.
-  if not @gusts.is_empty() { blow_gusts(edit @gusts, edit @coat, seconds) }
-}
-
-fn blow_gusts(edit blowing: List<Gust>, edit blown: Coat, seconds: F64) {
-  claim every root, place in skin.roots {
-    blown.angles[root] == (old blown).angles[root] or is_windy(place, old blowing)
-  }
-
-  for edit gust in blowing { gust.blow(edit blown, seconds) }
-  blowing.retain(gust => not gust.is_over())
-}
-
-spec fn is_windy(place: Vector, blowing: [Gust]) -> Bool {
-  any gust in blowing { gust.patch().covers(place) }
+  if not @gusts.is_empty() { hairdo.blow(edit @gusts, seconds) }
 }
 
 fn age_puffs(edit showing: List<Puff>, seconds: F64) {
@@ -82,12 +68,12 @@ pub fn add_gust(gust: Gust) {
 }
 
 pub fn groom() {
-  @coat = Coat.groomed(@viewpoint.right)
+  hairdo.groom(@viewpoint.right)
   @gusts = []
 }
 
 pub fn bring_round(place: Vector) {
-  claim @coat == old @coat and @stroke is none
+  claim hairdo.coat == old hairdo.coat and @stroke is none
 
   lift_comb()
   @swing_target = place
@@ -102,18 +88,10 @@ fn swing(seconds: F64) {
   if distance(@viewpoint.front, target) < 0.005 { @swing_target = none }
 }
 
-// The coat that the page opens with. It has a pair in front, and one of the last two behind.
-fn morning_coat() -> Coat {
-  var tousled = Coat.groomed(vec3(0.8, 0.36, 0.48))
-  var gust = Gust { center: vec3(-0.28, 0.0, 0.96), heading: vec3(0.96, 0.0, 0.28) }
-  while not gust.is_over() { gust.blow(edit tousled, 1.0) }
-  tousled
-}
-
 // The cowlick that the comb is dragging, or would drag if it were put down.
 pub fn caught() -> Cowlick? {
   if @stroke is some(stroke) and stroke.grip is not :dragging(_, _) { return none }
-  catchable(@coat, try @viewpoint.place_under(try @comb_point)).first()
+  catchable(hairdo.coat, try @viewpoint.place_under(try @comb_point)).first()
 }
 
 pub fn is_comb_on_ball() -> Bool {
@@ -124,18 +102,18 @@ pub fn is_another_combing(hand: Hand) -> Bool { @stroke is not none and @holder 
 
 // Returns false if the point is off the ball.
 pub fn press_comb(point: Point, hand: Hand) -> ignorable Bool {
-  claim @coat == old @coat
+  claim hairdo.coat == old hairdo.coat
 
   place = @viewpoint.place_under(point) else return false
   @comb_point = point
   @swing_target = none
-  @stroke = Stroke(@coat, place)
+  @stroke = Stroke(hairdo.coat, place)
   @holder = hand
   true
 }
 
 pub fn move_comb(target: Point) {
-  claim if old @stroke is none { @coat == old @coat and @stroke is none }
+  claim if old @stroke is none { hairdo.coat == old hairdo.coat and @stroke is none }
 
   start = @comb_point else target
   hops = count_hops(target - start)
@@ -149,14 +127,14 @@ fn steer_comb(movement: Point) {
 }
 
 fn hop_to(point: Point) {
-  claim if old @stroke is none { @coat == old @coat and @stroke is none }
+  claim if old @stroke is none { hairdo.coat == old hairdo.coat and @stroke is none }
 
   was_on_ball = is_comb_on_ball()
   @comb_point = point
   place = @viewpoint.place_under(point) else return
-  count_before = @coat.cowlicks.size
+  count_before = hairdo.coat.cowlicks.size
   comb_to(place, was_on_ball)
-  if @coat.cowlicks.size < count_before {
+  if hairdo.coat.cowlicks.size < count_before {
     @puffs.push(Puff { place })
     sound.play(:pop)
   }
@@ -165,23 +143,23 @@ fn hop_to(point: Point) {
 fn comb_to(place: Vector, was_on_ball: Bool) {
   // Hair changes only if the comb is down and on the ball, and then only on its way to the place.
   claim if was_on_ball and old @stroke is some(stroke) {
-    differs_only_along(@coat, old @coat, stroke.place, place)
+    differs_only_along(hairdo.coat, old hairdo.coat, stroke.place, place)
   } else {
-    @coat == old @coat
+    hairdo.coat == old hairdo.coat
   }
 
   // A comb that comes back onto the ball starts from there, and not from where it went off.
   claim if not was_on_ball and @stroke is some(stroke) { identical(stroke.place, place) }
 
   if edit @stroke is some(stroke) {
-    if was_on_ball { stroke.move_to(edit @coat, place) } else { stroke.resume_at(place) }
+    if was_on_ball { hairdo.comb_to(edit stroke, place) } else { stroke.resume_at(place) }
   }
 }
 
 pub fn lift_comb() { @stroke = none }
 
 pub fn put_comb_away() {
-  claim @coat == old @coat and @stroke is none
+  claim hairdo.coat == old hairdo.coat and @stroke is none
 
   lift_comb()
   @comb_point = none
@@ -189,7 +167,7 @@ pub fn put_comb_away() {
 
 // If the comb is down, the fur that passes under it is combed.
 pub fn turn(push: Point) {
-  claim if old @stroke is none { @coat == old @coat and @stroke is none }
+  claim if old @stroke is none { hairdo.coat == old hairdo.coat and @stroke is none }
 
   @swing_target = none
   @turned_by_hand += push

@@ -5,6 +5,7 @@ import ../rules/photo { Photo, Verdict }
 import ../rules/shoot { Camera, Happening, Shoot }
 import ../rules/sphere { Patch, distance }
 import ./ball
+import ./hairdo
 import ./held_keys
 import ./pointer
 import ./practice
@@ -121,7 +122,7 @@ fn advance(seconds: F64) {
 fn advance_shoot(seconds: F64) {
   for edit flash in @flashes { flash.age += seconds }
   @flashes.retain(flash => flash.age < 1.0)
-  happenings = if edit @current is some(shoot) { shoot.advance(ball.coat, seconds) } else { [] }
+  happenings = if edit @current is some(shoot) { shoot.advance(hairdo.coat, seconds) } else { [] }
   for happening in happenings { respond_to(happening) }
   if not @is_shooting { open(:sheet) }
 }

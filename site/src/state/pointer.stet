@@ -5,12 +5,13 @@ import extra/gestures { Motion, Pointers }
 import ../paint/shapes { stage_reach }
 import ../rules/viewpoint { Point }
 import ./ball
+import ./hairdo
 
 var pointers = Pointers()
 var is_turning = false
 
 pub fn press(event: PointerEvent) {
-  claim ball.coat == old ball.coat
+  claim hairdo.coat == old hairdo.coat
 
   // Any button but the main one starts a turn, even on the ball.
   claim if event.button != 0 { @is_turning and ball.stroke is none }
@@ -22,7 +23,7 @@ pub fn press(event: PointerEvent) {
 }
 
 pub fn move(event: PointerEvent) {
-  claim if old ball.stroke is none { ball.coat == old ball.coat and ball.stroke is none }
+  claim if old ball.stroke is none { hairdo.coat == old hairdo.coat and ball.stroke is none }
 
   // Once a turn has started, each motion turns the ball, unless something else has the comb down.
   claim if old @is_turning {
@@ -44,7 +45,7 @@ fn is_another_combing(event: PointerEvent) -> Bool { ball.is_another_combing(:po
 
 // If this ends a tap on the backdrop, it returns where that was.
 pub fn lift(event: PointerEvent) -> Point? {
-  claim ball.coat == old ball.coat
+  claim hairdo.coat == old hairdo.coat
 
   // It ends its own stroke, and no other.
   claim if old ball.holder != :pointer(event.id) {

@@ -4,6 +4,7 @@ import ../rules/gust { Gust }
 import ../rules/lessons { Lesson, have_last_two_met }
 import ../rules/sphere { random_place, walk }
 import ./ball
+import ./hairdo
 
 // Holding a key down would otherwise start enough gusts to slow the page.
 const most_gusts = 3
@@ -22,7 +23,7 @@ pub fn note_progress() {
   if not ball.puffs.is_empty() { learn(:cancel) }
   if ball.stroke?.grip is some(:flattening(lay)) and lay.length() > 0.0 { learn(:flatten) }
   if ball.turned_by_hand.length() > 1.0 { learn(:turn) }
-  if have_last_two_met(ball.coat) { learn(:last_two) }
+  if have_last_two_met(hairdo.coat) { learn(:last_two) }
 }
 
 fn learn(lesson: Lesson) {

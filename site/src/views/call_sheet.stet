@@ -7,6 +7,7 @@ import ../rules/reviews { caption }
 import ../rules/shoot { Camera }
 import ../state/ball
 import ../state/game
+import ../state/hairdo
 
 pub view CallSheet() {
   <header>
@@ -24,7 +25,7 @@ pub view CallSheet() {
 }
 
 view CameraCard(camera: Camera) {
-  live rating = rate(ball.coat, camera.patch)
+  live rating = rate(hairdo.coat, camera.patch)
   live seconds = game.time_left(camera).ceil()
 
   <button

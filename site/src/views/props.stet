@@ -12,6 +12,7 @@ import ../rules/photo { rate }
 import ../rules/shoot { Camera }
 import ../state/ball
 import ../state/game
+import ../state/hairdo
 
 pub fn paint_props(pen: Pen, seconds: F64) {
   begin_picture(pen, stage_reach)
@@ -32,12 +33,12 @@ fn mood() -> Mood {
   if game.flashes.any(flash => flash.verdict == :disaster) { return :aghast }
   if not game.flashes.is_empty() or not ball.puffs.is_empty() { return :pleased }
   next = game.cameras.first() else return :poised
-  is_spoiled = not ball.coat.cowlicks_in(next.patch).is_empty()
+  is_spoiled = not hairdo.coat.cowlicks_in(next.patch).is_empty()
   if is_spoiled and game.is_urgent(next) { :worried } else { :poised }
 }
 
 fn paint_waiting(pen: Pen, camera: Camera) {
-  verdict = rate(ball.coat, camera.patch).verdict
+  verdict = rate(hairdo.coat, camera.patch).verdict
   color = verdict_color(verdict)
   time_left = game.time_left(camera)
   tag = "{verdict.star_row()} {time_left.ceil().to_fixed(0)}s"
@@ -52,7 +53,7 @@ fn paint_grooming(pen: Pen) {
   }
 
   if ball.caught() is some(cowlick) { paint_catch(pen, ball.viewpoint.see(cowlick.place()).xy()) }
-  paint_badges(pen, ball.coat, ball.viewpoint, radius: 0.046)
+  paint_badges(pen, hairdo.coat, ball.viewpoint, radius: 0.046)
   if ball.comb_point is some(point) {
     paint_comb(pen, ball.viewpoint, point, ball.comb_heading, is_down: ball.stroke is not none)
   }

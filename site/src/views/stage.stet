@@ -10,6 +10,7 @@ import ../rules/coat { Coat }
 import ../rules/viewpoint { Point, Viewpoint }
 import ../state/ball
 import ../state/game
+import ../state/hairdo
 import ../state/pointer
 import ./props { paint_props }
 
@@ -58,9 +59,9 @@ fn follow_ball(canvas: HTMLCanvasElement, paint: fn(Pen), rest: Duration? = none
   pen = canvas.get_context("2d") else return
   var painted: (Coat, Viewpoint)? = none
   loop {
-    if fit_to_screen(canvas) or painted != some((ball.coat, ball.viewpoint)) {
+    if fit_to_screen(canvas) or painted != some((hairdo.coat, ball.viewpoint)) {
       paint(pen)
-      painted = (ball.coat, ball.viewpoint)
+      painted = (hairdo.coat, ball.viewpoint)
       if rest is some(time) { await sleep(time) }
     }
 
@@ -90,11 +91,11 @@ fn fit_to_screen(canvas: HTMLCanvasElement) -> ignorable Bool {
 fn paint_coat(pen: Pen) {
   begin_picture(pen, stage_reach)
   paint_stool(pen)
-  paint_fur(pen, ball.coat, ball.viewpoint)
+  paint_fur(pen, hairdo.coat, ball.viewpoint)
 }
 
 fn paint_mirror(pen: Pen) {
   begin_picture(pen, 1.25)
-  paint_fur(pen, ball.coat, ball.viewpoint.mirrored(), layers: [:distant])
-  paint_badges(pen, ball.coat, ball.viewpoint.mirrored(), radius: 0.11)
+  paint_fur(pen, hairdo.coat, ball.viewpoint.mirrored(), layers: [:distant])
+  paint_badges(pen, hairdo.coat, ball.viewpoint.mirrored(), radius: 0.11)
 }

@@ -1,9 +1,9 @@
-import ../state/ball
+import ../state/hairdo
 
 // The count of whorls and partings on the whole ball. Its total is worked out, like the rest.
 pub view Tally() {
-  live whorls = ball.coat.count(:whorl)
-  live partings = ball.coat.count(:parting)
+  live whorls = hairdo.coat.count(:whorl)
+  live partings = hairdo.coat.count(:parting)
 
   <p class="tally">
     <span class="whorls"><b>{@whorls}</b>" whorls"</span>
