@@ -58,13 +58,15 @@ round each cell.
    `distance`. So it's only tested that this follows the pointer, by zigzags and turns on gust-blown
    fur, and by a check after each event of every page test. The comb trails the pointer by up to a
    step, and can cut a corner by that much.
-4. **Only the comb, a gust or the start of a shoot changes the coat.** The compiler checks that no
-   handler or task makes or restyles a coat in any other way, and that only a press puts the comb
-   down. It's proved that turning the ball or moving the pointer changes no hair while the comb is
-   up, and that the ball changes with time only within 0.62 radians of a gust. These wouldn't notice
-   new code in state/ball.stet that put back an old coat, so page tests also compare the fur before
-   and after turning, hovering and waiting. They'd also hold if the comb and the wind moved nothing,
-   so what those do to the hair is only tested.
+4. **Only the comb, a gust or the start of a shoot changes the coat.** Only state/hairdo.stet can
+   write the coat, and it has just those three changes. The compiler checks that no other handler or
+   task reaches them, and that only a press puts the comb down. It's proved that turning the ball or
+   moving the pointer changes no hair while the comb is up, and that the ball changes with time only
+   within 0.62 radians of a gust. In case that file ever gains a fourth change, it's also proved that
+   no hair moves on opening or closing a dialog, pausing, facing a camera or abandoning a shoot. For
+   what calls on the browser, such as the sound or a photo, page tests compare the fur just after a
+   stroke. All of this would hold if the comb and the wind moved nothing, so what those do to the
+   hair is only tested.
 5. **Patches keep 0.3 radians apart, and no gust starts on one with under eight seconds left.** A
    shoot checks each place that it picks, and tries again if that fails. It's proved that no patch
    or gust of a shoot's gets past that check, as the code's own `distance` measures it. That they

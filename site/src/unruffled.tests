@@ -39,7 +39,7 @@ test "turning the ball and turning it back leaves the fur as it was" {
   set_time_limit(3m)
   control = each(Control.all)
   tab = open_page()
-  next_frame()
+  drag(tab, [(0.3, -0.3), (0.3, -0.7)])
   before = fur_sample(tab)
   turn(tab, control, 1.0)
   expect fur_sample(tab) != before

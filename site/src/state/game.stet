@@ -62,6 +62,7 @@ fn set_up_shoot(seed: Int) {
 }
 
 pub fn leave() {
+  claim hairdo.coat == old hairdo.coat
   claim identical(@finished, old @finished)
 
   @current = none
@@ -70,24 +71,36 @@ pub fn leave() {
 }
 
 pub fn open(shown: Overlay) {
+  claim hairdo.coat == old hairdo.coat
+
   let_go()
   @overlay = shown
 }
 
 pub fn pause() {
+  claim hairdo.coat == old hairdo.coat
+
   if @is_shooting and @overlay is none { open(:pause) }
 }
 
-pub fn resume() { @overlay = none }
+pub fn resume() {
+  claim hairdo.coat == old hairdo.coat
+
+  @overlay = none
+}
 
 // Turns to the camera after the one that's in front, or else to the most urgent.
 pub fn face_next_camera() {
+  claim hairdo.coat == old hairdo.coat
+
   faced = @cameras.find_where(camera => distance(camera.patch.center, ball.destination()) < 0.2)
   next = @cameras.get((faced else -1) + 1) else (@cameras.first() else return)
   ball.bring_round(next.patch.center)
 }
 
 fn let_go() {
+  claim hairdo.coat == old hairdo.coat
+
   held_keys.release_all()
   pointer.release_all()
 }

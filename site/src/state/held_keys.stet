@@ -2,6 +2,7 @@
 // the middle, so that the fur is combed as it passes.
 import vectors { vec2 }
 import ./ball
+import ./hairdo
 
 const radians_per_second = 1.9
 
@@ -41,6 +42,8 @@ pub fn press(event: KeyEvent) {
 }
 
 pub fn release(event: KeyEvent) {
+  claim hairdo.coat == old hairdo.coat
+
   key = @held.swap_remove(event.code) else return
   if key == :comb and not ball.is_another_combing(:keyboard) { ball.lift_comb() }
 }
@@ -51,6 +54,8 @@ pub fn release_all() {
 }
 
 pub fn advance(seconds: F64) {
+  claim if old ball.stroke is none { hairdo.coat == old hairdo.coat }
+
   push = vec2(pressure(:right) - pressure(:left), pressure(:up) - pressure(:down))
   direction = push.normalize() else return
 

@@ -61,12 +61,16 @@ pub fn lift(event: PointerEvent) -> Point? {
 }
 
 pub fn cancel(event: PointerEvent) {
+  claim hairdo.coat == old hairdo.coat
+
   @pointers.cancel(event)
   if @pointers.count() == 0 { @is_turning = false }
   leave(event)
 }
 
 pub fn leave(event: PointerEvent) {
+  claim hairdo.coat == old hairdo.coat
+
   if not is_another_combing(event) { ball.put_comb_away() }
 }
 

@@ -20,6 +20,8 @@ pub fn blow_gust() {
 }
 
 pub fn note_progress() {
+  claim hairdo.coat == old hairdo.coat
+
   if not ball.puffs.is_empty() { learn(:cancel) }
   if ball.stroke?.grip is some(:flattening(lay)) and lay.length() > 0.0 { learn(:flatten) }
   if ball.turned_by_hand.length() > 1.0 { learn(:turn) }
