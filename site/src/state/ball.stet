@@ -148,6 +148,12 @@ fn comb_to(place: Vector, was_on_ball: Bool) {
     hairdo.coat == old hairdo.coat
   }
 
+  // No hair changes that's out of sight.
+  claim every root, root_place in skin.roots {
+    @viewpoint.see(root_place).z >= 0.0
+      or hairdo.coat.angles[root] == (old hairdo.coat).angles[root]
+  }
+
   // A comb that comes back onto the ball starts from there, and not from where it went off.
   claim if not was_on_ball and @stroke is some(stroke) { identical(stroke.place, place) }
 
