@@ -20,8 +20,6 @@ only been tried in Chromium.
 - **Must a whorl and a parting always cancel?** In very twisted fur the comb can raise a new pair as
   it cancels one (see "What a drag promises"). It could instead refuse that step and drop its
   cowlick.
-- **Should the comb reach round the edge of the ball?** At the rim it moves hair up to 0.3 radians
-  behind, where its ring doesn't show, and so could spoil a patch there. It could stop at the edge.
 - **Should only the picture inside the comb's ring change?** Locks are longer than the gaps between
   their roots, so they stir a little beyond it. Shorter ones would stir less, and look less furry.
 
@@ -52,7 +50,8 @@ round each cell.
    tested that a patch covers the right part of the ball, that its ring shows that part even at the
    ball's edge, how smoothness is measured, that cameras arrive on time, and that the page gives the
    shoot the present coat and the right time.
-3. **Combing changes only the hair under the comb.** It's proved that a move changes only hair
+3. **Combing changes only hair that's under the comb, and on the side that you can see.** It's
+   proved that a move changes no hair that's then on the far side, that it changes only hair
    within 0.3 radians of its stops, which come each 0.03 radians toward the pointer, and that it
    leaves the comb at the last one. The claim has its own figures, but shares the code's `walk` and
    `distance`. So it's only tested that this follows the pointer, by zigzags and turns on gust-blown
@@ -83,9 +82,10 @@ and how far a turn goes is tested with the main button. What the sounds are like
 
 ## What a drag promises
 
-It's proved that a stroke drags just when it starts within 0.12 radians of a cowlick. Each step
-checks that one of that kind is still as near, and lets go if it isn't. It's also proved that a step
-leaves the comb pulling at a place where there is one. The rest is only tested.
+It's proved that a stroke drags just when it starts within 0.12 radians of a cowlick, with no hair
+of the far side in the comb's reach. Each step checks that one of that kind is still as near, and
+lets go if it isn't. It's also proved that a step leaves the comb pulling at a place where there is
+one. The rest is only tested.
 
 - The cowlick keeps up with the comb until an opposite one is that near. The stroke is then spent,
   and only softens the fur.
@@ -95,6 +95,8 @@ leaves the comb pulling at a place where there is one. The rest is only tested.
 - Two of a kind never cancel, and one that's dragged onto the other steps round it. If anything else
   forces them together they can show as a knot, which is three of their kind round one of the other.
   Starting a stroke on a knot undoes it.
+- A comb that overhangs the ball's edge, which is within about 0.3 radians of it, drops its cowlick
+  and is spent. It doesn't catch or highlight one there, so turn the ball a little first.
 
 ## Where the brief was silent
 
@@ -102,6 +104,8 @@ leaves the comb pulling at a place where there is one. The rest is only tested.
   of its cell, where its badge is drawn.
 - Combing across the grain can raise a pair, as a gust does. Nothing else moves the hair, and it
   never settles by itself.
+- Flattening fades toward the ball's edge, so that running off it raises no more pairs than a comb
+  that reached round would.
 - A stroke that doubles back keeps laying the fur its first way, so scrubbing smooths it.
 - A stroke belongs to the mouse, finger or key that began it, until that lets go or another presses.
   Facing a camera lifts the comb too, so it takes a fresh press.

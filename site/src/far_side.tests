@@ -3,7 +3,7 @@
 import test_tabs { BrowserTab, TestColor, css, wait }
 import ./helpers {
   Spot, comb_middle_flat, drag, first_whorl, fur_sample, next_frame, open_page, pixels_of, point_at,
-  spots_on_ball, start_shoot, tally,
+  spots_on_ball, start_shoot, tally, turn_by_wheel,
 }
 
 with test_tabs
@@ -36,9 +36,9 @@ fn comb_right_edge(tab: BrowserTab, device: Device) {
     :keys => {
       point_at(tab, (0.998, 0.0))
       tab.pointer_down()
-      for key in ["up", "down"] {
+      for key in ["right", "left"] {
         tab.key_down(key)
-        wait(1s)
+        wait(400ms)
         tab.key_up(key)
       }
 
@@ -73,4 +73,40 @@ test "a whorl that's dragged out onto the backdrop leaves the far side as it was
   expect tally(tab) == "3 whorls − 1 parting = 2 always"
   turn_right(tab, -1.57)
   expect fur_right_of(tab, 0.25) == behind and fur_sample(tab) != whole
+}
+
+test "a cowlick is highlighted just when a stroke would catch it, which isn't by the edge" {
+  set_time_limit(2m)
+  (angle, is_caught) = each((1.2, true), (1.45, false))
+  tab = open_page()
+  turn_right(tab, angle + 0.02)
+  whorl = (angle.sin(), 0.0)
+  point_at(tab, whorl)
+  next_frame()
+
+  // The comb's ring is white too, but fainter.
+  beside_badge = helpers.colors_near(tab, "#props", (whorl.0 + 0.05, 0.0))
+  expect beside_badge.any(color => color.g == 255 and color.b == 255 and color.a > 150) == is_caught
+  drag(tab, [whorl, (0.7, -0.5)])
+  point_at(tab, (-0.5, -0.5))
+  next_frame()
+  expect helpers.shows(tab, helpers.whorl_color, (0.7, -0.5)) == is_caught
+}
+
+test "fur that comes round from the back is combed as it passes under C" {
+  set_time_limit(2m)
+  tab = open_page()
+  turn_by_wheel(tab, 2.6)
+  before = fur_sample(tab)
+  turn_by_wheel(tab, -2.6)
+  turn_by_wheel(tab, 0.3)
+  tab.key_down("c")
+  turn_by_wheel(tab, 3.14)
+  tab.key_up("c")
+  for angle in [-3.14, -0.3, 2.6] { turn_by_wheel(tab, angle) }
+  after = fur_sample(tab)
+  for i, (x, y) in spots_on_ball() {
+    if x.abs() < 0.1 and y.abs() < 0.7 { expect after[i] != before[i] }
+    if x.abs() > 0.55 { expect after[i] == before[i] }
+  }
 }

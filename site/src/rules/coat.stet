@@ -53,15 +53,16 @@ pub fn Coat.cowlicks_in(self, patch: Patch) -> List<Cowlick> {
   @cowlicks.filter(cowlick => patch.covers(cowlick.place()))
 }
 
-// Lays each hair in the patch along `style(hair)`. This is the only way to change a coat.
-pub fn Coat.restyle(edit self, patch: Patch, style: fn(Hair) -> Vector) {
+// Lays each hair in the patch along `style(hair)`, or leaves it if that's none. This is the only
+// way to change a coat.
+pub fn Coat.restyle(edit self, patch: Patch, style: fn(Hair) -> Vector?) {
   claim differs_only_in(self, old self, patch)
 
   var angles = copy @angles
   for root, place in skin.roots {
     if not patch.covers(place) { continue }
     hair = Hair { place, direction: @hair(root), grain: @grain(root) }
-    angles[root] = angle_at(place, style(hair))
+    if style(hair) is some(direction) { angles[root] = angle_at(place, direction) }
   }
 
   self = Coat { cowlicks: find_cowlicks(angles), angles }

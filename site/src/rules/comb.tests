@@ -1,6 +1,7 @@
 import random { Rng }
 import vectors { vec3 }
 import ./gust { Gust }
+import ./helpers { move_in_sight, press_in_sight }
 import ./sphere { random_place }
 
 const front = vec3(0.0, 0.0, 1.0)
@@ -8,8 +9,8 @@ const right = vec3(1.0, 0.0, 0.0)
 const top = vec3(0.0, 1.0, 0.0)
 
 fn comb(edit coat: Coat, from: Vector, to: Vector) -> ignorable Grip {
-  var stroke = Stroke(coat, from)
-  stroke.move_to(edit coat, to)
+  var stroke = press_in_sight(coat, from)
+  move_in_sight(edit stroke, edit coat, to)
   stroke.grip
 }
 
@@ -46,9 +47,9 @@ test "a comb that doesn't move changes nothing" {
 test "a slow stroke does the same as a quick one" {
   var quick = Coat.groomed(top), slow = Coat.groomed(top)
   comb(edit quick, front, walk(front, right, 0.5))
-  var stroke = Stroke(slow, front)
+  var stroke = press_in_sight(slow, front)
   for i in 1..=100 {
-    stroke.move_to(edit slow, walk(front, right, F64(i) * 0.005))
+    move_in_sight(edit stroke, edit slow, walk(front, right, F64(i) * 0.005))
   }
 
   for root in 0..skin.roots.size { expect quick.hair(root).dot(slow.hair(root)) > 0.9999 }
@@ -71,10 +72,10 @@ test "a stroke turns the hair, whether it goes across the grain or straight agai
 
 test "scrubbing to and fro raises no cowlick" {
   var coat = Coat.groomed(top)
-  var stroke = Stroke(coat, walk(front, top - right, 0.5))
+  var stroke = press_in_sight(coat, walk(front, top - right, 0.5))
   for i in 1..=12 {
     target = vec3(if i % 2 == 1 { 0.4 } else { -0.4 }, 0.36 - 0.06 * F64(i), 1.0)
-    stroke.move_to(edit coat, target.normalize_or_zero())
+    move_in_sight(edit stroke, edit coat, target.normalize_or_zero())
   }
 
   expect coat.cowlicks.size == 2 and coat.grain_in(under_comb(front)).x > 0.97
@@ -104,9 +105,9 @@ test "a gust's pair cancels when either is dragged over the other" (seed: u32) {
 
 test "the last two don't cancel, even when one is dragged onto the other" {
   var coat = Coat.groomed(top)
-  var stroke = Stroke(coat, top)
-  stroke.move_to(edit coat, front)
-  stroke.move_to(edit coat, -top)
+  var stroke = press_in_sight(coat, top)
+  move_in_sight(edit stroke, edit coat, front)
+  move_in_sight(edit stroke, edit coat, -top)
   expect coat.cowlicks.size == 2
   expect coat.cowlicks_in(under_comb(-top)).map(cowlick => cowlick.kind) == [:whorl, :whorl]
 }

@@ -1,10 +1,10 @@
 // What a drag promises when there are other cowlicks in its way.
 import random
 import ./coat { Coat }
-import ./comb { Stroke, under_comb }
+import ./comb { under_comb }
 import ./cowlicks { Cowlick, Kind }
 import ./gust { Gust }
-import ./helpers { arc, blow_out, windswept }
+import ./helpers { arc, blow_out, move_in_sight, press_in_sight, windswept }
 import ./lessons { have_last_two_met }
 import ./sphere { Vector, random_place, walk }
 import ./tease { tease }
@@ -26,10 +26,10 @@ fn drag_at_random(seed: Int) -> List<Step> {
   var coat = windswept(edit rng)
   caught = coat.cowlicks[rng.below(coat.cowlicks.size)]
   toward = coat.cowlicks[rng.below(coat.cowlicks.size)].place()
-  var stroke = Stroke(coat, caught.place())
+  var stroke = press_in_sight(coat, caught.place())
   for i in 1..=60 {
     before = copy coat
-    stroke.move_to(edit coat, walk(caught.place(), toward, 0.03 * F64(i) + 0.001))
+    move_in_sight(edit stroke, edit coat, walk(caught.place(), toward, 0.03 * F64(i) + 0.001))
     is_spent = stroke.grip == :spent
     steps.push(Step { kind: caught.kind, place: stroke.place, before, after: coat, is_spent })
     if is_spent { break }
@@ -101,9 +101,9 @@ fn bring_last_two_together(seed: Int, beyond: F64) -> (Coat, Vector) {
   var coat = Coat.groomed(random_place(edit rng))
   (one, other) = (coat.cowlicks[0].place(), coat.cowlicks[1].place())
   halfway = walk(one, random_place(edit rng), 1.57)
-  var stroke = Stroke(coat, one)
-  stroke.move_to(edit coat, halfway)
-  stroke.move_to(edit coat, walk(other, halfway, -beyond))
+  var stroke = press_in_sight(coat, one)
+  move_in_sight(edit stroke, edit coat, halfway)
+  move_in_sight(edit stroke, edit coat, walk(other, halfway, -beyond))
   (coat, other)
 }
 
@@ -131,9 +131,9 @@ test "the comb keeps hold of one of the last two while it's rubbed over the othe
   var coat = copy together, rng = random.new(seed)
   one = coat.cowlicks.first_where(cowlick => arc(cowlick.place(), other) > 0.15)
     else panic("the drag stopped short")
-  var stroke = Stroke(coat, one.place())
+  var stroke = press_in_sight(coat, one.place())
   for _ in 0..6 {
-    stroke.move_to(edit coat, walk(other, random_place(edit rng), 0.2 * rng.float()))
+    move_in_sight(edit stroke, edit coat, walk(other, random_place(edit rng), 0.2 * rng.float()))
     expect tally(coat) == (2, 0) and stroke.grip is :dragging(:whorl, _)
   }
 }
@@ -162,8 +162,8 @@ test "another stroke undoes a knot, from whichever of its cowlicks it starts" {
   var rng = random.new(seed)
   for caught in knotted.cowlicks {
     var coat = copy knotted
-    var stroke = Stroke(coat, caught.place())
-    stroke.move_to(edit coat, walk(caught.place(), random_place(edit rng), 0.5))
+    var stroke = press_in_sight(coat, caught.place())
+    move_in_sight(edit stroke, edit coat, walk(caught.place(), random_place(edit rng), 0.5))
     expect tally(coat) == (2, 0)
   }
 }

@@ -1,6 +1,7 @@
 // Coats and measures that the rules' tests share.
 import random { Rng }
 import ./coat { Coat }
+import ./comb { Stroke }
 import ./gust { Gust }
 import ./sphere { Vector, random_place }
 
@@ -13,6 +14,14 @@ pub fn windswept(edit rng: Rng) -> Coat {
 
 pub fn blow_out(take gust: Gust, edit coat: Coat) {
   while not gust.is_over() { gust.blow(edit coat, 1.0) }
+}
+
+// These two face the comb first, so that a stroke can go anywhere without meeting the ball's edge.
+pub fn press_in_sight(coat: Coat, place: Vector) -> Stroke { Stroke(coat, place, front: place) }
+
+pub fn move_in_sight(edit stroke: Stroke, edit coat: Coat, target: Vector) {
+  halfway = (stroke.place + target).normalize_or_zero()
+  stroke.move_to(edit coat, target, front: halfway)
 }
 
 // The distance along the ball, worked out from the chord so as to share nothing with the code's.

@@ -1,6 +1,6 @@
 import vectors { vec3 }
-import ./comb { Stroke, catchable }
-import ./helpers { blow_out }
+import ./comb { catchable }
+import ./helpers { blow_out, move_in_sight, press_in_sight }
 import ./sphere { tangent }
 
 const groomed = Coat.groomed(vec3(0.0, 1.0, 0.0))
@@ -24,8 +24,8 @@ fn play(seed: Int, groom: fn(edit Coat, Patch)) -> Shoot {
 fn drag_cowlicks_out(edit coat: Coat, patch: Patch) {
   for _ in 0..20 {
     place = (coat.cowlicks_in(patch).first() else return).place()
-    var stroke = Stroke(coat, place)
-    stroke.move_to(edit coat, walk(patch.center, place, patch.radius + 0.15))
+    var stroke = press_in_sight(coat, place)
+    move_in_sight(edit stroke, edit coat, walk(patch.center, place, patch.radius + 0.15))
   }
 }
 
@@ -35,8 +35,8 @@ fn comb_flat(edit coat: Coat, patch: Patch) {
     middle = walk(patch.center, patch.center.cross(along), row * patch.radius)
     var start = walk(middle, along, -patch.radius)
     while not catchable(coat, start).is_empty() { start = walk(start, middle, -0.1) }
-    var stroke = Stroke(coat, start)
-    stroke.move_to(edit coat, walk(middle, along, patch.radius))
+    var stroke = press_in_sight(coat, start)
+    move_in_sight(edit stroke, edit coat, walk(middle, along, patch.radius))
   }
 }
 

@@ -3,8 +3,7 @@ import math { tau }
 import random { Rng }
 import vectors { vec2 }
 import ./coat { Coat }
-import ./comb { Stroke }
-import ./helpers { arc, windswept }
+import ./helpers { arc, move_in_sight, press_in_sight, windswept }
 import ./skin { skin }
 import ./sphere { Vector, random_place }
 import ./viewpoint { Viewpoint }
@@ -36,9 +35,9 @@ fn zigzag(start: Vector, edit rng: Rng) -> List<Vector> {
 // Combs along a track, of which the stroke is told one place in each `stride`.
 fn combed_along(before: Coat, track: [Vector], stride: Int) -> Coat {
   var coat = copy before
-  var stroke = Stroke(coat, track[0])
+  var stroke = press_in_sight(coat, track[0])
   for i in 0..track.size by stride {
-    stroke.move_to(edit coat, track[i])
+    move_in_sight(edit stroke, edit coat, track[i])
     expect arc(stroke.place, track[i]) < 0.0301
   }
 

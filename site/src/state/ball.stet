@@ -1,6 +1,6 @@
 // The ball as it is now, and the comb that's working on it.
 import vectors { vec2, vec3 }
-import ../rules/comb { Stroke, catchable, differs_only_along }
+import ../rules/comb { Stroke, differs_only_along, would_catch }
 import ../rules/cowlicks { Cowlick }
 import ../rules/gust { Gust, is_windy }
 import ../rules/skin { skin }
@@ -91,7 +91,7 @@ fn swing(seconds: F64) {
 // The cowlick that the comb is dragging, or would drag if it were put down.
 pub fn caught() -> Cowlick? {
   if @stroke is some(stroke) and stroke.grip is not :dragging(_, _) { return none }
-  catchable(hairdo.coat, try @viewpoint.place_under(try @comb_point)).first()
+  would_catch(hairdo.coat, try @viewpoint.place_under(try @comb_point), @viewpoint.front)
 }
 
 pub fn is_comb_on_ball() -> Bool {
@@ -107,7 +107,7 @@ pub fn press_comb(point: Point, hand: Hand) -> ignorable Bool {
   place = @viewpoint.place_under(point) else return false
   @comb_point = point
   @swing_target = none
-  @stroke = Stroke(hairdo.coat, place)
+  @stroke = Stroke(hairdo.coat, place, @viewpoint.front)
   @holder = hand
   true
 }
@@ -158,7 +158,11 @@ fn comb_to(place: Vector, was_on_ball: Bool) {
   claim if not was_on_ball and @stroke is some(stroke) { identical(stroke.place, place) }
 
   if edit @stroke is some(stroke) {
-    if was_on_ball { hairdo.comb_to(edit stroke, place) } else { stroke.resume_at(place) }
+    if was_on_ball {
+      hairdo.comb_to(edit stroke, place, @viewpoint.front)
+    } else {
+      stroke.resume_at(place)
+    }
   }
 }
 

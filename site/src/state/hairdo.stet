@@ -3,7 +3,7 @@
 // The claims in app.stet say who may call each of them.
 import vectors { vec3 }
 import ../rules/coat { Coat }
-import ../rules/comb { Stroke, differs_only_along }
+import ../rules/comb { Stroke, differs_only_along, differs_only_in_sight }
 import ../rules/gust { Gust, blow_gusts }
 import ../rules/sphere { Vector }
 
@@ -17,10 +17,11 @@ fn morning_coat() -> Coat {
   tousled
 }
 
-pub fn comb_to(edit stroke: Stroke, place: Vector) {
+pub fn comb_to(edit stroke: Stroke, place: Vector, front: Vector) {
   claim differs_only_along(@coat, old @coat, old stroke.place, place)
+  claim differs_only_in_sight(@coat, old @coat, front)
 
-  stroke.move_to(edit @coat, place)
+  stroke.move_to(edit @coat, place, front)
 }
 
 pub fn blow(edit gusts: List<Gust>, seconds: F64) { blow_gusts(edit gusts, edit @coat, seconds) }
