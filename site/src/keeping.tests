@@ -66,3 +66,48 @@ test "ticked lessons outlast a reload, but the coat doesn't" {
   expect ticked(tab) == ["Cancel a pair", "Smooth the fur"]
   expect tally(tab) == "3 whorls − 1 parting = 2 always" and fur_sample(tab) == opening
 }
+
+type Deed = cancel | smooth | turn | gust | last_two | mute | finish_shoot
+
+fn perform(tab: BrowserTab, deed: Deed) {
+  match deed {
+    :cancel => drag(tab, [first_whorl, first_parting])
+    :smooth => smooth_some_fur(tab)
+    :turn => helpers.turn_by_wheel(tab, 1.2)
+    :gust => tab.click("Blow a gust")
+    :last_two => {
+      drag(tab, [first_whorl, first_parting])
+      drag(tab, [helpers.crown, (0.0, 0.0)])
+      drag(tab, [(-1.3, -1.2), (-0.671, -0.917)])
+      drag(tab, [(0.784, 0.353), (-0.784, -0.353)])
+    }
+    :mute => tab.click("Sound")
+    :finish_shoot => {
+      finish_shoot(tab, combs_first: true)
+      tab.click("Close")
+    }
+  }
+}
+
+// This earns three stars if the first patch is combed, and otherwise none.
+fn finish_shoot(tab: BrowserTab, combs_first: Bool) {
+  tab.click("Start the shoot")
+  wait(1500ms)
+  if combs_first { comb_middle_flat(tab) }
+  wait(100s)
+}
+
+fn dressing_room(tab: BrowserTab) -> (List<Text>, Text?) {
+  (tab.texts(css(".desk")), tab.attribute("Sound", "aria-pressed"))
+}
+
+test "whatever a deed leaves in the dressing room is there on the next visit" {
+  set_time_limit(3m)
+  deed = each(Deed.all)
+  tab = open_page()
+  at_first = dressing_room(tab)
+  perform(tab, deed)
+  on_leaving = dressing_room(tab)
+  tab.close()
+  expect on_leaving != at_first and dressing_room(open_page()) == on_leaving
+}
