@@ -18,6 +18,12 @@ pub fn Coat.new(flow: fn(Vector) -> Vector) -> Coat {
   Coat { cowlicks: find_cowlicks(angles), angles }
 }
 
+// Returns none unless there's an angle for each hair.
+pub fn Coat.from_angles(angles: [Angle]) -> Coat? {
+  if angles.size != root_count { return none }
+  Coat { cowlicks: find_cowlicks(angles), angles }
+}
+
 // A coat that spirals out from one whorl at `crown`, and in to another on the far side.
 pub fn Coat.groomed(crown: Vector) -> Coat {
   Coat(place => tangent(place, -crown) + tangent(place, crown.cross(place)))
