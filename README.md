@@ -15,8 +15,6 @@ only been tried in Chromium.
 
 ## Questions for the owner
 
-- **Should a contact sheet outlast a reload?** Today a reload loses it without warning, along with
-  any shoot in progress and the ticked lessons. The browser could keep the latest sheet.
 - **Must a whorl and a parting always cancel?** In very twisted fur the comb can raise a new pair as
   it cancels one (see "What a drag promises"). It could instead refuse that step and drop its
   cowlick.
@@ -31,8 +29,14 @@ only been tried in Chromium.
 - **Face a camera** by clicking it or its card, or by pressing N. P pauses.
 - **Score** a star for a patch with no cowlick, two if it's also 70% smooth, and three at 90%.
 
-Your best score and the sound setting are kept in the browser. A contact sheet lasts until you
-finish another shoot or reload, and can be saved as a picture.
+The browser keeps your latest contact sheet, your best score, the ticked lessons and the sound
+setting. It doesn't keep the ball's coat or a shoot in progress, so each visit opens in the dressing
+room. A sheet can also be saved as a picture.
+
+- With two tabs open, the shoot that's finished last is kept, and the other tab takes it up.
+- If the kept sheet is damaged, the page opens without it, and nothing else is lost.
+- If the browser won't store a sheet, the page says so, and that tab holds it for this visit. Any
+  older one stays in the browser, and shows on the next visit.
 
 ## The rules that it keeps
 
@@ -70,9 +74,12 @@ round each cell.
    shoot checks each place that it picks, and tries again if that fails. It's proved that no patch
    or gust of a shoot's gets past that check, as the code's own `distance` measures it. That they
    all still come on time is only tested.
-6. **A finished shoot is kept until another is finished, or the page is closed or reloaded.** It's
-   proved that setting up or abandoning a shoot leaves it alone. That it's kept, with the best
-   score, from the moment of its last photo is only tested.
+6. **A finished shoot is there, unchanged, until another is finished, even after a reload.** It's
+   proved that setting up or abandoning a shoot leaves it alone, and that a sheet that's read back
+   has twelve photos, with the hair, patches and magazines that were put on its film. Verdicts
+   aren't stored, so rule 2's proof covers those photos too. It's only tested that the sheet is
+   stored, with the best score, from the moment of its last photo, that it comes back from the
+   browser's text, and that a damaged one is refused.
 
 The proofs about the page's vars rest on Stet's experimental model of a page, and no proof covers
 the drawing. Page tests play with a mouse, fingers and keys, take away the window's focus, and read

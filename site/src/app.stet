@@ -3,6 +3,7 @@ import widgets/toasts
 import ./rules/coat { Coat }
 import ./rules/comb { Stroke }
 import ./rules/cowlicks { find_cowlicks }
+import ./rules/film { Film }
 import ./state/ball
 import ./state/commands
 import ./state/game
@@ -20,13 +21,17 @@ import ./views/tally { Tally }
 
 // Only the comb, a gust or the start of a shoot changes the coat. These cover every handler and
 // task, and the claims in state/ball.stet say which hairs the comb and the gusts may move.
-claim never uses find_cowlicks except [Coat.new, Coat.restyle]
+claim never uses find_cowlicks except [Coat.new, Coat.from_angles, Coat.restyle]
+claim never uses Coat.from_angles except [Film.develop]
 claim never uses Coat.new except [hairdo.morning_coat, game.start]
 claim never uses Coat.restyle except [hairdo.morning_coat, ball.comb_to, ball.advance]
 
 // Only a press puts the comb down, and only the player or the shoot raises a gust.
 claim never uses Stroke.new except [pointer.press, held_keys.press]
 claim never uses ball.add_gust except [practice.blow_gust, game.advance_shoot]
+
+// Only a finished shoot is put on film.
+claim never uses Film.new except [game.keep]
 
 view Page() {
   <main
@@ -55,7 +60,7 @@ view Page() {
     <aside class="count"><Mirror/><Tally/></aside>
     match game.overlay {
       some(:pause) => <PauseDialog/>
-      some(:sheet) => if game.finished is some(finished) { <ContactSheet finished={finished}/> }
+      some(:sheet) => if game.finished is some(photos) { <ContactSheet photos={photos}/> }
       some(:help) => <HelpDialog/>
       none => {}
     }

@@ -111,3 +111,105 @@ test "whatever a deed leaves in the dressing room is there on the next visit" {
   tab.close()
   expect on_leaving != at_first and dressing_room(open_page()) == on_leaving
 }
+
+fn score(tab: BrowserTab) -> Text { tab.texts(css(".score")).join("") }
+
+test "a sheet is stored as its last photo is taken, before the flash has faded" {
+  set_time_limit(3m)
+  tab = start_shoot()
+  wait(96s)
+  expect test_tabs.becomes_true(5s, () => tab.has_text(css(".desk h2"), "12 of 12"))
+  tab.reload()
+  tab.click(sheet_button)
+  expect score(tab) == "0 of 36 stars. Your best is 0." and tab.count(css(".unsaved")) == 0
+}
+
+test "a best score and a sound setting count without a sheet" {
+  tab = test_tabs.open_blank_tab()
+  tab.store(:local, "best-stars", "20")
+  tab.store(:local, "sound", "false")
+  tab.visit("/")
+  expect tab.is_visible("Your best is 20 of 36 stars.") and not tab.is_visible(sheet_button)
+  expect tab.attribute("Sound", "aria-pressed") == "false"
+}
+
+test "a damaged sheet is left out, with nothing else lost, and the next is kept as usual" {
+  set_time_limit(3m)
+  tab = open_page()
+  tab.store(:local, "best-stars", "20")
+  smooth_some_fur(tab)
+  finish_shoot(tab, combs_first: false)
+  kept = tab.stored(:local, "contact-sheet") else panic("the sheet was kept")
+  for damaged in [kept.replace("Vanity", "Sanity"), "", "[]", kept.first_bytes(kept.size / 2)] {
+    tab.store(:local, "contact-sheet", damaged)
+    tab.reload()
+    expect tab.is_visible("Your best is 20 of 36 stars.") and not tab.is_visible(sheet_button)
+    expect ticked(tab) == ["Smooth the fur"]
+  }
+
+  finish_shoot(tab, combs_first: true)
+  tab.reload()
+  tab.click(sheet_button)
+  expect score(tab) == "3 of 36 stars. Your best is 20."
+}
+
+test "a sheet that can't be stored lasts for the visit, and the player is told until one can" {
+  set_time_limit(3m)
+  warning = "so it only lasts for this visit"
+  tab = open_page()
+  tab.set_storage_full(true)
+  finish_shoot(tab, combs_first: true)
+  sheet = read_sheet(tab)
+  expect tab.has_text(css(".contact-sheet"), warning)
+  tab.click("Close")
+  expect tab.has_text(css(".desk"), warning) and open_sheet(tab) == sheet
+
+  tab.click("Close")
+  tab.set_storage_full(false)
+  finish_shoot(tab, combs_first: false)
+  expect score(tab) == "0 of 36 stars. Your best is 3." and not tab.has_text(css("main"), warning)
+}
+
+test "of two tabs that are shooting at once, both keep the shoot that's finished last" {
+  set_time_limit(5m)
+
+  // The one that's finished last was started first, and is the worse.
+  slow = start_shoot()
+  slow.press("p")
+  quick = start_shoot()
+  comb_middle_flat(quick)
+  wait(5s)
+  slow.click("Resume")
+  wait(95s)
+  expect score(quick) == "3 of 36 stars. Your best is 3." and slow.count(css(".camera")) == 3
+  wait(6s)
+  last = read_sheet(slow)
+  expect score(slow) == "0 of 36 stars. Your best is 3." and read_sheet(quick) == last
+
+  slow.close()
+  quick.reload()
+  expect open_sheet(quick) == last
+}
+
+test "lessons from two tabs add up, and one that can't be stored is still ticked" {
+  (one, other) = (open_page(), open_page())
+  smooth_some_fur(one)
+  other.click("Blow a gust")
+  one.reload()
+  one.set_storage_full(true)
+  drag(one, [first_whorl, first_parting])
+  expect ticked(one) == ["Cancel a pair", "Smooth the fur", "Make a mess"]
+}
+
+test "a shoot that's paused in its last flash gives way to one from another tab" {
+  set_time_limit(5m)
+  paused = start_shoot()
+  wait(96s)
+  expect test_tabs.becomes_true(5s, () => paused.has_text(css(".desk h2"), "12 of 12"))
+  paused.press("p")
+  finish_shoot(open_page(), combs_first: true)
+  paused.click("Resume")
+  wait(2s)
+  paused.click(sheet_button)
+  expect score(paused) == "3 of 36 stars. Your best is 3."
+}

@@ -1,4 +1,5 @@
 // Things to try in the dressing room, which lead up to the theorem.
+import json { Json }
 import ./coat { Coat }
 import ./sphere { distance }
 
@@ -9,6 +10,8 @@ pub table Lesson | title: Str {
   gust           | "Make a mess"
   last_two       | "Try to lose the last two"
 }
+
+Lesson is Json
 
 pub table hint(lesson: Lesson) -> Str {
   :cancel   => "Drag a whorl (+) onto a parting (−)."

@@ -58,3 +58,5 @@ pub fn Photo.new(magazine: Str, coat: Coat, patch: Patch) -> Photo {
 
   Photo { magazine, coat, patch, rating: rate(coat, patch) }
 }
+
+pub fn total_stars(photos: [Photo]) -> Int { photos.sum(photo => photo.rating.verdict.stars) }

@@ -3,7 +3,7 @@ import random { Rng }
 import ./bookings { Booking, shot_count }
 import ./coat { Coat }
 import ./gust { Gust, gust_radius }
-import ./photo { Photo }
+import ./photo { Photo, total_stars }
 import ./sphere { Patch, Vector, distance, random_place, walk }
 
 const seconds_between_gusts = 10.0
@@ -40,7 +40,7 @@ pub fn Shoot.new(seed: Int) -> Shoot { Shoot { rng: random.new(seed) } }
 
 pub fn Shoot.is_over(self) -> Bool { @photos.size == shot_count }
 
-pub fn Shoot.stars(self) -> Int { @photos.sum(photo => photo.rating.verdict.stars) }
+pub fn Shoot.stars(self) -> Int { total_stars(@photos) }
 
 pub fn Shoot.time_left(self, camera: Camera) -> F64 { camera.booking.fires - @seconds }
 

@@ -1,6 +1,7 @@
 // The shoot, if one has been started, and the clock that moves everything on.
 import browser
 import storage
+import ../rules/film { Film }
 import ../rules/photo { Photo, Verdict }
 import ../rules/shoot { Camera, Happening, Shoot }
 import ../rules/sphere { Patch, distance }
@@ -32,15 +33,18 @@ pub live cameras: List<Camera> = @current?.cameras else []
 pub live photos: List<Photo> = @current?.photos else []
 pub live stars = @current?.stars() else 0
 
-// The latest shoot to have taken all of its photos, which is the one on the contact sheet.
-pub var finished: Shoot? = none
+live album = storage.slot<Film?>("contact-sheet", none, shows_notice: false, on.outside_change: follow_other_tab())
+
+// The photos on the contact sheet, which are from the latest shoot to have taken them all.
+pub var finished: List<Photo>? = kept_photos()
+pub live is_sheet_unsaved = @album.has_failed
 
 live record = storage.slot("best-stars", 0)
 pub live best_stars = @record.value
 
 // A shoot is on the contact sheet, and counts toward the best score, as soon as it's over.
 tested claim if @current is some(shoot) and shoot.is_over() {
-  @finished?.photos == some(shoot.photos) and @best_stars >= shoot.stars()
+  @finished == some(shoot.photos) and @best_stars >= shoot.stars()
 }
 
 pub fn time_left(camera: Camera) -> F64 { @current?.time_left(camera) else 0.0 }
@@ -65,9 +69,13 @@ pub fn leave() {
   claim hairdo.coat == old hairdo.coat
   claim identical(@finished, old @finished)
 
+  clear_shoot()
+  resume()
+}
+
+fn clear_shoot() {
   @current = none
   @flashes = []
-  resume()
 }
 
 pub fn open(shown: Overlay) {
@@ -141,9 +149,19 @@ fn advance_shoot(seconds: F64) {
 }
 
 fn keep(shoot: Shoot) {
-  @finished = shoot
+  @finished = shoot.photos
   earned = shoot.stars()
   @record.change(best => best = max(best, earned))
+  @album.set(Film(shoot.photos))
+}
+
+fn kept_photos() -> List<Photo>? { (try @album.value).develop() }
+
+fn follow_other_tab() {
+  @finished = kept_photos() else return
+
+  // A shoot that's paused in its last flash mustn't go on to open another's sheet as its own.
+  if @current is some(shoot) and shoot.is_over() { clear_shoot() }
 }
 
 fn respond_to(happening: Happening) {

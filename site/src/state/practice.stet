@@ -1,5 +1,6 @@
 // The dressing room, where there's no clock, and what the player has found out there.
 import random
+import storage
 import ../rules/gust { Gust }
 import ../rules/lessons { Lesson, have_last_two_met }
 import ../rules/sphere { random_place, walk }
@@ -9,7 +10,8 @@ import ./hairdo
 // Holding a key down would otherwise start enough gusts to slow the page.
 const most_gusts = 3
 
-pub var learned = Set<Lesson>()
+live ticks = storage.slot("lessons", Set<Lesson>())
+pub live learned = @ticks.value
 
 pub fn blow_gust() {
   if ball.gusts.size >= most_gusts { return }
@@ -20,8 +22,6 @@ pub fn blow_gust() {
 }
 
 pub fn note_progress() {
-  claim hairdo.coat == old hairdo.coat
-
   if not ball.puffs.is_empty() { learn(:cancel) }
   if ball.stroke?.grip is some(:flattening(lay)) and lay.length() > 0.0 { learn(:flatten) }
   if ball.turned_by_hand.length() > 1.0 { learn(:turn) }
@@ -29,5 +29,5 @@ pub fn note_progress() {
 }
 
 fn learn(lesson: Lesson) {
-  if not @learned.has(lesson) { @learned.add(lesson) }
+  if not @learned.has(lesson) { @ticks.change(kept => { _ = kept.add(lesson) }) }
 }

@@ -7,9 +7,8 @@ import ../paint/portrait { paint_portrait, portrait_reach }
 import ../paint/print { paint_print }
 import ../paint/shapes { begin_picture }
 import ../rules/bookings { shot_count }
-import ../rules/photo { Photo }
+import ../rules/photo { Photo, total_stars }
 import ../rules/reviews { caption, headline, most_stars }
-import ../rules/shoot { Shoot }
 import ../state/game
 import ./call_sheet { Stars }
 
@@ -31,12 +30,15 @@ pub view Thumbnails() {
 }
 
 // It opens while the player is still combing, so a stray click outside mustn't close it.
-pub view ContactSheet(finished: Shoot) {
+pub view ContactSheet(photos: List<Photo>) {
+  live stars = total_stars(photos)
+
   <dialog.AlertDialog class="contact-sheet" aria-label="Contact sheet" on.close={game.resume()}>
-    <h2 tabindex="-1" autofocus>{headline(finished.stars())}</h2>
-    <p class="score">"{finished.stars()} of {most_stars} stars. Your best is {game.best_stars}."</p>
+    <h2 tabindex="-1" autofocus>{headline(@stars)}</h2>
+    <p class="score">"{@stars} of {most_stars} stars. Your best is {game.best_stars}."</p>
+    <UnsavedWarning/>
     <ol>
-      for i, shot in finished.photos key i {
+      for i, shot in photos key i {
         <li class={shot.rating.verdict.name}>
           <Portrait shot={shot} number={i + 1}/>
           <b>{shot.magazine}</b>
@@ -53,7 +55,7 @@ pub view ContactSheet(finished: Shoot) {
     </p>
     <footer class="row">
       <button class="primary" on.click={game.start()}>"Shoot again"</button>
-      <button on.click={await save_picture(finished)}>
+      <button on.click={await save_picture(photos)}>
         <Icon name={icons.download}/>"Save as a picture"
       </button>
       <button class="ghost" on.click={game.resume()}>"Close"</button>
@@ -61,13 +63,31 @@ pub view ContactSheet(finished: Shoot) {
   </dialog.AlertDialog>
 }
 
+pub view UnsavedWarning() {
+  if game.is_sheet_unsaved {
+    <p class="unsaved" role="alert">
+      "This browser won’t store your contact sheet, so it only lasts for this visit. "
+      "Save it as a picture to keep it."
+    </p>
+  }
+}
+
 view Portrait(shot: Photo, number: Int) {
+  var canvas: HTMLCanvasElement? = none
+
+  // The photo changes if another tab finishes a shoot while the sheet is open.
+  task paint {
+    restart on shot, @canvas
+
+    if @canvas is some(canvas) { develop(canvas, shot, number) }
+  }
+
   <canvas
     width="360"
     height="360"
     role="img"
     aria-label="{shot.magazine}: {shot.rating.verdict.title}"
-    on.mount={develop(element, shot, number)}
+    on.mount={@canvas = element}
   ></canvas>
 }
 
@@ -77,12 +97,12 @@ fn develop(canvas: HTMLCanvasElement, shot: Photo, number: Int) {
   paint_portrait(pen, shot, number)
 }
 
-fn save_picture(finished: Shoot) {
+fn save_picture(photos: [Photo]) {
   canvas = document.create_element("canvas")
   canvas.width = 1800
   canvas.height = 1800
   pen = canvas.get_context("2d") else return
-  paint_print(pen, finished.photos, finished.stars())
+  paint_print(pen, photos, total_stars(photos))
   match await canvas.blob("image/png") {
     some(png) => Files.download(File([png], "contact-sheet.png", type: "image/png"))
     none => toasts.show("This browser couldn’t make the picture.", kind: :error)

@@ -4,6 +4,7 @@ import ../rules/lessons { Lesson, hint }
 import ../rules/reviews { most_stars }
 import ../state/game
 import ../state/practice
+import ./contact_sheet { UnsavedWarning }
 
 pub view DressingRoom() {
   <h2>"The dressing room"</h2>
@@ -24,6 +25,7 @@ pub view DressingRoom() {
   <footer>
     if game.finished is not none {
       <button on.click={game.open(:sheet)}>"See your contact sheet"</button>
+      <UnsavedWarning/>
     }
     <button class="primary start" on.click={game.start()}>
       <Icon name={icons.camera}/>"Start the shoot"
