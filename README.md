@@ -13,14 +13,6 @@ That's the hairy ball theorem, and the dressing room lets you find it with no cl
 It's written in Stet, and needs Node 22.15 or later. Stet's pages are experimental, and this one has
 only been tried in Chromium.
 
-## Questions for the owner
-
-- **Must a whorl and a parting always cancel?** In very twisted fur the comb can raise a new pair as
-  it cancels one (see "What a drag promises"). It could instead refuse that step and drop its
-  cowlick.
-- **Should only the picture inside the comb's ring change?** Locks are longer than the gaps between
-  their roots, so they stir a little beyond it. Shorter ones would stir less, and look less furry.
-
 ## Playing
 
 - **Comb** by dragging across the fur. A stroke that starts on a cowlick drags it along.
@@ -55,21 +47,24 @@ round each cell.
    ball's edge, how smoothness is measured, that cameras arrive on time, and that the page gives the
    shoot the present coat and the right time.
 3. **Combing changes only hair that's under the comb, and on the side that you can see.** It's
-   proved that a move changes no hair that's then on the far side, that it changes only hair
-   within 0.3 radians of its stops, which come each 0.03 radians toward the pointer, and that it
-   leaves the comb at the last one. The claim has its own figures, but shares the code's `walk` and
-   `distance`. So it's only tested that this follows the pointer, by zigzags and turns on gust-blown
-   fur, and by a check after each event of every page test. The comb trails the pointer by up to a
-   step, and can cut a corner by that much.
+   proved that a move changes no hair that's then on the far side, that it changes only hair within
+   0.3 radians of its stops, which come each 0.03 radians toward the pointer, and that it leaves the
+   comb at the last one. The claim has its own figures, but shares the code's `walk` and `distance`.
+   So it's only tested that this follows the pointer, by zigzags and turns on gust-blown fur, and by
+   a check after each event of every page test. The comb trails the pointer by up to a step, and can
+   cut a corner by that much.
+   - The rule is about the hairs' roots, so the painted locks may stir a little beyond the ring.
+   - In very twisted fur a drag may now and then raise a pair under the comb. That's allowed, since
+     the player sees it and can comb again.
 4. **Only the comb, a gust or the start of a shoot changes the coat.** Only state/hairdo.stet can
    write the coat, and it has just those three changes. The compiler checks that no other handler or
    task reaches them, and that only a press puts the comb down. It's proved that turning the ball or
    moving the pointer changes no hair while the comb is up, and that the ball changes with time only
-   within 0.62 radians of a gust. In case that file ever gains a fourth change, it's also proved that
-   no hair moves on opening or closing a dialog, pausing, facing a camera or abandoning a shoot. For
-   what calls on the browser, such as the sound or a photo, page tests compare the fur just after a
-   stroke. All of this would hold if the comb and the wind moved nothing, so what those do to the
-   hair is only tested.
+   within 0.62 radians of a gust. In case that file ever gains a fourth change, it's also proved
+   that no hair moves on opening or closing a dialog, pausing, facing a camera or abandoning a
+   shoot. For what calls on the browser, such as the sound or a photo, page tests compare the fur
+   just after a stroke. All of this would hold if the comb and the wind moved nothing, so what those
+   do to the hair is only tested.
 5. **Patches keep 0.3 radians apart, and no gust starts on one with under eight seconds left.** A
    shoot checks each place that it picks, and tries again if that fails. It's proved that no patch
    or gust of a shoot's gets past that check, as the code's own `distance` measures it. That they
@@ -117,8 +112,6 @@ one. The rest is only tested.
 - A stroke belongs to the mouse, finger or key that began it, until that lets go or another presses.
   Facing a camera lifts the comb too, so it takes a fresh press.
 - When the window loses the focus, the comb and the keys are let go, and a shoot pauses.
-- Each hair is drawn as a lock that bends with its neighbors, so the picture can stir a little
-  beyond the comb's ring.
 
 ## The code
 
