@@ -4,7 +4,7 @@ import random
 import vectors { vec2 }
 import ./coat { Coat }
 import ./comb { Stroke, would_catch }
-import ./helpers { arc, move_in_sight, press_in_sight, windswept }
+import ./helpers { move_in_sight, press_in_sight, windswept }
 import ./skin { skin }
 import ./sphere { Vector, random_place, walk }
 import ./viewpoint { Point, Viewpoint }
@@ -35,12 +35,12 @@ fn combed(before: Coat, viewpoint: Viewpoint, path: [Point]) -> Coat {
 
 fn polar(radius: F64, angle: F64) -> Point { vec2(angle.cos(), angle.sin()) * radius }
 
-// How near to the edge a changed hair is. It's negative if one has changed behind the edge.
+// The least height above the plane of the edge at which a hair has changed. Behind it is negative.
 fn margin(before: Coat, after: Coat, front: Vector) -> F64 {
   var least = F64.infinity()
   for root, place in skin.roots {
     if after.angles[root] != before.angles[root] {
-      least = min(least, pi / 2.0 - arc(front, place))
+      least = min(least, place.dot(front))
     }
   }
 
@@ -83,6 +83,11 @@ test "a stroke that runs off the ball changes hair close to the edge, and none b
   trial = run_off_edge(seed, route, is_windswept: true)
   expect 0.0 <= margin(trial.before, trial.after, trial.front) < 0.1
   expect trial.after.count(:whorl) - trial.after.count(:parting) == 2
+}
+
+test "a hair that's exactly on the edge counts as in sight" {
+  trial = run_off_edge(9, :dragging_out, is_windswept: true)
+  expect margin(trial.before, trial.after, trial.front) == 0.0
 }
 
 test "stopping at the edge raises no more pairs than reaching round it would" {
