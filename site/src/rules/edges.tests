@@ -39,9 +39,7 @@ fn polar(radius: F64, angle: F64) -> Point { vec2(angle.cos(), angle.sin()) * ra
 fn margin(before: Coat, after: Coat, front: Vector) -> F64 {
   var least = F64.infinity()
   for root, place in skin.roots {
-    if after.angles[root] != before.angles[root] {
-      least = min(least, place.dot(front))
-    }
+    if after.angles[root] != before.angles[root] { least = min(least, place.dot(front)) }
   }
 
   least

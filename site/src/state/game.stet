@@ -33,7 +33,12 @@ pub live cameras: List<Camera> = @current?.cameras else []
 pub live photos: List<Photo> = @current?.photos else []
 pub live stars = @current?.stars() else 0
 
-live album = storage.slot<Film?>("contact-sheet", none, shows_notice: false, on.outside_change: follow_other_tab())
+live album = storage.slot<Film?>(
+  "contact-sheet",
+  none,
+  shows_notice: false,
+  on.outside_change: follow_other_tab(),
+)
 
 // The photos on the contact sheet, which are from the latest shoot to have taken them all.
 pub var finished: List<Photo>? = kept_photos()

@@ -29,5 +29,7 @@ pub fn note_progress() {
 }
 
 fn learn(lesson: Lesson) {
-  if not @learned.has(lesson) { @ticks.change(kept => { _ = kept.add(lesson) }) }
+  if not @learned.has(lesson) {
+    @ticks.change(kept => { _ = kept.add(lesson) })
+  }
 }
