@@ -21,13 +21,39 @@ only been tried in Chromium.
 - **Face a camera** by clicking it or its card, or by pressing N. P pauses.
 - **Score** a star for a patch with no cowlick, two if it's also 70% smooth, and three at 90%.
 
-The browser keeps your latest contact sheet, your best score, the ticked lessons and the sound
-setting. It doesn't keep the ball's coat or a shoot in progress, so each visit opens in the dressing
-room. A sheet can also be saved as a picture.
+## The assignments
 
-- With two tabs open, the shoot that's finished last is kept, and the other tab takes it up.
-- If the kept sheet is damaged, the page opens without it, and nothing else is lost.
-- If the browser won't store a sheet, the page says so, and that tab holds it for this visit. Any
+Winning one opens the next, for good, and only a finished shoot counts. Each starts from the groomed
+coat, and each visit opens with Press Day chosen.
+
+| Assignment | Cameras | To win |
+|-|-|-|
+| Press Day | Twelve, one after another, in 100 seconds | 12 stars or more |
+| The Red Carpet | Scrums of three, four, then five | All twelve photos pass |
+| Nowhere to Hide | Two scrums of six | Ten photos pass |
+
+A scrum's cameras arrive together, and fire together 40 seconds later. The next scrum arrives just
+after that, with the coat as you left it. A gust blows as a scrum arrives, and 10 and 20 seconds on.
+
+Each patch has a radius of 1 radian, and is centered on a face of a cube that's turned at random for
+each scrum. Patches overlap, and a cowlick spoils every photo that it's in. Three cameras share a
+corner. Four make a belt, and leave two blind spots, which are tinted blue. Five leave one, and six
+leave none, so the best that you can do is to give one camera both of the last two cowlicks.
+
+## What the browser keeps
+
+It keeps your latest contact sheet, each assignment's win and best score, the ticked lessons and the
+sound setting. It doesn't keep the ball's coat or a shoot in progress, so each visit opens in the
+dressing room.
+
+It also keeps an album, with one sheet for each assignment. A winning sheet beats one that didn't
+win. Otherwise more stars is better, and a tie keeps the earlier. The best score is the most stars
+in any finished shoot, so it may not be the album sheet's. Any sheet can be saved as a picture.
+
+- Results from two tabs add up. The shoot that's finished last is the latest sheet in both.
+- A score and a sheet from before there were assignments are Press Day's, and count toward its win.
+- A damaged sheet is left out, and nothing else is lost.
+- If the browser won't store a result, the page says so, and that tab holds it for this visit. Any
   older one stays in the browser, and shows on the next visit.
 
 ## The rules that it keeps
@@ -65,8 +91,8 @@ round each cell.
    shoot. For what calls on the browser, such as the sound or a photo, page tests compare the fur
    just after a stroke. All of this would hold if the comb and the wind moved nothing, so what those
    do to the hair is only tested.
-5. **Patches keep 0.3 radians apart, and no gust starts on one with under eight seconds left.** A
-   shoot checks each place that it picks, and tries again if that fails. It's proved that no patch
+5. **On Press Day, patches keep 0.3 radians apart. No gust starts on a patch with under eight seconds
+   left.** A shoot checks each place that it picks, and tries again if that fails. It's proved that no patch
    or gust of a shoot's gets past that check, as the code's own `distance` measures it. That they
    all still come on time is only tested.
 6. **A finished shoot is there, unchanged, until another is finished, even after a reload.** It's
@@ -75,6 +101,11 @@ round each cell.
    aren't stored, so rule 2's proof covers those photos too. It's only tested that the sheet is
    stored, with the best score, from the moment of its last photo, that it comes back from the
    browser's text, and that a damaged one is refused.
+7. **A scrum's photos all show the same coat.** With five cameras or fewer there's a blind spot with
+   room for a circle of radius 0.5 radians, and with six at least one photo fails.
+8. **No win is lost, and no album sheet gives way to one that isn't better,** so long as the browser
+   keeps them.
+9. **A locked assignment can't be started.**
 
 The proofs about the page's vars rest on Stet's experimental model of a page, and no proof covers
 the drawing. Page tests play with a mouse, fingers and keys, take away the window's focus, and read
