@@ -32,7 +32,7 @@ fn camera_opacity(camera: Camera, viewpoint: Viewpoint) -> F64 {
 
 pub fn paint_camera(pen: Pen, camera: Camera, viewpoint: Viewpoint, color: Str, time_left: F64) {
   point = camera_point(camera, viewpoint) else return
-  countdown = camera.booking.fires - camera.booking.arrives
+  countdown = camera.fires - camera.arrives
   entrance = ((countdown - time_left) / 0.3).clamp(0.1, 1.0)
 
   pen.global_alpha = camera_opacity(camera, viewpoint)

@@ -1,5 +1,6 @@
-// The photographers of a shoot, in order of arrival. Times are in seconds from its start. They come
-// closer and closer together, and the last three all fire at once.
+// The photographers of a shoot, in order of arrival. The times and sizes are Press Day's, in
+// seconds from its start. They come closer and closer together, and the last three all fire at
+// once.
 pub table Booking | magazine: Str         | arrives: F64 | fires: F64 | radius: F64 {
   vanity_fur      | "Vanity Fur"          | 0.0          | 16.0       | 0.36
   rolling_comb    | "Rolling Comb"        | 13.0         | 28.0       | 0.38

@@ -4,7 +4,7 @@ import ./shoot { Shoot }
 
 // A whole shoot, in which the coat changes so often that some photos pass and some don't.
 fn shoot_photos(seed: Int) -> List<Photo> {
-  var rng = random.new(seed), shoot = Shoot(seed)
+  var rng = random.new(seed), shoot = Shoot(:press_day, seed)
   while not shoot.is_over() { _ = shoot.advance(windswept(edit rng), 8.0) }
   shoot.photos
 }

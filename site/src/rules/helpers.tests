@@ -3,7 +3,7 @@ import random { Rng }
 import ./coat { Coat }
 import ./comb { Stroke }
 import ./gust { Gust }
-import ./sphere { Vector, random_place }
+import ./sphere { Compass, Vector, random_place, walk }
 
 // A coat after six gusts, which is about as untidy as a shoot leaves it.
 pub fn windswept(edit rng: Rng) -> Coat {
@@ -26,3 +26,36 @@ pub fn move_in_sight(edit stroke: Stroke, edit coat: Coat, target: Vector) {
 
 // The distance along the ball, worked out from the chord so as to share nothing with the code's.
 pub fn arc(a: Vector, b: Vector) -> F64 { 2.0 * min((a - b).length() / 2.0, 1.0).asin() }
+
+// Drags the cowlick at one place to another, while the ball turns to keep the comb in front.
+pub fn drag_across(edit coat: Coat, from: Vector, to: Vector) {
+  var stroke = press_in_sight(coat, from)
+  while arc(stroke.place, to) > 0.031 {
+    move_in_sight(edit stroke, edit coat, walk(stroke.place, to, 0.031))
+  }
+}
+
+// The next drag toward a coat with no parting, and a whorl at each home.
+pub fn next_chore(coat: Coat, homes: (Vector, Vector)) -> (Vector, Vector)? {
+  whorls = coat.cowlicks.filter(cowlick => cowlick.kind == :whorl).map(whorl => whorl.place())
+  if coat.cowlicks.first_where(cowlick => cowlick.kind == :parting) is some(parting) {
+    nearest =
+      try whorls.min_by(whorl => (1e6 * arc(whorl, parting.place())).to_int_clamped(0, 1 << 30))
+    return (parting.place(), nearest)
+  }
+
+  [one, other] = whorls else panic("two whorls always remain")
+  (first, second) = if arc(one, homes.0) < arc(other, homes.0) {
+    (one, other)
+  } else {
+    (other, one)
+  }
+
+  [(first, homes.0), (second, homes.1)].first_where(((whorl, home)) => arc(whorl, home) > 0.1)
+}
+
+// Two places that are both within half a radian of this one, and clear of each other.
+pub fn homes_near(center: Vector) -> (Vector, Vector) {
+  east = Compass.at(center).east
+  (walk(center, east, 0.25), walk(center, east, -0.25))
+}

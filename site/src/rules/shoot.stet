@@ -1,24 +1,31 @@
 // A shoot: cameras arrive, count down and fire, and gusts come between them.
 import random { Rng }
+import ./assignments { Assignment, Scrum, scrum_after }
 import ./bookings { Booking, shot_count }
 import ./coat { Coat }
+import ./cube { aim_scrum, has_blind_spot, leaves_nowhere_to_hide }
 import ./gust { Gust, gust_radius }
 import ./photo { Photo, total_stars }
 import ./sphere { Patch, Vector, distance, random_place, walk }
 
 const seconds_between_gusts = 10.0
 
+// A scrum's last gust comes this long after it arrives.
+const windy_seconds = 20.0
+
 // No gust reaches a patch that has less time left than this.
 const calm_seconds = 8.0
 
-// There's at least this much fur between two patches, to leave cowlicks in.
+// On Press Day there's at least this much fur between two patches, to leave cowlicks in.
 const patch_gap = 0.3
 
-pub data Camera { key booking: Booking, patch: Patch }
+pub data Camera { key booking: Booking, patch: Patch, arrives: F64, fires: F64 }
 
+// A scrum has one arrival, which names its first photographer.
 pub type Happening = arrival(Booking) | gust(Gust) | photo(Photo)
 
 pub type Shoot {
+  pub readonly assignment: Assignment,
   pub readonly seconds: F64 = 0.0,
   pub readonly cameras: List<Camera> = [],
   pub readonly photos: List<Photo> = [],
@@ -28,21 +35,39 @@ pub type Shoot {
   claim @photos.size + @cameras.size <= shot_count
   // The photographers come in the order of their bookings, with none skipped or repeated.
   claim every i, camera in @cameras { Int(camera.booking) == @photos.size + i }
-  claim every camera in @cameras { camera.patch.radius == camera.booking.radius }
-  // There's at least 0.3 radians between the rims of any two patches.
-  claim every later, camera in @cameras {
+  claim @assignment != :press_day or every camera in @cameras {
+    camera.patch.radius == camera.booking.radius and identical(camera.fires, camera.booking.fires)
+  }
+  // On Press Day there's at least 0.3 radians between the rims of any two patches.
+  claim @assignment != :press_day or every later, camera in @cameras {
     every earlier in 0..later {
       is_far_from(camera.patch.center, @cameras[earlier].patch, camera.patch.radius + 0.3)
     }
   }
+  // In the other assignments, the cameras that are waiting are one whole scrum.
+  claim @assignment == :press_day
+    or @cameras.is_empty()
+    or is_scrum(@cameras, @assignment, @photos.size)
 
-pub fn Shoot.new(seed: Int) -> Shoot { Shoot { rng: random.new(seed) } }
+spec fn is_scrum(cameras: [Camera], assignment: Assignment, photos: Int) -> Bool {
+  scrum = scrum_after(assignment, photos) else return false
+  patches = cameras.map(camera => camera.patch)
+  cameras.size == scrum.size
+    and (every camera in cameras {
+      identical(camera.fires, scrum.fires) and camera.patch.radius == 1.0
+    })
+    and if cameras.size <= 5 { has_blind_spot(patches) } else { leaves_nowhere_to_hide(patches) }
+}
+
+pub fn Shoot.new(assignment: Assignment, seed: Int) -> Shoot {
+  Shoot { assignment, rng: random.new(seed) }
+}
 
 pub fn Shoot.is_over(self) -> Bool { @photos.size == shot_count }
 
 pub fn Shoot.stars(self) -> Int { total_stars(@photos) }
 
-pub fn Shoot.time_left(self, camera: Camera) -> F64 { camera.booking.fires - @seconds }
+pub fn Shoot.time_left(self, camera: Camera) -> F64 { camera.fires - @seconds }
 
 pub fn Shoot.advance(edit self, coat: Coat, seconds: F64) -> List<Happening> {
   // A photo that's been taken is never lost or retouched, and a new one shows the coat as it is.
@@ -55,7 +80,17 @@ pub fn Shoot.advance(edit self, coat: Coat, seconds: F64) -> List<Happening> {
   claim identical(@seconds, old @seconds + seconds)
   claim @photos.size <= old @photos.size + old @cameras.size
   claim every camera in old @cameras {
-    if camera.booking.fires <= @seconds { @has_photo_by(camera) } else { @is_waiting(camera) }
+    if camera.fires <= @seconds { @has_photo_by(camera) } else { @is_waiting(camera) }
+  }
+
+  // A scrum's photos are all taken in one call, and so of one coat. Of six, at least one fails.
+  claim identical(@assignment, old @assignment)
+  claim if @assignment != :press_day and @photos.size > old @photos.size {
+    @photos.size == old @photos.size + old @cameras.size
+  }
+
+  claim if @assignment == :nowhere_to_hide and @photos.size > old @photos.size {
+    any i in old @photos.size..@photos.size { @photos[i].rating.verdict == :disaster }
   }
 
   // No gust starts on a patch that has under eight seconds left.
@@ -64,7 +99,12 @@ pub fn Shoot.advance(edit self, coat: Coat, seconds: F64) -> List<Happening> {
   @seconds += seconds
   var happenings = List<Happening>()
   @fire_cameras(coat, edit happenings)
-  @admit_camera(coat, edit happenings)
+  if @assignment.has_scrums() {
+    @admit_scrum(edit happenings)
+  } else {
+    @admit_camera(coat, edit happenings)
+  }
+
   @stir_wind(edit happenings)
   happenings
 }
@@ -81,9 +121,7 @@ spec fn Shoot.is_waiting(self, camera: Camera) -> Bool {
 spec fn Shoot.is_fair(self, happening: Happening) -> Bool {
   :gust(gust) = happening else return true
   every camera in @cameras {
-    if camera.booking.fires - @seconds < 8.0 {
-      is_far_from(gust.center, camera.patch, gust.patch().radius)
-    }
+    if camera.fires - @seconds < 8.0 { is_far_from(gust.center, camera.patch, gust.patch().radius) }
   }
 }
 
@@ -96,7 +134,7 @@ fn Shoot.fire_cameras(edit self, coat: Coat, edit happenings: List<Happening>) {
     every happening in happenings { happening is :photo(_) }
   }
 
-  while @cameras.size > 0 and @time_left(@cameras[0]) <= 0.0 {
+  while @cameras.size > 0 and @cameras[0].fires <= @seconds {
     // Each camera is either still in the line, or has taken its photo.
     invariant every queued in old @cameras {
       if Int(queued.booking) < @photos.size { @has_photo_by(queued) } else { @is_waiting(queued) }
@@ -109,8 +147,25 @@ fn Shoot.fire_cameras(edit self, coat: Coat, edit happenings: List<Happening>) {
   }
 }
 
+fn Shoot.admit_scrum(edit self, edit happenings: List<Happening>) {
+  proved require every happening in happenings { happening is :photo(_) }
+  claim every happening in happenings { @is_fair(happening) }
+
+  if not @cameras.is_empty() { return }
+  first = @photos.size
+  Scrum { size, arrives, fires } = scrum_after(@assignment, first) else return
+  patches = aim_scrum(size, edit @rng)
+  @cameras = List.filled_by(size, i => {
+    Camera { booking: Booking.all[first + i], patch: patches[i], arrives, fires }
+  })
+
+  @next_gust = arrives
+  happenings.push(:arrival(Booking.all[first]))
+}
+
 // A photographer aims near a cowlick. If the others have those covered, a gust supplies a pair.
 fn Shoot.admit_camera(edit self, coat: Coat, edit happenings: List<Happening>) {
+  proved require @assignment == :press_day
   proved require every happening in happenings { happening is :photo(_) }
   claim every happening in happenings { @is_fair(happening) }
 
@@ -122,7 +177,8 @@ fn Shoot.admit_camera(edit self, coat: Coat, edit happenings: List<Happening>) {
 
   // If the search was unlucky, the photographer tries again at the next call.
   if not keeps_clear(center, booking.radius + patch_gap, @cameras) { return }
-  @cameras.push(Camera { booking, patch: Patch { center, radius: booking.radius } })
+  patch = Patch { center, radius: booking.radius }
+  @cameras.push(Camera { booking, patch, arrives: booking.arrives, fires: booking.fires })
   happenings.push(:arrival(booking))
   if near_cowlick is none and @allows_gust_at(center) {
     happenings.push(:gust(Gust(center, edit @rng)))
@@ -152,11 +208,17 @@ fn Shoot.stir_wind(edit self, edit happenings: List<Happening>) {
   proved require every happening in happenings { @is_fair(happening) }
   claim every happening in happenings { @is_fair(happening) }
 
-  if @seconds < @next_gust or @is_over() { return }
+  if not @is_gust_due() { return }
   center = random_place(edit @rng)
   if not @allows_gust_at(center) { return }
   happenings.push(:gust(Gust(center, edit @rng)))
   @next_gust += seconds_between_gusts
+}
+
+fn Shoot.is_gust_due(self) -> Bool {
+  if @seconds < @next_gust or @is_over() { return false }
+  if not @assignment.has_scrums() { return true }
+  @cameras.any(camera => @next_gust <= camera.arrives + windy_seconds)
 }
 
 fn Shoot.allows_gust_at(self, center: Vector) -> Bool {

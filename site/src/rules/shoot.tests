@@ -7,7 +7,7 @@ const groomed = Coat.groomed(vec3(0.0, 1.0, 0.0))
 
 // Plays a whole shoot, in which `groom` has one go at each patch, three seconds before its photo.
 fn play(seed: Int, groom: fn(edit Coat, Patch)) -> Shoot {
-  var shoot = Shoot(seed), coat = copy groomed
+  var shoot = Shoot(:press_day, seed), coat = copy groomed
   while not shoot.is_over() {
     for happening in shoot.advance(coat, 1.0) {
       if happening is :gust(gust) { blow_out(gust, edit coat) }
@@ -51,7 +51,7 @@ test "idling earns little, dragging cowlicks out passes, and combing flat earns 
 }
 
 test "each camera fires on time, at its own patch" (seed: u16) {
-  var shoot = Shoot(seed)
+  var shoot = Shoot(:press_day, seed)
   for second in 1..=100 {
     waiting = copy shoot.cameras
     _ = shoot.advance(groomed, 1.0)
@@ -66,7 +66,7 @@ test "each camera fires on time, at its own patch" (seed: u16) {
 }
 
 test "patches keep apart, and gusts keep off those that are about to be shot" (seed: u16) {
-  var shoot = Shoot(seed)
+  var shoot = Shoot(:press_day, seed)
   while not shoot.is_over() {
     happenings = shoot.advance(groomed, 0.25)
     for i, camera in shoot.cameras {
@@ -80,7 +80,7 @@ test "patches keep apart, and gusts keep off those that are about to be shot" (s
 }
 
 test "patches and gusts keep clear in a shoot whose cowlicks are on the move" (seed: u32) {
-  var rng = random.new(seed), shoot = Shoot(seed)
+  var rng = random.new(seed), shoot = Shoot(:press_day, seed)
   var coat = Coat.groomed(random_place(edit rng))
   while not shoot.is_over() {
     happenings = shoot.advance(coat, 0.25 * rng.float())
@@ -110,7 +110,7 @@ test "patches and gusts keep clear in a shoot whose cowlicks are on the move" (s
 }
 
 test "the wind blows once in each ten seconds from the eighteenth" (seed: u16) {
-  var shoot = Shoot(seed), decades = List<Int>()
+  var shoot = Shoot(:press_day, seed), decades = List<Int>()
   while shoot.seconds < 97.0 {
     for happening in shoot.advance(groomed, 0.05) {
       :gust(gust) = happening else continue

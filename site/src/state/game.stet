@@ -67,7 +67,7 @@ fn set_up_shoot(seed: Int) {
   let_go()
   ball.groom()
   resume()
-  @current = Shoot(seed)
+  @current = Shoot(:press_day, seed)
 }
 
 pub fn leave() {
