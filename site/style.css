@@ -187,6 +187,8 @@ button.start { min-height: 3.2rem; font-size: 1.15rem; font-weight: 700 }
 dialog.contact-sheet { width: 66rem; max-width: calc(100vw - 1.5rem) }
 .contact-sheet h2 { font: 700 2rem / 1.1 var(--font-heading) }
 .contact-sheet p { font-size: 1rem }
+.outcome { font-weight: 700 }
+.won { color: #6ff0b0 }
 .unsaved { color: var(--gold) }
 
 /* The two dashed bands are the film's sprocket holes. */

@@ -60,7 +60,7 @@ view Page() {
     <aside class="count"><Mirror/><Tally/></aside>
     match game.overlay {
       some(:pause) => <PauseDialog/>
-      some(:sheet) => if game.finished is some(photos) { <ContactSheet photos={photos}/> }
+      some(:sheet) => if game.finished is some(sheet) { <ContactSheet sheet={sheet}/> }
       some(:help) => <HelpDialog/>
       none => {}
     }

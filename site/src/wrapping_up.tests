@@ -28,6 +28,8 @@ test "the contact sheet shows each photo as it was taken, and the next shoot sta
   expect frames[2..].all(frame => frame.contains("☆☆☆ Disaster"))
   expect not is_ringed(tab, 1, 0.36) and is_ringed(tab, 2, 0.38)
   expect tab.is_visible("Bad hair day shocks nation")
+  expect tab.texts(css(".outcome"))
+    == ["Press Day: not won. 1 of 12 photos passed. To win: 12 stars or more."]
   expect tab.texts(css(".score")) == ["3 of 36 stars. Your best is 3."]
 
   tab.click("Save as a picture")

@@ -4,34 +4,49 @@ import crc
 import json { Json }
 import math { pi }
 import vectors { vec3 }
+import ./assignments { Assignment }
 import ./bookings { shot_count }
 import ./coat { Coat }
 import ./photo { Photo }
+import ./sheet { Sheet }
 import ./skin { Angle }
 import ./sphere { Patch }
 
-// The checksum shows up damage that would still read as a shoot, such as one wrong digit.
-pub type Film { negatives: List<Negative>, checksum: u32 }
+// The checksum shows up damage that would still read as a shoot, such as one wrong digit. A film
+// with no assignment was made when Press Day was the only one.
+pub type Film { negatives: List<Negative>, checksum: u32, assignment: Assignment? = none }
 pub Film is Json
 
 data Negative { magazine: Text, center: (F64, F64, F64), radius: F64, angles: List<Angle> }
 Negative is Json
 
-pub fn Film.new(photos: [Photo]) -> Film {
-  claim are_negatives_of(result.negatives, photos)
+pub fn Film.new(sheet: Sheet) -> Film {
+  claim result.is_film_of(sheet)
 
-  negatives = photos.map(photo => Negative(photo))
-  Film { checksum: checksum_of(negatives), negatives }
+  negatives = sheet.photos.map(photo => Negative(photo))
+  Film {
+    checksum: checksum_of(sheet.assignment, negatives),
+    negatives,
+    assignment: sheet.assignment,
+  }
 }
 
 // Returns none if the film is damaged.
-pub fn Film.develop(self) -> List<Photo>? {
-  claim if result is some(photos) { photos.size == 12 and are_negatives_of(@negatives, photos) }
+pub fn Film.develop(self) -> Sheet? {
+  claim if result is some(sheet) { sheet.photos.size == 12 and @is_film_of(sheet) }
 
-  if @negatives.size != shot_count or @checksum != checksum_of(@negatives) { return none }
+  assignment = @assignment else :press_day
+  if @negatives.size != shot_count or @checksum != checksum_of(assignment, @negatives) {
+    return none
+  }
+
   var photos = List<Photo>()
   for negative in @negatives { photos.push(try negative.develop()) }
-  photos
+  Sheet { assignment, photos }
+}
+
+pub spec fn Film.is_film_of(self, sheet: Sheet) -> Bool {
+  sheet.assignment == (@assignment else :press_day) and are_negatives_of(@negatives, sheet.photos)
 }
 
 // A photo's rating and its cowlicks follow from these.
@@ -62,4 +77,7 @@ fn Negative.develop(self) -> Photo? {
   Photo(@magazine, try Coat.from_angles(@angles), Patch { center, radius: @radius })
 }
 
-fn checksum_of(negatives: List<Negative>) -> u32 { crc.crc32(0, json.encode(negatives)) }
+// Press Day's starts from 0, as it always has.
+fn checksum_of(assignment: Assignment, negatives: List<Negative>) -> u32 {
+  crc.crc32(u32(Int(assignment)), json.encode(negatives))
+}

@@ -1,9 +1,14 @@
 // Coats and measures that the rules' tests share.
 import random { Rng }
+import vectors { vec3 }
+import ./assignments { Assignment }
+import ./bookings { Booking }
 import ./coat { Coat }
 import ./comb { Stroke }
 import ./gust { Gust }
-import ./sphere { Compass, Vector, random_place, walk }
+import ./photo { Photo }
+import ./sheet { Sheet }
+import ./sphere { Compass, Patch, Vector, random_place, walk }
 
 // A coat after six gusts, which is about as untidy as a shoot leaves it.
 pub fn windswept(edit rng: Rng) -> Coat {
@@ -58,4 +63,30 @@ pub fn next_chore(coat: Coat, homes: (Vector, Vector)) -> (Vector, Vector)? {
 pub fn homes_near(center: Vector) -> (Vector, Vector) {
   east = Compass.at(center).east
   (walk(center, east, 0.25), walk(center, east, -0.25))
+}
+
+// A sheet whose photos earn these stars, as in "333300000000".
+pub fn sheet_of(assignment: Assignment, stars: Str) -> Sheet {
+  photos = List.filled_by(stars.size, i => {
+    sample = samples[stars[i].to_digit(10) else panic("that's a digit")]
+    Photo(Booking.all[i].magazine, sample.coat, sample.patch)
+  })
+
+  Sheet { assignment, photos }
+}
+
+// A photo of each verdict, from no stars to three.
+const samples = [
+  photo_near_whorl(0.0), ruffled_photo(), photo_near_whorl(0.41), photo_near_whorl(1.5),
+]
+
+fn photo_near_whorl(away: F64) -> Photo {
+  coat = Coat.groomed(vec3(0.0, 1.0, 0.0))
+  center = walk(coat.cowlicks[0].place(), vec3(0.0, 0.0, 1.0), away)
+  Photo("", coat, Patch { center, radius: 0.4 })
+}
+
+fn ruffled_photo() -> Photo {
+  coat = Coat(place => vec3(if place.x > 0.01 { 0.866 } else { -0.866 }, 0.5, 0.0))
+  Photo("", coat, Patch { center: vec3(0.0, 0.0, 1.0), radius: 0.4 })
 }

@@ -1,6 +1,7 @@
 // What the press has to say.
 import ./bookings { shot_count }
 import ./photo { Rating, Verdict }
+import ./sheet { Sheet }
 
 pub const most_stars = shot_count * Verdict.cover.stars
 
@@ -11,6 +12,18 @@ pub table headline(stars: Int) -> Str {
   28..=35 => "A well-rounded triumph"
   else    => "Flawless, as far as anyone can see"
 }
+
+pub fn outcome(sheet: Sheet) -> Text {
+  title = sheet.assignment.title
+  passes = "{sheet.passes()} of {shot_count} photos passed"
+  if sheet.is_won() { "{title}: won! {passes}." } else { "{title}: not won. {passes}." }
+}
+
+// This is for Nowhere to Hide, in lines that fit across a sheet's picture.
+pub const why_not_twelve = [
+  "No comb could pass all twelve. Six patches cover the whole ball, and by the hairy ball theorem",
+  "it always has cowlicks. So at least one photo fails in each scrum, and ten passes is the most.",
+]
 
 pub fn caption(rating: Rating) -> Text {
   if rating.cowlicks == 0 { return "{rating.smoothness}% smooth" }

@@ -6,6 +6,7 @@ import ./coat { Coat }
 import ./cube { aim_scrum, has_blind_spot, leaves_nowhere_to_hide }
 import ./gust { Gust, gust_radius }
 import ./photo { Photo, total_stars }
+import ./sheet { Sheet }
 import ./sphere { Patch, Vector, distance, random_place, walk }
 
 const seconds_between_gusts = 10.0
@@ -66,6 +67,16 @@ pub fn Shoot.new(assignment: Assignment, seed: Int) -> Shoot {
 pub fn Shoot.is_over(self) -> Bool { @photos.size == shot_count }
 
 pub fn Shoot.stars(self) -> Int { total_stars(@photos) }
+
+// Only a finished shoot has one.
+pub fn Shoot.sheet(self) -> Sheet? {
+  claim (result is none) == (@photos.size < 12)
+  claim if result is some(sheet) {
+    sheet.assignment == @assignment and identical(sheet.photos, @photos)
+  }
+
+  if @is_over() { Sheet { assignment: @assignment, photos: @photos } } else { none }
+}
 
 pub fn Shoot.time_left(self, camera: Camera) -> F64 { camera.fires - @seconds }
 

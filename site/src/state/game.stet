@@ -3,6 +3,7 @@ import browser
 import storage
 import ../rules/film { Film }
 import ../rules/photo { Photo, Verdict }
+import ../rules/sheet { Sheet }
 import ../rules/shoot { Camera, Happening, Shoot }
 import ../rules/sphere { Patch, distance }
 import ./ball
@@ -40,8 +41,8 @@ live album = storage.slot<Film?>(
   on.outside_change: follow_other_tab(),
 )
 
-// The photos on the contact sheet, which are from the latest shoot to have taken them all.
-pub var finished: List<Photo>? = kept_photos()
+// The contact sheet of the latest shoot to have taken all its photos.
+pub var finished: Sheet? = kept_sheet()
 pub live is_sheet_unsaved = @album.has_failed
 
 live record = storage.slot("best-stars", 0)
@@ -49,7 +50,7 @@ pub live best_stars = @record.value
 
 // A shoot is on the contact sheet, and counts toward the best score, as soon as it's over.
 tested claim if @current is some(shoot) and shoot.is_over() {
-  @finished == some(shoot.photos) and @best_stars >= shoot.stars()
+  @finished == shoot.sheet() and @best_stars >= shoot.stars()
 }
 
 pub fn time_left(camera: Camera) -> F64 { @current?.time_left(camera) else 0.0 }
@@ -150,20 +151,24 @@ fn advance_shoot(seconds: F64) {
   @flashes.retain(flash => flash.age < 1.0)
   happenings = if edit @current is some(shoot) { shoot.advance(hairdo.coat, seconds) } else { [] }
   for happening in happenings { respond_to(happening) }
+  if not happenings.is_empty() and @current is some(shoot) and shoot.sheet() is some(sheet) {
+    keep(sheet)
+  }
+
   if not @is_shooting { open(:sheet) }
 }
 
-fn keep(shoot: Shoot) {
-  @finished = shoot.photos
-  earned = shoot.stars()
+fn keep(sheet: Sheet) {
+  @finished = sheet
+  earned = sheet.stars()
   @record.change(best => best = max(best, earned))
-  @album.set(Film(shoot.photos))
+  @album.set(Film(sheet))
 }
 
-fn kept_photos() -> List<Photo>? { (try @album.value).develop() }
+fn kept_sheet() -> Sheet? { (try @album.value).develop() }
 
 fn follow_other_tab() {
-  @finished = kept_photos() else return
+  @finished = kept_sheet() else return
 
   // A shoot that's paused in its last flash mustn't go on to open another's sheet as its own.
   if @current is some(shoot) and shoot.is_over() { clear_shoot() }
@@ -179,7 +184,6 @@ fn respond_to(happening: Happening) {
     :photo(taken) => {
       sound.play(if taken.rating.verdict == :disaster { :groan } else { :cheer })
       @flashes.push(Flash { patch: taken.patch, verdict: taken.rating.verdict })
-      if @current is some(shoot) and shoot.is_over() { keep(shoot) }
     }
   }
 }

@@ -7,8 +7,9 @@ import ../paint/portrait { paint_portrait, portrait_reach }
 import ../paint/print { paint_print }
 import ../paint/shapes { begin_picture }
 import ../rules/bookings { shot_count }
-import ../rules/photo { Photo, total_stars }
-import ../rules/reviews { caption, headline, most_stars }
+import ../rules/photo { Photo }
+import ../rules/reviews { caption, headline, most_stars, outcome, why_not_twelve }
+import ../rules/sheet { Sheet }
 import ../state/game
 import ./call_sheet { Stars }
 
@@ -30,15 +31,19 @@ pub view Thumbnails() {
 }
 
 // It opens while the player is still combing, so a stray click outside mustn't close it.
-pub view ContactSheet(photos: List<Photo>) {
-  live stars = total_stars(photos)
+pub view ContactSheet(sheet: Sheet) {
+  live stars = sheet.stars()
 
   <dialog.AlertDialog class="contact-sheet" aria-label="Contact sheet" on.close={game.resume()}>
     <h2 tabindex="-1" autofocus>{headline(@stars)}</h2>
+    <p class="outcome" class.won={sheet.is_won()}>
+      {outcome(sheet)}
+      if not sheet.is_won() { " To win: {sheet.assignment.goal}." }
+    </p>
     <p class="score">"{@stars} of {most_stars} stars. Your best is {game.best_stars}."</p>
     <UnsavedWarning/>
     <ol>
-      for i, shot in photos key i {
+      for i, shot in sheet.photos key i {
         <li class={shot.rating.verdict.name}>
           <Portrait shot={shot} number={i + 1}/>
           <b>{shot.magazine}</b>
@@ -49,13 +54,17 @@ pub view ContactSheet(photos: List<Photo>) {
         </li>
       }
     </ol>
-    <p>
-      "Ginger had at least two cowlicks in every one of these. The best that a comb can do is hide "
-      "them, and that’s the " <strong>"hairy ball theorem"</strong> "."
+    <p class="moral">
+      if sheet.assignment == :nowhere_to_hide {
+        {why_not_twelve.join(" ")}
+      } else {
+        "Ginger had at least two cowlicks in every one of these. The best that a comb can do is "
+        "hide them, and that’s the " <strong>"hairy ball theorem"</strong> "."
+      }
     </p>
     <footer class="row">
       <button class="primary" on.click={game.start()}>"Shoot again"</button>
-      <button on.click={await save_picture(photos)}>
+      <button on.click={await save_picture(sheet)}>
         <Icon name={icons.download}/>"Save as a picture"
       </button>
       <button class="ghost" on.click={game.resume()}>"Close"</button>
@@ -97,12 +106,12 @@ fn develop(canvas: HTMLCanvasElement, shot: Photo, number: Int) {
   paint_portrait(pen, shot, number)
 }
 
-fn save_picture(photos: [Photo]) {
+fn save_picture(sheet: Sheet) {
   canvas = document.create_element("canvas")
   canvas.width = 1800
   canvas.height = 1800
   pen = canvas.get_context("2d") else return
-  paint_print(pen, photos, total_stars(photos))
+  paint_print(pen, sheet)
   match await canvas.blob("image/png") {
     some(png) => Files.download(File([png], "contact-sheet.png", type: "image/png"))
     none => toasts.show("This browser couldn’t make the picture.", kind: :error)
