@@ -31,7 +31,7 @@ claim never uses Stroke.new except [pointer.press, held_keys.press]
 claim never uses ball.add_gust except [practice.blow_gust, game.advance_shoot]
 
 // Only a finished shoot is put on film.
-claim never uses Film.new except [game.keep]
+claim never uses Film.new except [game.keep, game.adopt_old_sheet]
 
 view Page() {
   <main

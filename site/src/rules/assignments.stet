@@ -12,6 +12,11 @@ Assignment is Json
 
 pub fn Assignment.has_scrums(self) -> Bool { self != :press_day }
 
+// Winning an assignment opens the next.
+pub fn Assignment.next(self) -> Assignment? { Assignment.all.get(Int(self) + 1) }
+
+pub fn Assignment.previous(self) -> Assignment? { Assignment.all.get(Int(self) - 1) }
+
 // Cameras that arrive together and fire together. Times are in seconds from the shoot's start.
 pub data Scrum { size: ScrumSize, arrives: F64, fires: F64 }
 

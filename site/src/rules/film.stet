@@ -45,6 +45,8 @@ pub fn Film.develop(self) -> Sheet? {
   Sheet { assignment, photos }
 }
 
+pub fn Film.predates_album(self) -> Bool { @assignment is none }
+
 pub spec fn Film.is_film_of(self, sheet: Sheet) -> Bool {
   sheet.assignment == (@assignment else :press_day) and are_negatives_of(@negatives, sheet.photos)
 }

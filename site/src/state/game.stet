@@ -1,11 +1,13 @@
 // The shoot, if one has been started, and the clock that moves everything on.
 import browser
 import storage
+import ../rules/assignments { Assignment }
 import ../rules/film { Film }
 import ../rules/photo { Photo, Verdict }
 import ../rules/sheet { Sheet }
 import ../rules/shoot { Camera, Happening, Shoot }
 import ../rules/sphere { Patch, distance }
+import ./album
 import ./ball
 import ./hairdo
 import ./held_keys
@@ -34,7 +36,7 @@ pub live cameras: List<Camera> = @current?.cameras else []
 pub live photos: List<Photo> = @current?.photos else []
 pub live stars = @current?.stars() else 0
 
-live album = storage.slot<Film?>(
+live latest = storage.slot<Film?>(
   "contact-sheet",
   none,
   shows_notice: false,
@@ -43,14 +45,18 @@ live album = storage.slot<Film?>(
 
 // The contact sheet of the latest shoot to have taken all its photos.
 pub var finished: Sheet? = kept_sheet()
-pub live is_sheet_unsaved = @album.has_failed
 
-live record = storage.slot("best-stars", 0)
-pub live best_stars = @record.value
+pub live is_unsaved =
+  @latest.has_failed or Assignment.all.any(assignment => album.is_unsaved(assignment))
 
-// A shoot is on the contact sheet, and counts toward the best score, as soon as it's over.
-tested claim if @current is some(shoot) and shoot.is_over() {
-  @finished == shoot.sheet() and @best_stars >= shoot.stars()
+// A shoot is on the contact sheet, and counts toward the best score, the win and the album, as soon
+// as it's over.
+tested claim if @current is some(shoot) and shoot.sheet() is some(sheet) {
+  @finished == some(sheet)
+    and album.standing(sheet.assignment).best_stars >= sheet.stars()
+    and (album.standing(sheet.assignment).is_won or not sheet.is_won())
+    and album.sheet(sheet.assignment) is some(kept)
+    and not sheet.beats(kept)
 }
 
 pub fn time_left(camera: Camera) -> F64 { @current?.time_left(camera) else 0.0 }
@@ -160,15 +166,27 @@ fn advance_shoot(seconds: F64) {
 
 fn keep(sheet: Sheet) {
   @finished = sheet
-  earned = sheet.stars()
-  @record.change(best => best = max(best, earned))
-  @album.set(Film(sheet))
+  album.add(sheet)
+
+  // A sheet from before the album has no other copy in the browser, until the album's is saved.
+  if not (has_old_sheet() and album.is_unsaved(:press_day)) { @latest.set(Film(sheet)) }
 }
 
-fn kept_sheet() -> Sheet? { (try @album.value).develop() }
+fn has_old_sheet() -> Bool { @latest.value is some(film) and film.predates_album() }
+
+task start_album { adopt_old_sheet() }
+
+fn adopt_old_sheet() {
+  if has_old_sheet() and kept_sheet() is some(sheet) { album.add(sheet) }
+}
+
+fn kept_sheet() -> Sheet? { (try @latest.value).develop() }
 
 fn follow_other_tab() {
   @finished = kept_sheet() else return
+
+  // That tab may have been open since before there was an album.
+  adopt_old_sheet()
 
   // A shoot that's paused in its last flash mustn't go on to open another's sheet as its own.
   if @current is some(shoot) and shoot.is_over() { clear_shoot() }

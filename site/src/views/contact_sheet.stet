@@ -10,6 +10,7 @@ import ../rules/bookings { shot_count }
 import ../rules/photo { Photo }
 import ../rules/reviews { caption, headline, most_stars, outcome, why_not_twelve }
 import ../rules/sheet { Sheet }
+import ../state/album
 import ../state/game
 import ./call_sheet { Stars }
 
@@ -33,6 +34,7 @@ pub view Thumbnails() {
 // It opens while the player is still combing, so a stray click outside mustn't close it.
 pub view ContactSheet(sheet: Sheet) {
   live stars = sheet.stars()
+  live best = album.standing(sheet.assignment).best_stars
 
   <dialog.AlertDialog class="contact-sheet" aria-label="Contact sheet" on.close={game.resume()}>
     <h2 tabindex="-1" autofocus>{headline(@stars)}</h2>
@@ -40,7 +42,7 @@ pub view ContactSheet(sheet: Sheet) {
       {outcome(sheet)}
       if not sheet.is_won() { " To win: {sheet.assignment.goal}." }
     </p>
-    <p class="score">"{@stars} of {most_stars} stars. Your best is {game.best_stars}."</p>
+    <p class="score">"{@stars} of {most_stars} stars. Your best is {@best}."</p>
     <UnsavedWarning/>
     <ol>
       for i, shot in sheet.photos key i {
@@ -73,10 +75,10 @@ pub view ContactSheet(sheet: Sheet) {
 }
 
 pub view UnsavedWarning() {
-  if game.is_sheet_unsaved {
+  if game.is_unsaved {
     <p class="unsaved" role="alert">
-      "This browser won’t store your contact sheet, so it only lasts for this visit. "
-      "Save it as a picture to keep it."
+      "This browser won’t store some of your progress, so it only lasts for this visit. "
+      "To keep a contact sheet, save it as a picture."
     </p>
   }
 }

@@ -2,6 +2,7 @@
 import icons { Icon }
 import ../rules/lessons { Lesson, hint }
 import ../rules/reviews { most_stars }
+import ../state/album
 import ../state/game
 import ../state/practice
 import ./contact_sheet { UnsavedWarning }
@@ -31,8 +32,9 @@ pub view DressingRoom() {
       <Icon name={icons.camera}/>"Start the shoot"
     </button>
     <p>
-      if game.best_stars > 0 {
-        "Your best is {game.best_stars} of {most_stars} stars."
+      best = album.standing(:press_day).best_stars
+      if best > 0 {
+        "Your best is {best} of {most_stars} stars."
       } else {
         "Twelve cameras in 100 seconds."
       }
