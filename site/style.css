@@ -135,6 +135,35 @@ button.camera:hover { background: var(--line) }
 
 /* The dressing room */
 
+/* It scrolls by itself, so that it doesn't push the mirror and the tally out of the window. */
+.studio:not(.shooting) .desk { contain: size; min-height: 14rem; margin-inline: -4px; padding-inline: 4px; overflow-y: auto; scrollbar-width: thin }
+.desk > * { flex: none }
+
+.assignments { display: grid; gap: 0.4rem; margin: 0; padding: 0; list-style: none }
+.assignments li { position: relative; margin: 0 }
+
+button.assignment {
+  display: grid;
+  grid-template-columns: 1fr auto;
+  gap: 0.1rem;
+  width: 100%;
+  padding: 0.45rem 0.7rem;
+  border: 1px solid var(--line);
+  border-radius: var(--radius);
+  background: var(--panel);
+  line-height: 1.35;
+  text-align: start;
+}
+
+button.assignment:enabled:hover { background: var(--line) }
+button.assignment[aria-pressed="true"] { border-color: var(--gold); box-shadow: 0 0 0 1px var(--gold) }
+button.assignment:disabled { border-style: dashed; background: none; color: var(--faint); opacity: 1 }
+.assignment b { font-size: 1rem }
+.assignment small { grid-column: 1 / 3; font-size: 0.8rem; color: var(--faint) }
+.assignment .mark { display: flex; align-items: center; gap: 0.3rem; font-size: 0.8rem }
+button.album { position: absolute; inset: auto 0.4rem 0.4rem auto }
+
+.desk h3 { margin: 0; font: 700 1.2rem var(--font-heading); color: var(--gold) }
 .lessons { display: grid; gap: 0.8rem; padding: 0; counter-reset: lesson }
 .lessons li { position: relative; display: grid; margin: 0; padding-inline-start: 2.4rem; line-height: 1.35 }
 .lessons b { font-size: 1rem }
@@ -158,7 +187,9 @@ button.camera:hover { background: var(--line) }
 .discovery { padding: 0.8rem 1rem; border-radius: var(--radius); color: var(--ink); background: var(--whorl); animation: develop 0.5s ease-out }
 .discovery b { display: block; font: 700 1.3rem var(--font-heading) }
 
-.desk > footer { display: grid; gap: 0.5rem; margin-top: auto; color: var(--faint); text-align: center }
+.desk > [role="status"]:empty { position: absolute }
+.call { display: grid; gap: 0.4rem; color: var(--faint); text-align: center }
+.call p { margin: 0 }
 button.start { min-height: 3.2rem; font-size: 1.15rem; font-weight: 700 }
 
 /* The portraits */
@@ -248,7 +279,8 @@ dialog.contact-sheet { width: 66rem; max-width: calc(100vw - 1.5rem) }
 
   .studio.shooting { grid-template-areas: "title" "stage" "desk" "count" }
   .stage { position: relative; justify-self: center; width: min(100% + 1.5rem, 100dvh) }
-  .desk > [role="status"], .desk > footer { order: -1; margin: 0 }
+  .studio:not(.shooting) .desk { contain: none }
+  .desk > [role="status"], .call { order: -1 }
 }
 
 @media (max-width: 600px) {

@@ -4,6 +4,8 @@ import ./rules/coat { Coat }
 import ./rules/comb { Stroke }
 import ./rules/cowlicks { find_cowlicks }
 import ./rules/film { Film }
+import ./rules/shoot { Shoot }
+import ./state/album
 import ./state/ball
 import ./state/commands
 import ./state/game
@@ -33,6 +35,9 @@ claim never uses ball.add_gust except [practice.blow_gust, game.advance_shoot]
 // Only a finished shoot is put on film.
 claim never uses Film.new except [game.keep, game.adopt_old_sheet]
 
+// A locked assignment can't be started.
+claim before Shoot.new(assignment, _) { last album.is_open(assignment) returned true }
+
 view Page() {
   <main
     class="studio dark"
@@ -61,6 +66,9 @@ view Page() {
     match game.overlay {
       some(:pause) => <PauseDialog/>
       some(:sheet) => if game.finished is some(sheet) { <ContactSheet sheet={sheet}/> }
+      some(:album(assignment)) => if album.sheet(assignment) is some(sheet) {
+        <ContactSheet sheet={sheet}/>
+      }
       some(:help) => <HelpDialog/>
       none => {}
     }

@@ -1,6 +1,7 @@
 // Steps and questions for the page tests. Points are in the stage's units, with the ball's middle
 // at (0, 0), its right edge at (1, 0) and its top at (0, 1).
 import test_tabs { BrowserTab, TestColor, css, open_tab }
+import ./rules/assignments { Assignment }
 
 pub type Spot = (F64, F64)
 
@@ -86,3 +87,35 @@ pub fn start_shoot() -> BrowserTab {
 pub fn comb_middle_flat(tab: BrowserTab) {
   for y in [0.27, -0.27, 0.0] { drag(tab, [(-0.6, y), (0.6, y)]) }
 }
+
+// Faces this many of Press Day's first patches in turn, and combs each one to three stars.
+pub fn comb_first_patches(tab: BrowserTab, count: Int) {
+  for taken in 1..=count {
+    tab.click(css(".cameras li:first-child .camera"))
+    test_tabs.wait(1s)
+    comb_middle_flat(tab)
+    expect test_tabs.becomes_true(20s, () => tab.has_text(css(".desk h2"), "from {taken} of"))
+  }
+}
+
+pub fn assignment_cards(tab: BrowserTab) -> List<Text> { tab.texts(css(".assignment")) }
+
+pub fn open_assignments(tab: BrowserTab) -> List<Text> { tab.texts(css(".assignment:enabled b")) }
+
+pub fn start_assignment(tab: BrowserTab, assignment: Assignment) {
+  tab.click(css(".assignment.{assignment.name}"))
+  tab.click("Start the shoot")
+}
+
+// A tab in which every assignment is open.
+pub fn open_veteran() -> BrowserTab {
+  tab = test_tabs.open_blank_tab()
+  tab.store(:local, "best-stars", "20")
+  tab.store(:local, "won/red_carpet", "true")
+  tab.visit("/")
+  tab.set_frame_rate(5)
+  tab
+}
+
+// The contact sheet's line about its assignment, and its score.
+pub fn sheet_summary(tab: BrowserTab) -> List<Text> { tab.texts(css(".outcome, .score")) }

@@ -3,9 +3,9 @@ import json { Json }
 import ./cube { ScrumSize }
 
 pub table Assignment | title: Str        | cameras: Str                       | goal: Str {
-  press_day          | "Press Day"       | "Twelve cameras in 100 seconds"    | "12 stars or more"
-  red_carpet         | "The Red Carpet"  | "Scrums of three, four, then five" | "all twelve photos pass"
-  nowhere_to_hide    | "Nowhere to Hide" | "Two scrums of six"                | "ten photos pass"
+  press_day          | "Press Day"       | "twelve cameras in 100 seconds"    | "12 stars or more"
+  red_carpet         | "The Red Carpet"  | "scrums of three, four, then five" | "all twelve photos pass"
+  nowhere_to_hide    | "Nowhere to Hide" | "two scrums of six"                | "ten photos pass"
 }
 
 Assignment is Json

@@ -18,10 +18,13 @@ import ./sound
 // However long a frame takes, the game moves on by no more than this.
 const longest_frame_seconds = 0.25
 
+// The assignment that the dressing room would start.
+pub var chosen = Assignment.press_day
+
 pub var current: Shoot? = none
 
-// Time stands still while one of these covers the stage.
-pub type Overlay = pause | sheet | help
+// Time stands still while one of these covers the stage. `sheet` is the latest one.
+pub type Overlay = pause | sheet | album(Assignment) | help
 
 pub var overlay: Overlay? = none
 
@@ -32,6 +35,7 @@ pub var flashes: List<Flash> = []
 
 // A shoot lasts until its final flash has faded.
 pub live is_shooting = @current is some(shoot) and not (shoot.is_over() and @flashes.is_empty())
+pub live is_scrum = @is_shooting and (@current?.assignment.has_scrums() else false)
 pub live cameras: List<Camera> = @current?.cameras else []
 pub live photos: List<Photo> = @current?.photos else []
 pub live stars = @current?.stars() else 0
@@ -63,18 +67,22 @@ pub fn time_left(camera: Camera) -> F64 { @current?.time_left(camera) else 0.0 }
 
 pub fn is_urgent(camera: Camera) -> Bool { time_left(camera) <= 5.0 }
 
-pub fn start() {
-  set_up_shoot(Random.below(1 << 30))
+pub fn choose(assignment: Assignment) { @chosen = assignment }
+
+pub fn start(assignment: Assignment) {
+  if not album.is_open(assignment) { return }
+  set_up_shoot(assignment, Random.below(1 << 30))
   window.scroll_to(0, 0)
 }
 
-fn set_up_shoot(seed: Int) {
+fn set_up_shoot(assignment: Assignment, seed: Int) {
   claim identical(@finished, old @finished)
 
   let_go()
   ball.groom()
   resume()
-  @current = Shoot(:press_day, seed)
+  @chosen = assignment
+  @current = Shoot(assignment, seed)
 }
 
 pub fn leave() {
@@ -196,11 +204,17 @@ fn respond_to(happening: Happening) {
   match happening {
     :arrival(booking) => {
       sound.play(:arrival)
-      if booking.number() == 1 { face_next_camera() }
+      if booking.number() == 1 { ball.bring_round(@cameras[0].patch.center) }
     }
     :gust(gust) => ball.add_gust(gust)
     :photo(taken) => {
-      sound.play(if taken.rating.verdict == :disaster { :groan } else { :cheer })
+      // Six cheers at once would be deafening, so a scrum has one at most, and one groan.
+      is_spoiled = taken.rating.verdict == :disaster
+      is_repeat = @is_scrum and @flashes.any(flash => (flash.verdict == :disaster) == is_spoiled)
+      if not is_repeat {
+        sound.play(if is_spoiled { :groan } else { :cheer })
+      }
+
       @flashes.push(Flash { patch: taken.patch, verdict: taken.rating.verdict })
     }
   }

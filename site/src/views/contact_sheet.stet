@@ -35,6 +35,7 @@ pub view Thumbnails() {
 pub view ContactSheet(sheet: Sheet) {
   live stars = sheet.stars()
   live best = album.standing(sheet.assignment).best_stars
+  live next = if sheet.is_won() { sheet.assignment.next() } else { none }
 
   <dialog.AlertDialog class="contact-sheet" aria-label="Contact sheet" on.close={game.resume()}>
     <h2 tabindex="-1" autofocus>{headline(@stars)}</h2>
@@ -65,7 +66,16 @@ pub view ContactSheet(sheet: Sheet) {
       }
     </p>
     <footer class="row">
-      <button class="primary" on.click={game.start()}>"Shoot again"</button>
+      if @next is some(next) {
+        <button class="primary" on.click={game.start(next)}>"Next: {next.title}"</button>
+      }
+      <button
+        class.primary={@next is none}
+        disabled={not album.is_open(sheet.assignment)}
+        on.click={game.start(sheet.assignment)}
+      >
+        "Shoot again"
+      </button>
       <button on.click={await save_picture(sheet)}>
         <Icon name={icons.download}/>"Save as a picture"
       </button>

@@ -1,14 +1,29 @@
 // What's beside the stage between shoots.
 import icons { Icon }
 import ../rules/lessons { Lesson, hint }
-import ../rules/reviews { most_stars }
 import ../state/album
 import ../state/game
 import ../state/practice
+import ./assignments { Assignments }
 import ./contact_sheet { UnsavedWarning }
 
 pub view DressingRoom() {
   <h2>"The dressing room"</h2>
+  <div role="status">
+    if practice.learned.has(:last_two) { <Discovery/> }
+  </div>
+  <Assignments/>
+  <div class="call">
+    <button class="primary start" disabled={not album.is_open(game.chosen)} on.click={game.start(game.chosen)}>
+      <Icon name={icons.camera}/>"Start the shoot"
+    </button>
+    <p>"{game.chosen.title}: {game.chosen.cameras}."</p>
+    if game.finished is not none {
+      <button on.click={game.open(:sheet)}>"See your contact sheet"</button>
+    }
+    <UnsavedWarning/>
+  </div>
+  <h3>"Warm up"</h3>
   <ol class="lessons">
     for lesson in Lesson.all {
       is_done = practice.learned.has(lesson)
@@ -20,26 +35,6 @@ pub view DressingRoom() {
     }
   </ol>
   <button on.click={practice.blow_gust()}><Icon name={icons.wind}/>"Blow a gust"</button>
-  <div role="status">
-    if practice.learned.has(:last_two) { <Discovery/> }
-  </div>
-  <footer>
-    if game.finished is not none {
-      <button on.click={game.open(:sheet)}>"See your contact sheet"</button>
-      <UnsavedWarning/>
-    }
-    <button class="primary start" on.click={game.start()}>
-      <Icon name={icons.camera}/>"Start the shoot"
-    </button>
-    <p>
-      best = album.standing(:press_day).best_stars
-      if best > 0 {
-        "Your best is {best} of {most_stars} stars."
-      } else {
-        "Twelve cameras in 100 seconds."
-      }
-    </p>
-  </footer>
 }
 
 view Discovery() {
