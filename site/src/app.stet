@@ -11,6 +11,7 @@ import ./state/commands
 import ./state/game
 import ./state/hairdo
 import ./state/held_keys
+import ./state/luck { Luck, RealLuck }
 import ./state/pointer
 import ./state/practice
 import ./state/sound
@@ -37,6 +38,8 @@ claim never uses Film.new except [game.keep, game.adopt_old_sheet]
 
 // A locked assignment can't be started.
 claim before Shoot.new(assignment, _) { last album.is_open(assignment) returned true }
+
+with Luck = RealLuck {}
 
 view Page() {
   <main

@@ -20,10 +20,12 @@ pub fn aim_scrum(size: ScrumSize, edit rng: Rng) -> List<Patch> {
   front = random_place(edit rng)
   top = tangent(front, random_place(edit rng))
   right = top.cross(front)
-  faces: List<Vector> = if size == 3 {
-    [front, right, top]
+
+  // Each is a quarter turn from the last, for a player who visits them in order.
+  faces: List<Vector> = if size == 4 {
+    [front, right, -front, -right]
   } else {
-    [front, right, -front, -right, top, -top]
+    [front, right, top, -front, -right, -top]
   }
 
   // The prover can't follow the turning of the cube, so the outcome is checked.

@@ -31,7 +31,7 @@ test "a face with no camera has room for a circle of half a radian" (seed: u32) 
 test "six patches leave no place uncovered, and one of their photos fails" (seed: u32) {
   var rng = random.new(seed)
   patches = aim_scrum(6, edit rng)
-  corner = (patches[0].center + patches[1].center + patches[4].center).normalize_or_zero()
+  corner = (patches[0].center + patches[1].center + patches[2].center).normalize_or_zero()
   places = List.filled_by(100, _ => random_place(edit rng)) + [corner]
   expect places.all(place => patches.any(patch => arc(place, patch.center) < patch.radius))
   coat = windswept(edit rng)

@@ -11,6 +11,7 @@ import ./album
 import ./ball
 import ./hairdo
 import ./held_keys
+import ./luck { Luck }
 import ./pointer
 import ./practice
 import ./sound
@@ -71,7 +72,7 @@ pub fn choose(assignment: Assignment) { @chosen = assignment }
 
 pub fn start(assignment: Assignment) {
   if not album.is_open(assignment) { return }
-  set_up_shoot(assignment, Random.below(1 << 30))
+  set_up_shoot(assignment, Luck.seed())
   window.scroll_to(0, 0)
 }
 

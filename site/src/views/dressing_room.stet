@@ -14,7 +14,11 @@ pub view DressingRoom() {
   </div>
   <Assignments/>
   <div class="call">
-    <button class="primary start" disabled={not album.is_open(game.chosen)} on.click={game.start(game.chosen)}>
+    <button
+      class="primary start"
+      disabled={not album.is_open(game.chosen)}
+      on.click={game.start(game.chosen)}
+    >
       <Icon name={icons.camera}/>"Start the shoot"
     </button>
     <p>"{game.chosen.title}: {game.chosen.cameras}."</p>
