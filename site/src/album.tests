@@ -1,0 +1,188 @@
+// The album, the wins and the best scores, from one visit and one tab to another.
+import json
+import test_tabs { BrowserTab, css, wait }
+import ./helpers {
+  assignment_cards, comb_first_patches, comb_middle_flat, open_assignments, open_page,
+  sheet_summary, start_assignment, start_shoot,
+}
+import ./player { KnownLuck, Player }
+import ./rules/assignments { Assignment }
+import ./rules/film { Film, old_text_of }
+import ./rules/helpers as rules { homes_near, sheet_of }
+import ./state/luck { Luck }
+
+with test_tabs
+
+const latest = "See your contact sheet"
+const warning = "so it only lasts for this visit"
+
+// The words on the sheet that a button opens. Its outcome and its score come first.
+fn read(tab: BrowserTab, button: Str) -> List<Text> {
+  tab.click(button)
+  words = tab.texts(css(".outcome, .score, .contact-sheet li"))
+  tab.click("Close")
+  words
+}
+
+fn open_with(stored: [(Text, Text)]) -> BrowserTab {
+  tab = test_tabs.open_blank_tab()
+  for (key, text) in stored { tab.store(:local, key, text) }
+  tab.visit("/")
+  tab.set_frame_rate(5)
+  tab
+}
+
+fn film_of(assignment: Assignment, stars: Str) -> Text {
+  json.encode(Film(sheet_of(assignment, stars)))
+}
+
+fn old_film_of(stars: Str) -> Text { old_text_of(sheet_of(:press_day, stars)) }
+
+fn idle_through(tab: BrowserTab, assignment: Assignment) {
+  start_assignment(tab, assignment)
+  expect test_tabs.becomes_true(125s, () => tab.count(css(".contact-sheet")) == 1)
+  tab.click("Close")
+}
+
+test "a win enters the album in place of a loss with more stars, which stay the best score"
+    with Luck = KnownLuck {} {
+  set_time_limit(4m)
+  loss = film_of(:red_carpet, "333333333220")
+  tab = open_with([
+    ("best-stars", "12"),
+    ("best-stars/red_carpet", "31"),
+    ("album/red_carpet", loss),
+  ])
+  expect read(tab, "Album: The Red Carpet")[0].starts_with("The Red Carpet: not won. 11 of 12")
+  expect open_assignments(tab).size == 2
+
+  var player = Player(tab, :red_carpet)
+  player.finish(playing => homes_near(playing.blind_spot()))
+  tab.reload()
+  kept = read(tab, "Album: The Red Carpet")
+  expect kept == read(tab, latest) and open_assignments(tab).size == 3
+  expect kept[..2]
+    == ["The Red Carpet: won! 12 of 12 photos passed.", "18 of 36 stars. Your best is 31."]
+}
+
+test "a shoot that ties with the album's becomes the latest sheet, and leaves the album as it was" {
+  set_time_limit(3m)
+  tab = open_with([("album/press_day", film_of(:press_day, "000000000000"))])
+  earlier = read(tab, "Album: Press Day")
+  idle_through(tab, :press_day)
+  later = read(tab, latest)
+  expect later[..2] == earlier[..2]
+    and later != earlier
+    and read(tab, "Album: Press Day") == earlier
+
+  tab.click("Album: Press Day")
+  tab.click("Save as a picture")
+  expect test_tabs.becomes_true(5s, () => tab.downloads().size == 1)
+}
+
+test "what the page stored before there were assignments is Press Day's" {
+  set_time_limit(3m)
+  tab = open_with([
+    ("best-stars", "20"),
+    ("contact-sheet", old_film_of("300000000000")),
+    ("lessons", `["cancel","turn"]`),
+  ])
+  expect assignment_cards(tab)[0]
+    == "Press Day Won To win: 12 stars or more. Your best is 20 of 36 stars."
+  expect open_assignments(tab) == ["Press Day", "The Red Carpet"]
+  expect tab.texts(css(".lessons .done b")) == ["Cancel a pair", "Look round the back"]
+  before = read(tab, latest)
+  expect before[1] == "3 of 36 stars. Your best is 20." and read(tab, "Album: Press Day") == before
+
+  idle_through(tab, :red_carpet)
+  tab.reload()
+  expect read(tab, latest)[0].starts_with("The Red Carpet")
+    and read(tab, "Album: Press Day") == before
+}
+
+test "sheets from a tab that still has the old page enter the album only if they're better" {
+  set_time_limit(2m)
+  tab = open_page()
+  for (stars, best) in [("330000000000", 6), ("300000000000", 6), ("333000000000", 9)] {
+    tab.store(:local, "contact-sheet", old_film_of(stars))
+    expect read(tab, "Album: Press Day")[1] == "{best} of 36 stars. Your best is {best}."
+  }
+}
+
+test "an old sheet isn't written over while the browser has no other copy" {
+  set_time_limit(3m)
+  old_film = old_film_of("300000000000")
+  tab = test_tabs.open_blank_tab()
+  tab.store(:local, "contact-sheet", old_film)
+  tab.store(:local, "best-stars", "20")
+  tab.set_storage_full(true)
+  tab.visit("/")
+  tab.set_frame_rate(5)
+  tab.set_storage_full(false)
+
+  // Another tab's write stops this one from saving that slot, as a lack of room would.
+  tab.store(:local, "album/press_day", "damaged")
+  idle_through(tab, :red_carpet)
+  expect read(tab, latest)[0].starts_with("The Red Carpet") and tab.has_text(css(".desk"), warning)
+  tab.reload()
+  expect read(tab, "Album: Press Day")[1] == "3 of 36 stars. Your best is 20."
+}
+
+test "of two tabs, the better sheet is the album's and the later is the latest" {
+  set_time_limit(6m)
+  later = start_shoot()
+  comb_middle_flat(later)
+  later.press("p")
+  better = start_shoot()
+  comb_first_patches(better, 5)
+  later.click("Resume")
+  wait(46s)
+  expect sheet_summary(better)[1] == "15 of 36 stars. Your best is 15."
+  better.close()
+  wait(55s)
+
+  later.reload()
+  expect read(later, latest)[1] == "3 of 36 stars. Your best is 15."
+  expect read(later, "Album: Press Day")[1] == "15 of 36 stars. Your best is 15."
+  expect open_assignments(later) == ["Press Day", "The Red Carpet"]
+}
+
+test "a damaged album sheet is left out, the rest stays, and the next sheet takes its place" {
+  set_time_limit(4m)
+  won = film_of(:red_carpet, "222222111111")
+  tab = open_with([
+    ("best-stars", "15"),
+    ("album/press_day", film_of(:press_day, "333330000000")),
+    ("best-stars/red_carpet", "31"),
+    ("album/red_carpet", won),
+    ("won/red_carpet", "true"),
+  ])
+  idle_through(tab, :nowhere_to_hide)
+  cards = assignment_cards(tab)
+  tab.store(:local, "album/red_carpet", won.first_bytes(won.size / 2))
+  tab.reload()
+  expect assignment_cards(tab) == cards and open_assignments(tab).size == 3
+  expect tab.count(css(".album")) == 2 and not tab.is_visible("Album: The Red Carpet")
+
+  idle_through(tab, :red_carpet)
+  tab.reload()
+  expect read(tab, "Album: The Red Carpet") == read(tab, latest) and assignment_cards(tab) == cards
+}
+
+test "a win that can't be stored lasts for the visit, and is stored once there's room" {
+  set_time_limit(4m)
+  tab = start_shoot()
+  tab.set_storage_full(true)
+  comb_first_patches(tab, 4)
+  wait(55s)
+  expect tab.has_text(css(".contact-sheet"), warning)
+  tab.click("Close")
+  kept = read(tab, "Album: Press Day")
+  expect open_assignments(tab).size == 2 and tab.stored(:local, "won/press_day") is none
+
+  tab.set_storage_full(false)
+  idle_through(tab, :red_carpet)
+  expect not tab.has_text(css(".desk"), warning)
+  tab.reload()
+  expect open_assignments(tab).size == 2 and read(tab, "Album: Press Day") == kept
+}
