@@ -1,6 +1,5 @@
 // Which way the ball is turned. On the stage, x runs right, y runs up and z comes toward the
 // player, and the ball is a circle of radius 1 in the middle.
-import math { tau }
 import vectors { Vec2, vec3 }
 import extra/space { Quat }
 import ./sphere { Compass, Patch, Vector, distance, tangent, walk }
@@ -27,23 +26,30 @@ pub fn Viewpoint.place_under(self, point: Point) -> Vector? {
   @right * point.x + @top * point.y + @front * (1.0 - point.length_squared()).sqrt()
 }
 
+// Points along the part of a patch's rim that's on the near side, from one end of it to the other.
+pub fn Viewpoint.rim_of(self, patch: Patch) -> List<Vector> {
+  center = @see(patch.center)
+  nearest = tangent(center, vec3(0.0, 0.0, 1.0))
+  compass = Compass { east: nearest, north: center.cross(nearest) }
+
+  // The rim is in sight where the cosine of its angle from `nearest` is at least this.
+  least = -center.z / (nearest.z.abs() * patch.radius.tan())
+  if least >= 1.0 { return [] }
+  widest = max(least, -1.0).acos()
+  List.filled_by(
+    65,
+    i => walk(center, compass.direction(widest * F64(i - 32) / 32.0), patch.radius),
+  )
+}
+
 // The corners of a ring round the part of a patch that's on the near side, if any of it is.
 pub fn Viewpoint.outline_of(self, patch: Patch) -> List<Point> {
-  seen = Patch { ..patch, center: @see(patch.center) }
-  compass = Compass.at(seen.center)
-  var corners = List<Point>()
-  for i in 0..64 {
-    rim = walk(seen.center, compass.direction(tau * F64(i) / 64.0), seen.radius)
-    if rim.z >= 0.0 {
-      corners.push(rim.xy())
-    } else {
-      // Where the rim is hidden, the ring follows as much of the ball's edge as is in the patch.
-      edge = vec3(rim.x, rim.y, 0.0).normalize_or_zero()
-      if seen.covers(edge) { corners.push(edge.xy()) }
-    }
-  }
+  rim = @rim_of(patch)
+  [first, .., last] = rim else return []
 
-  corners
+  // Where the rim is hidden, the ring follows the ball's edge.
+  edge = List.filled_by(31, i => walk(last, first, distance(last, first) * F64(i + 1) / 32.0))
+  (rim + edge).map(corner => corner.xy())
 }
 
 // Rolls the ball, so that what was in front moves by `push`.

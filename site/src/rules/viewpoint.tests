@@ -24,7 +24,9 @@ test "any place can be brought to the front, even from straight behind" {
 }
 
 // A patch of a camera's size, anywhere from well in front to wholly behind the edge of the ball.
+// Half of them are a scrum's, which can reach from the near side to straight behind.
 fn patch_near_edge(viewpoint: Viewpoint, edit rng: random.Rng) -> Patch {
+  if rng.chance(0.5) { return Patch { center: random_place(edit rng), radius: 1.0 } }
   center = walk(viewpoint.front, random_place(edit rng), 0.8 + 1.4 * rng.float())
   Patch { center, radius: 0.36 + 0.14 * rng.float() }
 }
@@ -65,4 +67,12 @@ test "a ring never strays outside its patch" (seed: u32) {
     place = viewpoint.place_under(corner * (1.0 - 1e-12)) else panic("that's on the ball")
     expect arc(place, patch.center) < patch.radius + 1e-4
   }
+}
+
+test "a patch that's straight in front has a whole ring, and one that's straight behind has none" {
+  viewpoint = Viewpoint.facing(vec3(0.0, 0.0, 1.0))
+  corners = viewpoint.outline_of(Patch { center: viewpoint.front, radius: 1.0 })
+  expect corners.all(corner => corner.length().is_near(1.0.sin(), 1e-9))
+  expect encloses(corners, vec2(0.8, 0.0)) and encloses(corners, vec2(-0.8, 0.0))
+  expect viewpoint.outline_of(Patch { center: -viewpoint.front, radius: 1.0 }).is_empty()
 }
