@@ -5,13 +5,11 @@ import vectors { vec2 }
 import ../rules/photo { Verdict }
 import ../rules/shoot { Camera }
 import ../rules/sphere { Patch, walk }
+import ../rules/staging { icon_opacity, icon_radius }
 import ../rules/viewpoint { Point, Viewpoint }
 import ./shapes {
   Pen, circle, cream, fill, gold, ink, label, outline, placed, polygon, trace_patch,
 }
-
-pub const camera_radius = 0.19
-const orbit_radius = 1.33
 
 pub table verdict_color(verdict: Verdict) -> Str {
   :disaster            => "#ff7b8e"
@@ -19,25 +17,19 @@ pub table verdict_color(verdict: Verdict) -> Str {
   :cover               => "#6ff0b0"
 }
 
-// A camera stands beside the ball, in line with its patch. If the patch is in front, there's no
-// camera to see, because the player is looking through it.
-pub fn camera_point(camera: Camera, viewpoint: Viewpoint) -> Point? {
-  if camera_opacity(camera, viewpoint) == 0.0 { return none }
-  viewpoint.bearing_of(camera.patch.center) * orbit_radius
-}
-
-fn camera_opacity(camera: Camera, viewpoint: Viewpoint) -> F64 {
-  ((0.98 - viewpoint.see(camera.patch.center).z) / 0.06).clamp(0.0, 1.0)
-}
-
-pub fn paint_camera(pen: Pen, camera: Camera, viewpoint: Viewpoint, color: Str, time_left: F64) {
-  point = camera_point(camera, viewpoint) else return
+pub fn paint_camera(
+  pen: Pen,
+  camera: Camera,
+  point: Point,
+  viewpoint: Viewpoint,
+  color: Str,
+  time_left: F64,
+) {
   countdown = camera.fires - camera.arrives
   entrance = ((countdown - time_left) / 0.3).clamp(0.1, 1.0)
 
-  pen.global_alpha = camera_opacity(camera, viewpoint)
-  paint_beam(pen, point, camera.patch, viewpoint)
-  placed(pen, point, scale: camera_radius * entrance, () => {
+  pen.global_alpha = icon_opacity(camera.patch, viewpoint)
+  placed(pen, point, scale: icon_radius * entrance, () => {
     paint_dial(pen, time_left / countdown, color)
     paint_body(pen, camera.booking.number())
   })
@@ -46,16 +38,18 @@ pub fn paint_camera(pen: Pen, camera: Camera, viewpoint: Viewpoint, color: Str, 
 }
 
 // A beam ends at its patch, or at the edge of the ball if the patch is behind that.
-fn paint_beam(pen: Pen, from: Point, patch: Patch, viewpoint: Viewpoint) {
+pub fn paint_beam(pen: Pen, from: Point, patch: Patch, viewpoint: Viewpoint) {
   seen = viewpoint.see(patch.center)
-  to = if seen.z > 0.0 { seen.xy() } else { from / orbit_radius }
-  spread = from.perpendicular() * (0.7 * patch.radius * (1.0 + min(seen.z, 0.0)))
+  to = if seen.z > 0.0 { seen.xy() } else { viewpoint.bearing_of(patch.center) }
+  spread = from.perpendicular() * (0.7 * min(patch.radius, 0.5) * (1.0 + min(seen.z, 0.0)))
   light = pen.create_linear_gradient(from.x, from.y, to.x, to.y)
   light.add_color_stop(0, "rgb(255 250 220 / 0.45)")
   light.add_color_stop(1, "rgb(255 250 220 / 0)")
   polygon(pen, [from, to + spread, to - spread])
   pen.fill_style = light
+  pen.global_alpha = icon_opacity(patch, viewpoint)
   pen.fill()
+  pen.global_alpha = 1
 }
 
 fn paint_dial(pen: Pen, share_left: F64, color: Str) {
@@ -80,11 +74,22 @@ fn paint_body(pen: Pen, number: Int) {
   label(pen, "{number}", vec2(0.0, -0.05), 0.44, cream)
 }
 
-pub fn paint_patch(pen: Pen, patch: Patch, viewpoint: Viewpoint, color: Str) {
+// `weight` thickens the line, for a ball that's drawn small.
+pub fn paint_patch(pen: Pen, patch: Patch, viewpoint: Viewpoint, color: Str, weight: F64) {
   if not trace_patch(pen, patch, viewpoint) { return }
-  fill(pen, "rgb(255 255 255 / 0.08)")
-  outline(pen, ink, 0.036)
-  outline(pen, color, 0.02)
+  outline(pen, ink, 0.036 * weight)
+  outline(pen, color, 0.02 * weight)
+}
+
+pub fn paint_glow(pen: Pen, patch: Patch, viewpoint: Viewpoint) {
+  if trace_patch(pen, patch, viewpoint) { fill(pen, "rgb(255 255 255 / 0.08)") }
+}
+
+pub fn paint_number(pen: Pen, number: Int, point: Point, radius: F64, color: Str) {
+  circle(pen, point, radius)
+  fill(pen, color)
+  outline(pen, ink, 0.13 * radius)
+  label(pen, "{number}", point, 1.25 * radius, ink)
 }
 
 // The tag hangs from the top of a patch.

@@ -3,7 +3,7 @@ import browser
 import storage
 import ../rules/assignments { Assignment }
 import ../rules/film { Film }
-import ../rules/photo { Photo, Verdict }
+import ../rules/photo { Photo, Verdict, rate }
 import ../rules/sheet { Sheet }
 import ../rules/shoot { Camera, Happening, Shoot }
 import ../rules/sphere { Patch, distance }
@@ -38,6 +38,11 @@ pub var flashes: List<Flash> = []
 pub live is_shooting = @current is some(shoot) and not (shoot.is_over() and @flashes.is_empty())
 pub live is_scrum = @is_shooting and (@current?.assignment.has_scrums() else false)
 pub live cameras: List<Camera> = @current?.cameras else []
+pub live patches = @cameras.map(camera => camera.patch)
+
+// How each waiting camera would rate the coat, if it fired now.
+pub live forecasts = @patches.map(patch => rate(hairdo.coat, patch))
+
 pub live photos: List<Photo> = @current?.photos else []
 pub live stars = @current?.stars() else 0
 

@@ -2,17 +2,18 @@
 // to itself, which is only painted when it changes.
 import browser
 import ../paint/badges { paint_badges }
-import ../paint/cameras { camera_point, camera_radius }
 import ../paint/face { paint_stool }
 import ../paint/fur { paint_fur }
 import ../paint/shapes { Pen, begin_picture, stage_reach }
 import ../rules/coat { Coat }
+import ../rules/sphere { Patch }
+import ../rules/staging { icon_at }
 import ../rules/viewpoint { Point, Viewpoint }
 import ../state/ball
 import ../state/game
 import ../state/hairdo
 import ../state/pointer
-import ./props { paint_props }
+import ./props { paint_numbers, paint_props, paint_rings }
 
 pub view Stage() {
   <div
@@ -33,12 +34,8 @@ pub view Stage() {
 }
 
 fn face_camera_at(tapped: Point) {
-  for camera in game.cameras {
-    point = camera_point(camera, ball.viewpoint) else continue
-    if (point - tapped).length() > 1.2 * camera_radius { continue }
-    ball.bring_round(camera.patch.center)
-    return
-  }
+  index = icon_at(tapped, game.patches, ball.viewpoint) else return
+  ball.bring_round(game.patches[index].center)
 }
 
 pub view Mirror() {
@@ -53,15 +50,15 @@ pub view Mirror() {
   </figure>
 }
 
-// Paints a canvas in each frame in which the ball, or the canvas's size, has changed. A `rest`
-// after each painting makes it skip frames.
+// Paints a canvas in each frame in which the ball, its patches or the canvas's size has changed. A
+// `rest` after each painting makes it skip frames.
 fn follow_ball(canvas: HTMLCanvasElement, paint: fn(Pen), rest: Duration? = none) {
   pen = canvas.get_context("2d") else return
-  var painted: (Coat, Viewpoint)? = none
+  var painted: (Coat, Viewpoint, List<Patch>)? = none
   loop {
-    if fit_to_screen(canvas) or painted != some((hairdo.coat, ball.viewpoint)) {
+    if fit_to_screen(canvas) or painted != some((hairdo.coat, ball.viewpoint, game.patches)) {
       paint(pen)
-      painted = (hairdo.coat, ball.viewpoint)
+      painted = (hairdo.coat, ball.viewpoint, game.patches)
       if rest is some(time) { await sleep(time) }
     }
 
@@ -96,6 +93,9 @@ fn paint_coat(pen: Pen) {
 
 fn paint_mirror(pen: Pen) {
   begin_picture(pen, 1.25)
-  paint_fur(pen, hairdo.coat, ball.viewpoint.mirrored(), layers: [:distant])
-  paint_badges(pen, hairdo.coat, ball.viewpoint.mirrored(), radius: 0.11)
+  behind = ball.viewpoint.mirrored()
+  paint_fur(pen, hairdo.coat, behind, layers: [:distant])
+  paint_rings(pen, behind, weight: 2.0)
+  paint_numbers(pen, behind, radius: 0.15)
+  paint_badges(pen, hairdo.coat, behind, radius: 0.11)
 }

@@ -1,0 +1,90 @@
+// What the stage and the mirror show of the cameras.
+import test_tabs { BrowserTab, TestColor, css, wait }
+import ./helpers {
+  Spot, cover_color, drag, first_whorl, ink, next_frame, open_page, open_veteran, shows,
+  spoiled_color, start_shoot, turn_by_wheel, whorl_color,
+}
+import ./player { KnownLuck, Player }
+import ./rules/sphere { Patch }
+import ./rules/staging { place_icons, place_numbers }
+import ./rules/viewpoint { Point }
+import ./state/luck { Luck }
+
+with test_tabs, Luck = KnownLuck {}
+
+fn mirror_color(tab: BrowserTab, spot: Spot) -> TestColor {
+  half = tab.bounding_box(css("#mirror")).width / 2.0
+  tab.color_at(css("#mirror"), half + spot.0 * half / 1.25, half - spot.1 * half / 1.25)
+}
+
+fn stage_color(tab: BrowserTab, spot: Spot) -> TestColor {
+  (x, y) = helpers.pixels_of(tab, spot)
+  tab.color_at(css("#props"), x, y)
+}
+
+fn patches_of(player: Player) -> List<Patch> { player.shoot.cameras.map(camera => camera.patch) }
+
+// Which of a grid of points in a number's disk are inked, if there's a disk there.
+fn digits_at(point: Point, radius: F64, color_at: fn(Spot) -> TestColor) -> List<Bool>? {
+  colors = List.filled_by(25, i => {
+    color_at((point.x + radius * 0.22 * F64(i % 5 - 2), point.y + radius * 0.22 * F64(i / 5 - 2)))
+  })
+
+  inked = colors.map(color => color.r < 90 and color.g < 90 and color.a == 255)
+  has_disk = colors.count(color => color == spoiled_color or color == cover_color) >= 6
+  if has_disk and inked.has(true) { inked } else { none }
+}
+
+test "each ring has its own number, on the stage and in the mirror" {
+  set_time_limit(2m)
+  player = Player(open_veteran(), :nowhere_to_hide)
+  on_stage = place_numbers(patches_of(player), player.viewpoint, 0.075)
+    .filter_map(point => digits_at(try point, 0.075, spot => stage_color(player.tab, spot)))
+  in_mirror = place_numbers(patches_of(player), player.viewpoint.mirrored(), 0.15)
+    .filter_map(point => digits_at(try point, 0.15, spot => mirror_color(player.tab, spot)))
+  expect Set.of(on_stage).size == 5 and Set.of(in_mirror).size == 5
+}
+
+test "the mirror shows a ring that's round the back, until its camera fires" {
+  tab = start_shoot()
+  expect mirror_color(tab, (0.352, 0.0)) != spoiled_color
+  turn_by_wheel(tab, 3.1416)
+  expect mirror_color(tab, (0.352, 0.0)) == spoiled_color
+  wait(15s)
+  expect mirror_color(tab, (0.352, 0.0)) != spoiled_color
+}
+
+test "a camera that has stepped aside for another is drawn there, and a click on it faces it" {
+  set_time_limit(2m)
+  var player = Player(open_veteran(), :red_carpet)
+
+  // From here, the first two cameras would be in the same place.
+  player.face(player.center(0) * 0.8 - player.center(1) * 0.6)
+  next_frame()
+  icons = place_icons(patches_of(player), player.viewpoint).filter_map(icon => icon)
+  expect icons.size == 3 and icons.all(icon => shows(player.tab, ink, (icon.x, icon.y + 0.13)))
+  drag(player.tab, [(icons[1].x, icons[1].y)])
+  wait(1s)
+  faced = player.viewpoint.turned_toward(player.center(1), share: 1.0)
+  whorl = player.coat.cowlicks
+      .filter(cowlick => cowlick.kind == :whorl)
+      .map(cowlick => faced.see(cowlick.place()))
+      .first_where(seen => seen.z > 0.2)
+    else panic("one shows")
+  expect shows(player.tab, whorl_color, (whorl.x, whorl.y))
+}
+
+// The mouth, an eye's edge and the bow tie are at these heights.
+test "a badge shows over the face and the bow tie" {
+  height: F64 = each(0.64, 0.95, -0.98)
+  tab = open_page()
+  turn_by_wheel(tab, height.asin())
+  expect shows(tab, whorl_color, (first_whorl.0, height))
+}
+
+test "a ring shows over the face and the bow tie" {
+  height: F64 = each(0.64, 0.95, -0.98)
+  tab = start_shoot()
+  turn_by_wheel(tab, height.asin() + if height > 0.0 { 0.36 } else { -0.36 })
+  expect stage_color(tab, (0.0, height)) == spoiled_color
+}
