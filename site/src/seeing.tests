@@ -1,10 +1,12 @@
 // What the stage and the mirror show of the cameras.
 import test_tabs { BrowserTab, TestColor, css, wait }
+import vectors { vec2 }
 import ./helpers {
   Spot, cover_color, drag, first_whorl, ink, next_frame, open_page, open_veteran, shows,
   spoiled_color, start_shoot, turn_by_wheel, whorl_color,
 }
 import ./player { KnownLuck, Player }
+import ./rules/helpers as rules { arc }
 import ./rules/sphere { Patch }
 import ./rules/staging { place_icons, place_numbers }
 import ./rules/viewpoint { Point }
@@ -87,4 +89,53 @@ test "a ring shows over the face and the bow tie" {
   tab = start_shoot()
   turn_by_wheel(tab, height.asin() + if height > 0.0 { 0.36 } else { -0.36 })
   expect stage_color(tab, (0.0, height)) == spoiled_color
+}
+
+// The tint is blue, and thin enough to see the fur through. A camera's beam may have paled it.
+fn is_tint(color: TestColor) -> Bool { color.b > color.r + 60 and 60 < color.a < 200 }
+
+// Checks spots all over the ball, apart from those by a rim, and returns how many are tinted.
+fn count_tinted(player: Player) -> Int {
+  var tinted = 0
+  for spot in helpers.spots_on_ball() {
+    place = player.viewpoint.place_under(vec2(spot.0, spot.1)) else panic("that's on the ball")
+    nearest = patches_of(player).map(patch => arc(place, patch.center))
+    color = stage_color(player.tab, spot)
+    if nearest.any(far => far < 0.97) { expect not is_tint(color) }
+    if nearest.all(far => far > 1.03) { expect is_tint(color) or color.a > 200 }
+    if is_tint(color) { tinted += 1 }
+  }
+
+  tinted
+}
+
+test "just a scrum's blind spots are tinted, on the ball and in the mirror" {
+  set_time_limit(4m)
+  var player = Player(open_veteran(), :red_carpet)
+  for seconds in [5.0, 45.0, 85.0] {
+    player.wait_until(seconds)
+    player.face(player.blind_spot())
+    next_frame()
+    expect count_tinted(player) > 25
+
+    // Only the belt of four has a second one, opposite the first.
+    behind =
+      [(0.2, 0.0), (-0.2, 0.0), (0.0, 0.2)].count(spot => is_bluish(mirror_color(player.tab, spot)))
+    expect (behind >= 2) == (seconds == 45.0)
+  }
+}
+
+// Ginger's own fur has far more red than blue.
+fn is_bluish(color: TestColor) -> Bool { 10 * color.b > 7 * color.r }
+
+test "nothing is tinted in a scrum of six, or on Press Day" {
+  set_time_limit(2m)
+  var player = Player(open_veteran(), :nowhere_to_hide)
+  for place in [player.center(0) + player.center(1) + player.center(2), player.center(5)] {
+    player.face(place.normalize_or_zero())
+    next_frame()
+    expect count_tinted(player) == 0
+  }
+
+  expect stage_color(start_shoot(), (0.0, -0.6)).a == 0
 }

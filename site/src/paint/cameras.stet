@@ -85,6 +85,21 @@ pub fn paint_glow(pen: Pen, patch: Patch, viewpoint: Viewpoint) {
   if trace_patch(pen, patch, viewpoint) { fill(pen, "rgb(255 255 255 / 0.08)") }
 }
 
+// Tints whatever is outside all of the patches.
+pub fn paint_blind_spots(pen: Pen, patches: [Patch], viewpoint: Viewpoint) {
+  pen.save()
+  for patch in patches {
+    if not trace_patch(pen, patch, viewpoint) { continue }
+    pen.rect(-2, -2, 4, 4)
+    pen.clip(:evenodd)
+  }
+
+  // It stops just short of the ball's edge, where a patch's outline cuts corners.
+  circle(pen, vec2(0.0, 0.0), 0.99)
+  fill(pen, "rgb(20 90 255 / 0.42)")
+  pen.restore()
+}
+
 pub fn paint_number(pen: Pen, number: Int, point: Point, radius: F64, color: Str) {
   circle(pen, point, radius)
   fill(pen, color)

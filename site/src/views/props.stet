@@ -3,7 +3,7 @@ import browser
 import vectors { vec2 }
 import ../paint/badges { paint_badges }
 import ../paint/cameras {
-  paint_beam, paint_camera, paint_flash, paint_glow, paint_number, paint_patch, paint_tag,
+  paint_beam, paint_blind_spots, paint_camera, paint_flash, paint_glow, paint_number, paint_patch, paint_tag,
   verdict_color,
 }
 import ../paint/comb { paint_catch, paint_comb }
@@ -19,6 +19,7 @@ import ../state/hairdo
 
 pub fn paint_props(pen: Pen, seconds: F64) {
   begin_picture(pen, stage_reach)
+  paint_tint(pen, ball.viewpoint)
   is_blinking = seconds.floor_mod(4.5) > 4.35
   paint_face(pen, mood(), gaze: ball.comb_point else vec2(0.0, -1.0), is_blinking: is_blinking)
 
@@ -64,6 +65,10 @@ fn paint_waiting(pen: Pen) {
   }
 
   paint_numbers(pen, ball.viewpoint, radius: 0.075)
+}
+
+pub fn paint_tint(pen: Pen, viewpoint: Viewpoint) {
+  if game.is_scrum and not game.patches.is_empty() { paint_blind_spots(pen, game.patches, viewpoint) }
 }
 
 // The most urgent camera's is painted last, so that nothing hides it.

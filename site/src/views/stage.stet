@@ -13,7 +13,7 @@ import ../state/ball
 import ../state/game
 import ../state/hairdo
 import ../state/pointer
-import ./props { paint_numbers, paint_props, paint_rings }
+import ./props { paint_numbers, paint_props, paint_rings, paint_tint }
 
 pub view Stage() {
   <div
@@ -95,6 +95,7 @@ fn paint_mirror(pen: Pen) {
   begin_picture(pen, 1.25)
   behind = ball.viewpoint.mirrored()
   paint_fur(pen, hairdo.coat, behind, layers: [:distant])
+  paint_tint(pen, behind)
   paint_rings(pen, behind, weight: 2.0)
   paint_numbers(pen, behind, radius: 0.15)
   paint_badges(pen, hairdo.coat, behind, radius: 0.11)
