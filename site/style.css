@@ -131,7 +131,7 @@ button.camera:hover { background: var(--line) }
 .countdown { grid-area: 1 / 2 / 3; align-self: center; font: 700 1.7rem var(--font-heading) }
 .urgent .countdown { color: var(--verdict) }
 
-.tip { color: var(--faint); text-align: center }
+.tip { margin: 0; color: var(--faint); text-align: center }
 
 /* The dressing room */
 
@@ -198,6 +198,8 @@ button.start { min-height: 3.2rem; font-size: 1.15rem; font-weight: 700 }
 
 .thumbnails { display: grid; grid-template-columns: repeat(3, 1fr); gap: 0.4rem; margin-top: auto; padding: 0 }
 
+.scrum .thumbnails { grid-template-columns: repeat(6, 1fr) }
+
 .thumbnails li {
   position: relative;
   display: grid;
@@ -211,6 +213,7 @@ button.start { min-height: 3.2rem; font-size: 1.15rem; font-weight: 700 }
 
 .thumbnails li > div { position: absolute; inset: -1px; animation: develop 0.9s ease-out }
 .thumbnails canvas { display: block; width: 100%; border-radius: 4px }
+.scrum .thumbnails .stars { font-size: 0.75rem }
 .thumbnails .stars { position: absolute; inset: auto 0 0; background: rgb(21 18 38 / 0.8); line-height: 1.2; text-align: center }
 
 @keyframes develop { from { scale: 1.3; rotate: -8deg; filter: brightness(3) } }
@@ -218,7 +221,8 @@ button.start { min-height: 3.2rem; font-size: 1.15rem; font-weight: 700 }
 dialog.contact-sheet { width: 66rem; max-width: calc(100vw - 1.5rem) }
 .contact-sheet h2 { font: 700 2rem / 1.1 var(--font-heading) }
 .contact-sheet p { font-size: 1rem }
-.outcome { font-weight: 700 }
+.contact-sheet .outcome { margin-bottom: 0; font-weight: 700 }
+.contact-sheet .score { margin-top: 0.2rem }
 .won { color: #6ff0b0 }
 .unsaved { color: var(--gold) }
 
@@ -242,6 +246,7 @@ dialog.contact-sheet { width: 66rem; max-width: calc(100vw - 1.5rem) }
   .thumbnails { grid-template-columns: repeat(4, 1fr) }
   .lessons, .desk, .count { gap: 0.55rem }
   .intro { font-size: 0.9rem }
+  button.camera { padding-block: 0.35rem }
   .mirror canvas { width: 19dvh }
 }
 
@@ -265,6 +270,7 @@ dialog.contact-sheet { width: 66rem; max-width: calc(100vw - 1.5rem) }
   .thumbnails { grid-template-columns: repeat(6, 1fr) }
   .count { grid-template-columns: auto 1fr; align-items: center; gap: 1.1rem; padding: 0.4rem 0 0.6rem 6px }
   .mirror canvas { width: 4.2rem }
+  .shooting .mirror canvas { width: 7rem }
   .mirror figcaption { display: none }
   .tally { padding-block: 0.3rem }
   .contact-sheet ol { grid-template-columns: repeat(4, 1fr) }
@@ -279,8 +285,18 @@ dialog.contact-sheet { width: 66rem; max-width: calc(100vw - 1.5rem) }
 
   .studio.shooting { grid-template-areas: "title" "stage" "desk" "count" }
   .stage { position: relative; justify-self: center; width: min(100% + 1.5rem, 100dvh) }
+  .shooting .stage { width: min(100% + 1.5rem, max(100dvh - 15.5rem, 200px)) }
   .studio:not(.shooting) .desk { contain: none }
   .desk > [role="status"], .call { order: -1 }
+}
+
+/* Six cards have to fit in the window with the stage. */
+@media (max-width: 1040px), (max-height: 645px) {
+  .cameras { grid-template-columns: repeat(2, minmax(0, 1fr)); gap: 0.3rem; min-height: 8.4rem; margin: 0 }
+  button.camera { grid-template-columns: minmax(0, 1fr) auto; gap: 0 0.25rem; padding: 0.2rem 0.4rem; font-size: 0.75rem; line-height: 1.35 }
+  .camera b { overflow: hidden; text-overflow: ellipsis; white-space: nowrap }
+  .forecast { grid-column: 1 / 3; white-space: nowrap }
+  .countdown { grid-area: 1 / 2; font-size: 1.05rem; line-height: 1 }
 }
 
 @media (max-width: 600px) {

@@ -45,6 +45,7 @@ view Page() {
   <main
     class="studio dark"
     class.shooting={game.is_shooting}
+    class.scrum={game.is_scrum}
     on.keydown={commands.press(event)}
     on.keyup={held_keys.release(event)}
   >

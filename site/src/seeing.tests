@@ -139,3 +139,20 @@ test "nothing is tinted in a scrum of six, or on Press Day" {
 
   expect stage_color(start_shoot(), (0.0, -0.6)).a == 0
 }
+
+test "the ball and all six cards are in view, with nothing cut off, on any screen" {
+  set_time_limit(2m)
+  tab = open_veteran()
+  helpers.start_assignment(tab, :nowhere_to_hide)
+  next_frame()
+  for (width, height) in [
+    (320, 480), (360, 640), (375, 553), (568, 300), (844, 390), (820, 1180), (1366, 650),
+  ] {
+    tab.resize(width, height)
+    expect not tab.overflows_horizontally(css("html, .camera, .forecast"))
+    expect tab.texts(css(".forecast")).size == 6 and tab.texts(css(".countdown")).size == 6
+    for box in tab.bounding_boxes(css(".stage, .camera")) {
+      expect box.y >= 0.0 and box.y + box.height <= F64(height)
+    }
+  }
+}

@@ -1,5 +1,12 @@
+import json
 import test_tabs { BrowserTab, TestColor, css, wait }
+import vectors { vec3 }
 import ./helpers { comb_middle_flat, start_shoot }
+import ./rules/coat { Coat }
+import ./rules/film { Film }
+import ./rules/helpers as rules
+import ./rules/photo { Photo }
+import ./rules/sphere { Patch }
 
 with test_tabs
 
@@ -71,4 +78,48 @@ test "a shoot is kept from the moment of its last photo, and through one that's 
     expect tab.count(css(".contact-sheet li")) == 12
     tab.click("Shoot again")
   }
+}
+
+// Disasters whose cowlick is right under the eyes, at the odd numbers.
+fn open_sheet_of_disasters() -> BrowserTab {
+  var sheet = rules.sheet_of(:red_carpet, "030303030303")
+  coat = Coat.groomed(vec3(0.0, 1.0, 0.0))
+  for i in 0..12 by 2 {
+    patch = Patch { center: vec3(0.0, 0.9.cos(), 0.9.sin()), radius: 1.0 }
+    sheet.photos[i] = Photo(sheet.photos[i].magazine, coat, patch)
+  }
+
+  tab = helpers.open_page()
+  tab.store(:local, "contact-sheet", json.encode(Film(sheet)))
+  tab.click("See your contact sheet")
+  expect tab.count(css(".contact-sheet li.disaster")) == 6
+  tab
+}
+
+// The color at a point of the sitter, who's tilted in the frame.
+fn sitter_color(tab: BrowserTab, number: Int, x: F64, y: F64) -> TestColor {
+  canvas = css(".contact-sheet li:nth-child({number}) canvas")
+  half = tab.bounding_box(canvas).width / 2.0
+  tilt = 0.6 * (2.4 * F64(number)).sin()
+  (across, up) = (x * tilt.cos() - y * tilt.sin(), x * tilt.sin() + y * tilt.cos() - 0.12)
+  tab.color_at(canvas, half + across * half / 1.38, half - up * half / 1.38)
+}
+
+test "five disasters have five backdrops and five faces, with no fur in their eyes" {
+  set_time_limit(2m)
+  tab = open_sheet_of_disasters()
+  var backdrops = Set<TestColor>(), eyes = Set<List<Bool>>()
+  for number in [1, 3, 5, 7, 9] {
+    _ = backdrops.add(tab.color_at(css(".contact-sheet li:nth-child({number}) canvas"), 1.0, 1.0))
+    colors = List.filled_by(32, i => {
+      x = (if i < 16 { -0.21 } else { 0.21 }) + 0.08 * (F64(i % 4) - 1.5)
+      sitter_color(tab, number, x, 1.1 + 0.08 * (F64(i / 4 % 4) - 1.5))
+    })
+
+    // An eye is black and white.
+    expect colors.all(color => color.r <= color.b)
+    _ = eyes.add(colors.map(color => color.r > 128))
+  }
+
+  expect backdrops.size == 5 and eyes.size == 5
 }

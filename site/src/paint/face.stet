@@ -5,7 +5,7 @@ import vectors { vec2 }
 import ../rules/viewpoint { Point }
 import ./shapes { Pen, circle, cream, fill, gold, ink, outline, placed, polygon }
 
-const lipstick = "#c2185b"
+pub const lipstick = "#c2185b"
 const eye_shadow = "#8e5bd6"
 
 // `lids` is how far the eyes are shut, from 0 to 1. `smile` and `gape` shape the mouth.
@@ -32,7 +32,7 @@ pub fn paint_face(pen: Pen, mood: Mood, gaze: Point, is_blinking: Bool = false) 
   placed(pen, vec2(0.0, -0.99), () => paint_bow_tie(pen))
 }
 
-fn paint_eye(pen: Pen, look: Point, pupil: F64) {
+pub fn paint_eye(pen: Pen, look: Point, pupil: F64) {
   circle(pen, vec2(0.0, 0.0), 1.0)
   fill(pen, "white")
   outline(pen, ink, 0.08)
@@ -77,7 +77,7 @@ fn paint_mouth(pen: Pen, mood: Mood) {
   outline(pen, "#5c0a2e", 0.01)
 }
 
-fn paint_bow_tie(pen: Pen) {
+pub fn paint_bow_tie(pen: Pen) {
   for side in [-1.0, 1.0] {
     polygon(pen, [vec2(0.0, 0.0), vec2(0.24 * side, 0.11), vec2(0.24 * side, -0.11)])
     fill(pen, eye_shadow)

@@ -3,10 +3,13 @@ import browser
 import math { pi, tau }
 import vectors { vec2 }
 import ../rules/photo { Photo, Verdict }
-import ../rules/viewpoint { Point, Viewpoint }
-import ./face { Mood, paint_face }
+import ../rules/viewpoint { Viewpoint }
+import ./face { paint_face }
 import ./fur { paint_fur, paint_tuft }
-import ./shapes { Pen, cream, fill, gold, ink, outline, placed, polygon, trace_patch }
+import ./mishaps { Mishap, eye_height, paint_eyes, paint_mishap_backdrop, paint_mouth_and_tie }
+import ./shapes {
+  Pen, cream, fill, gold, ink, outline, placed, polar, polygon, trace_patch, trace_star,
+}
 
 pub const portrait_reach = 1.38
 
@@ -18,21 +21,19 @@ table Eyewear | points: Int | outer: F64 | inner: F64 | frame: Str {
   hexagons    | 3           | 0.25       | 0.25       | "#6ff0b0"
 }
 
-const wild_gazes = [vec2(0.0, 0.95), vec2(3.0, 2.0), vec2(0.0, 0.6), vec2(-3.0, 1.0)]
-
-table mood_for(verdict: Verdict) -> Mood {
-  :disaster         => :aghast
-  :passable         => :poised
-  :lovely or :cover => :pleased
-}
-
-// `number` varies the colors and the tilt, so that no two portraits on a sheet are alike.
-pub fn paint_portrait(pen: Pen, shot: Photo, number: Int) {
+// `number` varies the colors and the tilt, so that no two portraits on a sheet are alike. `mishap`
+// is the look that it has if it's a disaster.
+pub fn paint_portrait(pen: Pen, shot: Photo, number: Int, mishap: Mishap) {
   verdict = shot.rating.verdict
-  paint_backdrop(pen, verdict, hue: 150 + number * 77 % 190)
+  sway = (2.4 * F64(number)).sin()
+  if verdict == :disaster {
+    paint_mishap_backdrop(pen, mishap, portrait_reach)
+    placed(pen, vec2(0.0, -0.12), angle: 0.6 * sway, () => paint_victim(pen, shot, mishap))
+    return
+  }
 
-  tilt = (2.4 * F64(number)).sin() * if verdict == :disaster { 0.6 } else { 0.25 }
-  placed(pen, vec2(0.0, -0.12), angle: tilt, () => paint_sitter(pen, shot, number))
+  paint_backdrop(pen, verdict, hue: 150 + number * 77 % 190)
+  placed(pen, vec2(0.0, -0.12), angle: 0.25 * sway, () => paint_sitter(pen, shot, number))
   if verdict == :cover { paint_sparkles(pen) }
 }
 
@@ -48,17 +49,19 @@ fn paint_backdrop(pen: Pen, verdict: Verdict, hue: Int) {
 }
 
 fn paint_sitter(pen: Pen, shot: Photo, number: Int) {
-  lens = Viewpoint.facing(shot.patch.center)
-  paint_fur(pen, shot.coat, lens)
-  is_disaster = shot.rating.verdict == :disaster
-  gaze = if is_disaster { wild_gazes[number % wild_gazes.size] } else { vec2(0.0, -1.0) }
-  is_blinking = is_disaster and number % 5 == 0
-  paint_face(pen, mood_for(shot.rating.verdict), gaze, is_blinking: is_blinking)
-  if shot.rating.verdict == :cover {
+  verdict = shot.rating.verdict
+  paint_fur(pen, shot.coat, Viewpoint.facing(shot.patch.center))
+  paint_face(pen, if verdict == :passable { :poised } else { :pleased }, gaze: vec2(0.0, -1.0))
+  if verdict == :cover {
     paint_sunglasses(pen, Eyewear.all[number % Eyewear.all.size])
   }
+}
 
-  if not is_disaster { return }
+// The eyes are painted last, so that no tuft covers them.
+fn paint_victim(pen: Pen, shot: Photo, mishap: Mishap) {
+  lens = Viewpoint.facing(shot.patch.center)
+  paint_fur(pen, shot.coat, lens)
+  paint_mouth_and_tie(pen, mishap)
 
   // The picture editor has ringed the trouble in red.
   if trace_patch(pen, shot.patch, lens) {
@@ -67,8 +70,15 @@ fn paint_sitter(pen: Pen, shot: Photo, number: Int) {
   }
 
   for cowlick in shot.coat.cowlicks_in(shot.patch) {
-    paint_tuft(pen, lens.see(cowlick.place()).xy(), variety: cowlick.cell)
+    base = lens.see(cowlick.place()).xy()
+
+    // One that's near the face grows away from the eyes, and not up behind them.
+    away = base - vec2(0.0, eye_height)
+    angle = if away.length() < 0.9 { away.y.atan2(away.x) - pi / 2.0 } else { 0.0 }
+    placed(pen, base, angle: angle, () => paint_tuft(pen, vec2(0.0, 0.0), variety: cowlick.cell))
   }
+
+  paint_eyes(pen, mishap)
 }
 
 fn paint_sunglasses(pen: Pen, style: Eyewear) {
@@ -87,11 +97,3 @@ fn paint_sparkles(pen: Pen) {
     fill(pen, "white")
   }
 }
-
-fn trace_star(pen: Pen, center: Point, points: Int, outer: F64, inner: F64) {
-  polygon(pen, List.filled_by(2 * points, i => {
-    center + polar(if i % 2 == 0 { outer } else { inner }, pi / 2.0 + pi * F64(i) / F64(points))
-  }))
-}
-
-fn polar(radius: F64, angle: F64) -> Point { vec2(angle.cos(), angle.sin()) * radius }

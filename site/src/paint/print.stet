@@ -5,6 +5,7 @@ import ../rules/photo { Photo }
 import ../rules/reviews { headline, most_stars, outcome, why_not_twelve }
 import ../rules/sheet { Sheet }
 import ./cameras { verdict_color }
+import ./mishaps { Mishap, mishap_after }
 import ./portrait { paint_portrait, portrait_reach }
 import ./shapes { Pen, begin_picture, cream, gold, ink, label, placed }
 
@@ -22,7 +23,7 @@ pub fn paint_print(pen: Pen, sheet: Sheet) {
 
   for i, shot in sheet.photos {
     center = vec2(3.0 * F64(i % columns) - 4.5, 3.35 - 3.6 * F64(i / columns))
-    placed(pen, center, () => paint_frame(pen, shot, i + 1))
+    placed(pen, center, () => paint_frame(pen, shot, i + 1, mishap_after(sheet.photos[..i])))
   }
 
   if sheet.assignment != :nowhere_to_hide { return }
@@ -31,7 +32,7 @@ pub fn paint_print(pen: Pen, sheet: Sheet) {
   }
 }
 
-fn paint_frame(pen: Pen, shot: Photo, number: Int) {
+fn paint_frame(pen: Pen, shot: Photo, number: Int, mishap: Mishap) {
   verdict = shot.rating.verdict
   label(pen, shot.magazine, vec2(0.0, -1.6), 0.2, cream)
   label(pen, "{verdict.star_row()} {verdict.title}", vec2(0.0, -1.88), 0.2, verdict_color(verdict))
@@ -39,5 +40,5 @@ fn paint_frame(pen: Pen, shot: Photo, number: Int) {
   pen.begin_path()
   pen.rect(-portrait_reach, -portrait_reach, 2.0 * portrait_reach, 2.0 * portrait_reach)
   pen.clip()
-  paint_portrait(pen, shot, number)
+  paint_portrait(pen, shot, number, mishap)
 }

@@ -1,6 +1,7 @@
 // Helpers for drawing in the stage's units, in which the ball's radius is 1 and y runs up.
 import browser
-import math { tau }
+import math { pi, tau }
+import vectors { vec2 }
 import ../rules/sphere { Patch }
 import ../rules/viewpoint { Point, Viewpoint }
 
@@ -72,3 +73,11 @@ pub fn trace_patch(pen: Pen, patch: Patch, viewpoint: Viewpoint) -> Bool {
   polygon(pen, corners)
   true
 }
+
+pub fn trace_star(pen: Pen, center: Point, points: Int, outer: F64, inner: F64) {
+  polygon(pen, List.filled_by(2 * points, i => {
+    center + polar(if i % 2 == 0 { outer } else { inner }, pi / 2.0 + pi * F64(i) / F64(points))
+  }))
+}
+
+pub fn polar(radius: F64, angle: F64) -> Point { vec2(angle.cos(), angle.sin()) * radius }

@@ -20,6 +20,8 @@ pub view CallSheet() {
     }
   </ul>
   <p class="tip">
+    <b>"{game.chosen.title}"</b><br/>
+    "To win: {game.chosen.goal}."<br/>
     "Pick a camera to face its patch"<span class="wide-only">", or press N"</span>"."
   </p>
 }

@@ -3,6 +3,7 @@ import browser
 import icons { Icon }
 import widgets/dialog
 import widgets/toasts
+import ../paint/mishaps { Mishap, mishap_after }
 import ../paint/portrait { paint_portrait, portrait_reach }
 import ../paint/print { paint_print }
 import ../paint/shapes { begin_picture }
@@ -20,7 +21,7 @@ pub view Thumbnails() {
       <li>
         if game.photos.get(i) is some(shot) {
           <div class={shot.rating.verdict.name}>
-            <Portrait shot={shot} number={i + 1}/>
+            <Portrait shot={shot} number={i + 1} mishap={mishap_after(game.photos[..i])}/>
             <Stars verdict={shot.rating.verdict}/>
           </div>
         } else {
@@ -48,7 +49,7 @@ pub view ContactSheet(sheet: Sheet) {
     <ol>
       for i, shot in sheet.photos key i {
         <li class={shot.rating.verdict.name}>
-          <Portrait shot={shot} number={i + 1}/>
+          <Portrait shot={shot} number={i + 1} mishap={mishap_after(sheet.photos[..i])}/>
           <b>{shot.magazine}</b>
           <span class="verdict">
             <Stars verdict={shot.rating.verdict}/>" {shot.rating.verdict.title}"
@@ -93,14 +94,14 @@ pub view UnsavedWarning() {
   }
 }
 
-view Portrait(shot: Photo, number: Int) {
+view Portrait(shot: Photo, number: Int, mishap: Mishap) {
   var canvas: HTMLCanvasElement? = none
 
   // The photo changes if another tab finishes a shoot while the sheet is open.
   task paint {
-    restart on shot, @canvas
+    restart on shot, mishap, @canvas
 
-    if @canvas is some(canvas) { develop(canvas, shot, number) }
+    if @canvas is some(canvas) { develop(canvas, shot, number, mishap) }
   }
 
   <canvas
@@ -112,10 +113,10 @@ view Portrait(shot: Photo, number: Int) {
   ></canvas>
 }
 
-fn develop(canvas: HTMLCanvasElement, shot: Photo, number: Int) {
+fn develop(canvas: HTMLCanvasElement, shot: Photo, number: Int, mishap: Mishap) {
   pen = canvas.get_context("2d") else return
   begin_picture(pen, portrait_reach)
-  paint_portrait(pen, shot, number)
+  paint_portrait(pen, shot, number, mishap)
 }
 
 fn save_picture(sheet: Sheet) {

@@ -3,8 +3,8 @@ import browser
 import vectors { vec2 }
 import ../paint/badges { paint_badges }
 import ../paint/cameras {
-  paint_beam, paint_blind_spots, paint_camera, paint_flash, paint_glow, paint_number, paint_patch, paint_tag,
-  verdict_color,
+  paint_beam, paint_blind_spots, paint_camera, paint_flash, paint_glow, paint_number, paint_patch,
+  paint_tag, verdict_color,
 }
 import ../paint/comb { paint_catch, paint_comb }
 import ../paint/face { Mood, paint_face }
@@ -68,7 +68,9 @@ fn paint_waiting(pen: Pen) {
 }
 
 pub fn paint_tint(pen: Pen, viewpoint: Viewpoint) {
-  if game.is_scrum and not game.patches.is_empty() { paint_blind_spots(pen, game.patches, viewpoint) }
+  if game.is_scrum and not game.patches.is_empty() {
+    paint_blind_spots(pen, game.patches, viewpoint)
+  }
 }
 
 // The most urgent camera's is painted last, so that nothing hides it.
