@@ -104,7 +104,7 @@ h2:focus { outline: none }
 
 dialog { color: var(--cream); background: #211d3b }
 dialog p { color: inherit }
-dialog.help { --gap: 0.9rem; width: 54rem; max-width: calc(100vw - 1.5rem) }
+dialog.help { --gap: 0.9rem; width: 72rem; max-width: calc(100vw - 1.5rem) }
 .help .columns { column-gap: 2.5rem }
 
 .disaster { --verdict: #ff7b8e }

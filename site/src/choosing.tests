@@ -79,3 +79,17 @@ test "a sheet that didn't win offers only the same assignment again" {
   wait(1s)
   expect tab.count(css(".camera")) == 6
 }
+
+test "the help explains each assignment, the scrums and the album" {
+  tab = open_page()
+  tab.click("Help")
+  for words in [
+    "Press Day has twelve cameras in 100 seconds. To win: 12 stars or more.",
+    "The Red Carpet has scrums of three, four, then five. To win: all twelve photos pass.",
+    "Nowhere to Hide has two scrums of six. To win: ten photos pass.",
+    "tinted blind spot",
+    "The album keeps",
+  ] {
+    expect tab.has_text(css(".help"), words)
+  }
+}

@@ -1,5 +1,6 @@
 import widgets/dialog
 import widgets/shortcuts
+import ../rules/assignments { Assignment }
 import ../rules/photo { cover_smoothness, lovely_smoothness }
 import ../state/commands
 import ../state/game
@@ -8,6 +9,7 @@ pub view HelpDialog() {
   <dialog.Dialog class="help" aria-label="How to play" on.close={game.resume()}>
     <div class="columns">
       <div class="stack"><HowToPlay/></div>
+      <div class="stack"><AssignmentsHelp/></div>
       <div class="stack"><Theorem/></div>
     </div>
     <footer class="row"><button class="primary" on.click={game.resume()}>"Got it"</button></footer>
@@ -32,6 +34,24 @@ view HowToPlay() {
     "{lovely_smoothness}% smooth, and three at {cover_smoothness}%, so comb it all one way."
   </p>
   <shortcuts.Sheet class="wide-only" commands={commands.all}/>
+}
+
+view AssignmentsHelp() {
+  <h2>"The assignments"</h2>
+  <p>"Finish one with a win, and the next opens for good."</p>
+  for assignment in Assignment.all {
+    <p><b>{assignment.title}</b>" has {assignment.cameras}. To win: {assignment.goal}."</p>
+  }
+  <p>
+    <b>"A scrum’s "</b>
+    "cameras fire together after 40 seconds, with gusts in the first half. Their patches overlap, "
+    "and a cowlick spoils every photo that it’s in. Cancel what you can, and hide the last two in a "
+    "tinted blind spot. Six cameras leave none, so think about who gets them."
+  </p>
+  <p>
+    <b>"The album "</b>
+    "keeps your finest sheet for each. A win comes first, and then the most stars."
+  </p>
 }
 
 view Theorem() {
