@@ -2,12 +2,11 @@
 import icons { Icon }
 import widgets/dialog
 import ../rules/bookings { shot_count }
-import ../rules/photo { Verdict, rate }
+import ../rules/photo { Rating, Verdict }
 import ../rules/reviews { caption }
 import ../rules/shoot { Camera }
 import ../state/ball
 import ../state/game
-import ../state/hairdo
 
 pub view CallSheet() {
   <header>
@@ -15,8 +14,8 @@ pub view CallSheet() {
     <button class="ghost small" on.click={game.pause()}><Icon name={icons.pause}/>"Pause"</button>
   </header>
   <ul class="cameras" aria-label="Waiting cameras" tabindex="-1">
-    for camera in game.cameras {
-      <li><CameraCard camera={camera}/></li>
+    for i, camera in game.cameras {
+      <li><CameraCard camera={camera} rating={game.forecasts[i]}/></li>
     }
   </ul>
   <p class="tip">
@@ -26,19 +25,18 @@ pub view CallSheet() {
   </p>
 }
 
-view CameraCard(camera: Camera) {
-  live rating = rate(hairdo.coat, camera.patch)
+view CameraCard(camera: Camera, rating: Rating) {
   live seconds = game.time_left(camera).ceil()
 
   <button
-    class="plain camera {@rating.verdict.name}"
+    class="plain camera {rating.verdict.name}"
     class.urgent={game.is_urgent(camera)}
     on.click={ball.bring_round(camera.patch.center)}
   >
     <b>"{camera.booking.number()}. {camera.booking.magazine}"</b>
     <span class="forecast">
-      if @rating.verdict != :disaster { <Stars verdict={@rating.verdict}/> }
-      " {caption(@rating)}"
+      if rating.verdict != :disaster { <Stars verdict={rating.verdict}/> }
+      " {caption(rating)}"
     </span>
     <span class="countdown">"{@seconds.to_fixed(0)}s"</span>
   </button>
