@@ -1,5 +1,6 @@
 import icons { Icon }
 import widgets/toasts
+import ./rules/album as rules { begin_shoot }
 import ./rules/coat { Coat }
 import ./rules/comb { Stroke }
 import ./rules/cowlicks { find_cowlicks }
@@ -36,8 +37,8 @@ claim never uses ball.add_gust except [practice.blow_gust, game.advance_shoot]
 // Only a finished shoot is put on film.
 claim never uses Film.new except [game.keep, game.adopt_old_sheet]
 
-// A locked assignment can't be started.
-claim before Shoot.new(assignment, _) { last album.is_open(assignment) returned true }
+// There's one way to start a shoot, whose claim is that its assignment isn't locked.
+claim never uses Shoot.new except [begin_shoot]
 
 with Luck = RealLuck {}
 

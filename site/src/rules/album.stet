@@ -2,6 +2,7 @@
 import ./assignments { Assignment }
 import ./film { Film }
 import ./sheet { Sheet, press_day_stars }
+import ./shoot { Shoot }
 
 pub data Standing { best_stars: Int, is_won: Bool }
 
@@ -35,6 +36,14 @@ pub fn is_open(assignment: Assignment, standings: [Standing; 3]) -> Bool {
 
   opener = assignment.previous() else return true
   standings[Int(opener)].is_won
+}
+
+// Returns none if the assignment is locked.
+pub fn begin_shoot(assignment: Assignment, standings: [Standing; 3], seed: Int) -> Shoot? {
+  claim (result is not none) == is_open(assignment, standings)
+  claim if result is some(shoot) { shoot.assignment == assignment and shoot.photos.is_empty() }
+
+  if is_open(assignment, standings) { Shoot(assignment, seed) } else { none }
 }
 
 // Returns none if the film in an assignment's place is missing, damaged or another's.

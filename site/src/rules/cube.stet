@@ -1,7 +1,6 @@
 // Where a scrum's cameras aim: each at a different face of an imaginary cube round the ball.
 import random { Rng }
 import ./coat { Coat, two_whorls_always_remain }
-import ./photo { rate }
 import ./skin { CellId, cell_center, cell_count }
 import ./sphere { Patch, Vector, distance, random_place, tangent }
 
@@ -41,7 +40,13 @@ fn has_room_at(place: Vector, patches: [Patch]) -> Bool {
 }
 
 fn covers_every_cell(patches: [Patch]) -> Bool {
+  claim if result { leaves_nowhere_to_hide(patches) }
+
   for cell in 0..cell_count {
+    invariant every earlier in 0..cell {
+      any patch in patches { patch.covers(cell_center(earlier)) }
+    }
+
     if not patches.any(patch => patch.covers(cell_center(cell))) { return false }
   }
 
@@ -62,10 +67,9 @@ pub spec fn leaves_nowhere_to_hide(patches: [Patch]) -> Bool {
 }
 
 // There's always a cowlick, and it has to lie somewhere.
-pub proof fn one_photo_must_fail(patches: [Patch], coat: Coat) {
+pub proof fn first_cowlick_is_seen(patches: [Patch], coat: Coat) {
   require leaves_nowhere_to_hide(patches)
-  claim any patch in patches { rate(coat, patch).verdict == :disaster }
+  claim coat.cowlicks.size > 0 and any patch in patches { patch.covers(coat.cowlicks[0].place()) }
 
   two_whorls_always_remain(coat)
-  prove any patch in patches { patch.covers(coat.cowlicks[0].place()) }
 }

@@ -1,5 +1,6 @@
 import math { pi }
 import ./helpers { arc, windswept }
+import ./photo { rate }
 import ./sphere { Compass, walk }
 
 fn count_pairs(patches: [Patch], apart: F64) -> Int {

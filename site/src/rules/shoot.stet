@@ -3,7 +3,7 @@ import random { Rng }
 import ./assignments { Assignment, Scrum, scrum_after }
 import ./bookings { Booking, shot_count }
 import ./coat { Coat }
-import ./cube { aim_scrum, has_blind_spot, leaves_nowhere_to_hide }
+import ./cube { aim_scrum, first_cowlick_is_seen, has_blind_spot, leaves_nowhere_to_hide }
 import ./gust { Gust, gust_radius }
 import ./photo { Photo, total_stars }
 import ./sheet { Sheet }
@@ -101,7 +101,7 @@ pub fn Shoot.advance(edit self, coat: Coat, seconds: F64) -> List<Happening> {
   }
 
   claim if @assignment == :nowhere_to_hide and @photos.size > old @photos.size {
-    any i in old @photos.size..@photos.size { @photos[i].rating.verdict == :disaster }
+    @has_disaster_from(old @photos.size)
   }
 
   // No gust starts on a patch that has under eight seconds left.
@@ -109,7 +109,12 @@ pub fn Shoot.advance(edit self, coat: Coat, seconds: F64) -> List<Happening> {
 
   @seconds += seconds
   var happenings = List<Happening>()
+  spec before = self
   @fire_cameras(coat, edit happenings)
+  proof if @assignment == :nowhere_to_hide and @photos.size > before.photos.size {
+    six_cannot_all_pass(before, self, coat)
+  }
+
   if @assignment.has_scrums() {
     @admit_scrum(edit happenings)
   } else {
@@ -127,6 +132,26 @@ spec fn Shoot.has_photo_by(self, camera: Camera) -> Bool {
 
 spec fn Shoot.is_waiting(self, camera: Camera) -> Bool {
   @cameras.get(Int(camera.booking) - @photos.size) is some(waiting) and identical(waiting, camera)
+}
+
+spec fn Shoot.has_disaster_from(self, first: Int) -> Bool {
+  any i in first..@photos.size { @photos[i].rating.verdict == :disaster }
+}
+
+// One of the six patches has a cowlick in it, and so its camera's photo fails.
+proof fn six_cannot_all_pass(before: Shoot, after: Shoot, coat: Coat) {
+  require before.assignment == :nowhere_to_hide and not before.cameras.is_empty()
+  require every camera in before.cameras { after.has_photo_by(camera) }
+  require every i in before.photos.size..after.photos.size { after.photos[i].coat == coat }
+  claim after.has_disaster_from(before.photos.size)
+
+  patches = before.cameras.map(camera => camera.patch)
+  first_cowlick_is_seen(patches, coat)
+  index = patches.find_where(patch => patch.covers(coat.cowlicks[0].place())) else return
+  prove after.has_photo_by(before.cameras[index])
+  spoiled = after.photos[before.photos.size + index]
+  prove spoiled.coat.cowlicks[0] == coat.cowlicks[0] and identical(spoiled.patch, patches[index])
+  prove spoiled.rating.verdict == :disaster
 }
 
 spec fn Shoot.is_fair(self, happening: Happening) -> Bool {

@@ -43,7 +43,7 @@ live press_day = shelf(:press_day, @press_day_score)
 live red_carpet = shelf(:red_carpet, @red_carpet_score)
 live nowhere_to_hide = shelf(:nowhere_to_hide, @nowhere_to_hide_score)
 
-live standings = [@press_day.standing, @red_carpet.standing, @nowhere_to_hide.standing]
+pub live standings = [@press_day.standing, @red_carpet.standing, @nowhere_to_hide.standing]
 live sheets = [@press_day.sheet, @red_carpet.sheet, @nowhere_to_hide.sheet]
 live unsaved = [@press_day.is_unsaved, @red_carpet.is_unsaved, @nowhere_to_hide.is_unsaved]
 

@@ -1,6 +1,7 @@
 // The shoot, if one has been started, and the clock that moves everything on.
 import browser
 import storage
+import ../rules/album as rules { begin_shoot }
 import ../rules/assignments { Assignment }
 import ../rules/film { Film }
 import ../rules/photo { Photo, Verdict, rate }
@@ -76,19 +77,19 @@ pub fn is_urgent(camera: Camera) -> Bool { time_left(camera) <= 5.0 }
 pub fn choose(assignment: Assignment) { @chosen = assignment }
 
 pub fn start(assignment: Assignment) {
-  if not album.is_open(assignment) { return }
-  set_up_shoot(assignment, Luck.seed())
+  shoot = begin_shoot(assignment, album.standings, Luck.seed()) else return
+  set_up_shoot(shoot)
   window.scroll_to(0, 0)
 }
 
-fn set_up_shoot(assignment: Assignment, seed: Int) {
+fn set_up_shoot(take shoot: Shoot) {
   claim identical(@finished, old @finished)
 
   let_go()
   ball.groom()
   resume()
-  @chosen = assignment
-  @current = Shoot(assignment, seed)
+  @chosen = shoot.assignment
+  @current = shoot
 }
 
 pub fn leave() {
