@@ -186,3 +186,14 @@ test "a win that can't be stored lasts for the visit, and is stored once there's
   tab.reload()
   expect open_assignments(tab).size == 2 and read(tab, "Album: Press Day") == kept
 }
+
+test "an album sheet that's open can still be closed, if the browser loses it meanwhile" {
+  set_time_limit(2m)
+  tab = open_with([("album/press_day", film_of(:press_day, "300000000000"))])
+  tab.click("Album: Press Day")
+  tab.store(:local, "album/press_day", none)
+  tab.click("Close")
+  tab.click("Blow a gust")
+  wait(2s)
+  expect helpers.tally(tab) == "4 whorls − 2 partings = 2 always" and tab.count(css(".album")) == 0
+}

@@ -6,7 +6,6 @@ import ./rules/comb { Stroke }
 import ./rules/cowlicks { find_cowlicks }
 import ./rules/film { Film }
 import ./rules/shoot { Shoot }
-import ./state/album
 import ./state/ball
 import ./state/commands
 import ./state/game
@@ -71,9 +70,7 @@ view Page() {
     match game.overlay {
       some(:pause) => <PauseDialog/>
       some(:sheet) => if game.finished is some(sheet) { <ContactSheet sheet={sheet}/> }
-      some(:album(assignment)) => if album.sheet(assignment) is some(sheet) {
-        <ContactSheet sheet={sheet}/>
-      }
+      some(:album(sheet)) => <ContactSheet sheet={sheet}/>
       some(:help) => <HelpDialog/>
       none => {}
     }

@@ -26,7 +26,7 @@ pub var chosen = Assignment.press_day
 pub var current: Shoot? = none
 
 // Time stands still while one of these covers the stage. `sheet` is the latest one.
-pub type Overlay = pause | sheet | album(Assignment) | help
+pub type Overlay = pause | sheet | album(Sheet) | help
 
 pub var overlay: Overlay? = none
 

@@ -39,11 +39,11 @@ view AssignmentCard(assignment: Assignment) {
       <small>"No stars yet."</small>
     }
   </button>
-  if album.sheet(assignment) is not none {
+  if album.sheet(assignment) is some(sheet) {
     <button
       class="small album"
       aria-label="Album: {assignment.title}"
-      on.click={game.open(:album(assignment))}
+      on.click={game.open(:album(sheet))}
     >
       "Album"
     </button>
