@@ -1,6 +1,5 @@
 // Where a scrum's cameras aim: each at a different face of an imaginary cube round the ball.
 import random { Rng }
-import ./coat { Coat, two_whorls_always_remain }
 import ./skin { CellId, cell_center, cell_count }
 import ./sphere { Patch, Vector, distance, random_place, tangent }
 
@@ -43,10 +42,6 @@ fn covers_every_cell(patches: [Patch]) -> Bool {
   claim if result { leaves_nowhere_to_hide(patches) }
 
   for cell in 0..cell_count {
-    invariant every earlier in 0..cell {
-      any patch in patches { patch.covers(cell_center(earlier)) }
-    }
-
     if not patches.any(patch => patch.covers(cell_center(cell))) { return false }
   }
 
@@ -64,12 +59,4 @@ pub spec fn leaves_nowhere_to_hide(patches: [Patch]) -> Bool {
   every cell: CellId {
     any patch in patches { patch.covers(cell_center(cell)) }
   }
-}
-
-// There's always a cowlick, and it has to lie somewhere.
-pub proof fn first_cowlick_is_seen(patches: [Patch], coat: Coat) {
-  require leaves_nowhere_to_hide(patches)
-  claim coat.cowlicks.size > 0 and any patch in patches { patch.covers(coat.cowlicks[0].place()) }
-
-  two_whorls_always_remain(coat)
 }

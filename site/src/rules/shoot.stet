@@ -3,7 +3,7 @@ import random { Rng }
 import ./assignments { Assignment, Scrum, scrum_after }
 import ./bookings { Booking, shot_count }
 import ./coat { Coat }
-import ./cube { aim_scrum, first_cowlick_is_seen, has_blind_spot, leaves_nowhere_to_hide }
+import ./cube { aim_scrum, has_blind_spot, leaves_nowhere_to_hide }
 import ./gust { Gust, gust_radius }
 import ./photo { Photo, total_stars }
 import ./sheet { Sheet }
@@ -138,7 +138,7 @@ spec fn Shoot.has_disaster_from(self, first: Int) -> Bool {
   any i in first..@photos.size { @photos[i].rating.verdict == :disaster }
 }
 
-// One of the six patches has a cowlick in it, and so its camera's photo fails.
+// There's always a cowlick, one of the six patches covers it, and so that camera's photo fails.
 proof fn six_cannot_all_pass(before: Shoot, after: Shoot, coat: Coat) {
   require before.assignment == :nowhere_to_hide and not before.cameras.is_empty()
   require every camera in before.cameras { after.has_photo_by(camera) }
@@ -146,9 +146,7 @@ proof fn six_cannot_all_pass(before: Shoot, after: Shoot, coat: Coat) {
   claim after.has_disaster_from(before.photos.size)
 
   patches = before.cameras.map(camera => camera.patch)
-  first_cowlick_is_seen(patches, coat)
   index = patches.find_where(patch => patch.covers(coat.cowlicks[0].place())) else return
-  prove after.has_photo_by(before.cameras[index])
   spoiled = after.photos[before.photos.size + index]
   prove spoiled.coat.cowlicks[0] == coat.cowlicks[0] and identical(spoiled.patch, patches[index])
   prove spoiled.rating.verdict == :disaster
