@@ -18,7 +18,8 @@ only been tried in Chromium.
 - **Comb** by dragging across the fur. A stroke that starts on a cowlick drags it along.
 - **Turn** the ball by dragging the backdrop, or with two fingers, the right button, the wheel, the
   arrows or WASD. Hold C while you turn to comb from the keyboard.
-- **Face a camera** by clicking it or its card, or by pressing N. P pauses.
+- **Face a camera** by clicking it or its card, or by pressing N. Its number is on its ring, which
+  also shows in the mirror. P pauses.
 - **Score** a star for a patch with no cowlick, two if it's also 70% smooth, and three at 90%.
 
 ## The assignments
@@ -37,7 +38,7 @@ after that, with the coat as you left it. A gust blows as a scrum arrives, and 1
 
 Each patch has a radius of 1 radian, and is centered on a face of a cube that's turned at random for
 each scrum. Patches overlap, and a cowlick spoils every photo that it's in. Three cameras share a
-corner. Four make a belt, and leave two blind spots, which are tinted blue. Five leave one, and six
+corner. Four make a belt, and leave two blind spots, which are tinted. Five leave one, and six
 leave none, so the best that you can do is to give one camera both of the last two cowlicks.
 
 ## What the browser keeps
@@ -54,7 +55,8 @@ in any finished shoot, so it may not be the album sheet's. Any sheet can be save
 - A score and a sheet from before there were assignments are Press Day's, and count toward its win.
 - A damaged sheet is left out, and nothing else is lost.
 - If the browser won't store a result, the page says so, and that tab holds it for this visit. Any
-  older one stays in the browser, and shows on the next visit.
+  older one stays in the browser, and shows on the next visit. The tab tries again when it next
+  finishes a shoot, but never over what another tab has stored there meanwhile.
 
 ## The rules that it keeps
 
@@ -92,26 +94,37 @@ round each cell.
    just after a stroke. All of this would hold if the comb and the wind moved nothing, so what those
    do to the hair is only tested.
 5. **On Press Day, patches keep 0.3 radians apart. No gust starts on a patch with under eight seconds
-   left.** A shoot checks each place that it picks, and tries again if that fails. It's proved that no patch
-   or gust of a shoot's gets past that check, as the code's own `distance` measures it. That they
-   all still come on time is only tested.
+   left.** A shoot checks each place that it picks, and tries again if that fails. It's proved that
+   no patch or gust of a shoot's gets past that check, as the code's own `distance` measures it.
+   That they all still come on time is only tested.
 6. **A finished shoot is there, unchanged, until another is finished, even after a reload.** It's
    proved that setting up or abandoning a shoot leaves it alone, and that a sheet that's read back
-   has twelve photos, with the hair, patches and magazines that were put on its film. Verdicts
-   aren't stored, so rule 2's proof covers those photos too. It's only tested that the sheet is
-   stored, with the best score, from the moment of its last photo, that it comes back from the
-   browser's text, and that a damaged one is refused.
-7. **A scrum's photos all show the same coat.** With five cameras or fewer there's a blind spot with
-   room for a circle of radius 0.5 radians, and with six at least one photo fails.
+   has twelve photos, with the assignment, hair, patches and magazines that were put on its film.
+   Verdicts aren't stored, so rule 2's proof covers those photos too. It's only tested that the
+   sheet is stored, with the best score, from the moment of its last photo, that it comes back from
+   the browser's text, and that a damaged one is refused.
+7. **A scrum's photos all show the same coat. With five cameras or fewer there's a blind spot with
+   room for a circle of radius 0.5 radians, and with six at least one photo fails.** The first is
+   proved. The blind spot, or that six patches cover every cell, is checked each time that a scrum
+   is aimed, and it's proved that none gets past that check. From that it's proved that one of six
+   photos fails, for any coat. It's only tested that the check always passes, that the patches are
+   on a cube's faces, that the scrums and their gusts come when they should, and that the
+   tint is where the blind spots are.
 8. **No win is lost, and no album sheet gives way to one that isn't better,** so long as the browser
-   keeps them.
-9. **A locked assignment can't be started.**
+   keeps them. It's proved which sheets win, which of two is better, and that a sheet that's offered
+   to the album goes in just if it's better, or if there's none that can be read. It's only tested
+   that the page stores each win, score and sheet, that a sound sheet can be read, and that two tabs
+   add up.
+9. **A locked assignment can't be started.** The compiler checks that just one function makes a
+   shoot. It's proved that this refuses an assignment just when it's told that the one before isn't
+   won. That the page tells it the truth is only tested.
 
 The proofs about the page's vars rest on Stet's experimental model of a page, and no proof covers
 the drawing. Page tests play with a mouse, fingers and keys, take away the window's focus, and read
 back the tally, the countdowns, the score, the contact sheet and pixels of the canvases. They can
 click the right button but can't hold it. So it's proved that it starts a turn and lifts the comb,
-and how far a turn goes is tested with the main button. What the sounds are like isn't tested.
+and how far a turn goes is tested with the main button. What the sounds are like isn't tested, and nor
+are the words on a saved picture.
 
 ## What a drag promises
 
@@ -143,6 +156,11 @@ one. The rest is only tested.
 - A stroke belongs to the mouse, finger or key that began it, until that lets go or another presses.
   Facing a camera lifts the comb too, so it takes a fresh press.
 - When the window loses the focus, the comb and the keys are let go, and a shoot pauses.
+- The ball swings to a shoot's first camera by itself, but not to a later scrum.
+- A scrum's rings have numbers, but no tags with stars and seconds, which would cover other rings.
+- A camera's icon steps aside for an earlier one's, and its beam still points at its patch.
+- Rings and badges are drawn over the face and the bow tie.
+- A sheet's disasters take five looks in turn.
 
 ## The code
 
@@ -151,5 +169,5 @@ state/ has the vars and what changes them, and views/ has the markup. Begin with
 rules/cowlicks.stet.
 
 The page uses Stet's look, icons, dialog, toasts, shortcuts and extra/gestures. It leaves out
-extra/zoomable, since the ball is turned and not panned, and tooltips, since its buttons have words
-on any wide screen.
+extra/zoomable, since the ball is turned and not panned, tooltips, since its buttons have words on
+any wide screen, and tabs, since all three assignments have to show at once.
