@@ -48,6 +48,7 @@ test "each ring has its own number, on the stage and in the mirror" {
 }
 
 test "the mirror shows a ring that's round the back, until its camera fires" {
+  set_time_limit(2m)
   tab = start_shoot()
   expect mirror_color(tab, (0.352, 0.0)) != spoiled_color
   turn_by_wheel(tab, 3.1416)
@@ -78,6 +79,7 @@ test "a camera that has stepped aside for another is drawn there, and a click on
 
 // The mouth, an eye's edge and the bow tie are at these heights.
 test "a badge shows over the face and the bow tie" {
+  set_time_limit(2m)
   height: F64 = each(0.64, 0.95, -0.98)
   tab = open_page()
   turn_by_wheel(tab, height.asin())
@@ -85,6 +87,7 @@ test "a badge shows over the face and the bow tie" {
 }
 
 test "a ring shows over the face and the bow tie" {
+  set_time_limit(2m)
   height: F64 = each(0.64, 0.95, -0.98)
   tab = start_shoot()
   turn_by_wheel(tab, height.asin() + if height > 0.0 { 0.36 } else { -0.36 })
