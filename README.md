@@ -13,6 +13,12 @@ That's the hairy ball theorem, and the dressing room lets you find it with no cl
 It's written in Stet, and needs Node 22.15 or later. Stet's pages are experimental, and this one has
 only been tried in Chromium.
 
+## An open question
+
+**Should "Ready!" fire a whole scrum?** It does for now. It was asked to fire the top camera alone,
+but then you could move the cowlicks between a scrum's photos and pass all six, which breaks rule 7
+below. The other way to keep that rule is to disable the button in a scrum.
+
 ## Playing
 
 - **Comb** by dragging across the fur. A stroke that starts on a cowlick drags it along.
@@ -21,6 +27,11 @@ only been tried in Chromium.
 - **Face a camera** by clicking it or its card, or by pressing N. Its number is on its ring, which
   also shows in the mirror. P pauses.
 - **Score** a star for a patch with no cowlick, two if it's also 70% smooth, and three at 90%.
+- **Call for the photo** with "Ready!" or R. The camera at the top of the list fires at once, along
+  with the rest of its scrum, whichever way the ball is facing. There's no bonus and no penalty, and
+  the other cameras and the gusts keep their timetable. You can't call while no camera is waiting or
+  a dialog is open, or for a second of the shoot's time after any photo. Such a press isn't
+  remembered, and holding R counts as one press. R neither turns the ball nor ends a stroke.
 
 ## The assignments
 
@@ -33,13 +44,15 @@ coat, and each visit opens with Press Day chosen.
 | The Red Carpet | Scrums of three, four, then five | All twelve photos pass |
 | Nowhere to Hide | Two scrums of six | Ten photos pass |
 
-A scrum's cameras arrive together, and fire together 40 seconds later. The next scrum arrives just
-after that, with the coat as you left it. A gust blows as a scrum arrives, and 10 and 20 seconds on.
+A scrum's cameras arrive together, and fire together 40 seconds later, or when you call. The next
+scrum arrives just after those 40 seconds either way, with the coat as you left it. A gust blows as
+a scrum arrives, and 10 and 20 seconds on, even if that scrum has gone, until the shoot is over.
 
 Each patch has a radius of 1 radian, and is centered on a face of a cube that's turned at random for
 each scrum. Patches overlap, and a cowlick spoils every photo that it's in. Three cameras share a
 corner. Four make a belt, and leave two blind spots, which are tinted. Five leave one, and six
 leave none, so the best that you can do is to give one camera both of the last two cowlicks.
+Whenever there's a tint, words beside the ball say that no camera sees that fur.
 
 ## What the browser keeps
 
@@ -70,10 +83,10 @@ round each cell.
    only tested, against a plain model and against coats whose cowlicks are known.
 2. **A photograph passes exactly when no cowlick lies in its patch.** This is proved, as are the
    stars that each smoothness earns. So is that a waiting camera keeps its patch, and photographs
-   that patch just when its time is up, and that a shoot never loses or changes a photo. It's only
-   tested that a patch covers the right part of the ball, that its ring shows that part even at the
-   ball's edge, how smoothness is measured, that cameras arrive on time, and that the page gives the
-   shoot the present coat and the right time.
+   that patch just when its time is up or it's called, and that a shoot never loses or changes a
+   photo. It's only tested that a patch covers the right part of the ball, that its ring shows that
+   part even at the ball's edge, how smoothness is measured, that cameras arrive on time, and that
+   the page gives the shoot the present coat and the right time.
 3. **Combing changes only hair that's under the comb, and on the side that you can see.** It's
    proved that a move changes no hair that's then on the far side, that it changes only hair within
    0.3 radians of its stops, which come each 0.03 radians toward the pointer, and that it leaves the
@@ -118,6 +131,9 @@ round each cell.
 9. **A locked assignment can't be started.** The compiler checks that just one function makes a
    shoot. It's proved that this refuses an assignment just when it's told that the one before isn't
    won. That the page tells it the truth is only tested.
+10. **A photo that you call for gets just the verdict that its card was showing.**
+11. **A finished shoot has twelve photos, one from each camera, in the order of their numbers.**
+12. **Calling for a photo moves no hair.**
 
 The proofs about the page's vars rest on Stet's experimental model of a page, and no proof covers
 the drawing. Page tests play with a mouse, fingers and keys, take away the window's focus, and read
