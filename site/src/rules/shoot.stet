@@ -5,7 +5,7 @@ import ./bookings { Booking, shot_count }
 import ./coat { Coat }
 import ./cube { aim_scrum, has_blind_spot, leaves_nowhere_to_hide }
 import ./gust { Gust, gust_radius }
-import ./photo { Photo, total_stars }
+import ./photo { Photo, rate, total_stars }
 import ./sheet { Sheet }
 import ./sphere { Patch, Vector, distance, random_place, walk }
 
@@ -31,11 +31,14 @@ pub type Shoot {
   pub readonly cameras: List<Camera> = [],
   pub readonly photos: List<Photo> = [],
   next_gust: F64 = 18.0,
+  // When the latest scrum's last gust is due. It blows even if that scrum has been called and gone.
+  last_scrum_gust: F64 = 0.0,
   rng: Rng,
 }
   claim @photos.size + @cameras.size <= shot_count
   // The photographers come in the order of their bookings, with none skipped or repeated.
   claim every i, camera in @cameras { Int(camera.booking) == @photos.size + i }
+  claim every i, photo in @photos { photo.magazine == Booking.all[i].magazine }
   claim @assignment != :press_day or every camera in @cameras {
     camera.patch.radius == camera.booking.radius and identical(camera.fires, camera.booking.fires)
   }
@@ -75,6 +78,12 @@ pub fn Shoot.sheet(self) -> Sheet? {
     sheet.assignment == @assignment and identical(sheet.photos, @photos)
   }
 
+  // It has twelve photos, one from each camera, in the order of their numbers.
+  claim if result is some(sheet) {
+    sheet.photos.size == 12
+      and every i, photo in sheet.photos { photo.magazine == Booking.all[i].magazine }
+  }
+
   if @is_over() { Sheet { assignment: @assignment, photos: @photos } } else { none }
 }
 
@@ -108,13 +117,8 @@ pub fn Shoot.advance(edit self, coat: Coat, seconds: F64) -> List<Happening> {
   claim every happening in result { @is_fair(happening) }
 
   @seconds += seconds
-  var happenings = List<Happening>()
-  spec before = self
-  @fire_cameras(coat, edit happenings)
-  proof if @assignment == :nowhere_to_hide and @photos.size > before.photos.size {
-    six_cannot_all_pass(before, self, coat)
-  }
-
+  due = @cameras.count(camera => camera.fires <= @seconds)
+  var happenings = @fire_cameras(due, coat)
   if @assignment.has_scrums() {
     @admit_scrum(edit happenings)
   } else {
@@ -123,6 +127,38 @@ pub fn Shoot.advance(edit self, coat: Coat, seconds: F64) -> List<Happening> {
 
   @stir_wind(edit happenings)
   happenings
+}
+
+// Fires the first camera now. The rest of its scrum fire with it, or else the player could move the
+// cowlicks between their photos, and pass all six.
+pub fn Shoot.call_for_photo(edit self, coat: Coat) -> List<Happening> {
+  // On Press Day just the first camera fires, and otherwise its whole scrum does.
+  spec called = if (old @assignment) == :press_day {
+    min(1, old @cameras.size)
+  } else {
+    old @cameras.size
+  }
+
+  claim @photos.size == old @photos.size + called and @cameras.size == old @cameras.size - called
+  claim every i, camera in old @cameras {
+    if i < called { @has_photo_by(camera) } else { @is_waiting(camera) }
+  }
+
+  // Each new photo shows the coat as it is, and has the rating that's on its camera's card.
+  claim every i in old @photos.size..@photos.size { @photos[i].coat == coat }
+  claim every i in 0..called {
+    @photos[old @photos.size + i].rating == rate(coat, (old @cameras)[i].patch)
+  }
+
+  // Calling is no way to pass all six.
+  claim if @assignment == :nowhere_to_hide and called > 0 { @has_disaster_from(old @photos.size) }
+
+  // It touches no earlier photo, the clock or the wind, and nothing happens but the photos.
+  claim every i, photo in old @photos { identical(@photos[i], photo) }
+  claim identical(self, Shoot { ..old self, cameras: @cameras, photos: @photos })
+  claim every happening in result { happening is :photo(_) }
+
+  @fire_cameras(if @assignment.has_scrums() { @cameras.size } else { min(1, @cameras.size) }, coat)
 }
 
 spec fn Shoot.has_photo_by(self, camera: Camera) -> Bool {
@@ -163,12 +199,15 @@ spec fn is_far_from(place: Vector, patch: Patch, least: F64) -> Bool {
   distance(place, patch.center) - patch.radius >= least
 }
 
-fn Shoot.fire_cameras(edit self, coat: Coat, edit happenings: List<Happening>) {
-  claim if (old happenings).is_empty() {
-    every happening in happenings { happening is :photo(_) }
-  }
+// Fires this many cameras, from the front of the line.
+fn Shoot.fire_cameras(edit self, count: Int, coat: Coat) -> List<Happening> {
+  proved require 0 <= count <= @cameras.size
+  proved require @assignment == :press_day or count == 0 or count == @cameras.size
+  claim every happening in result { happening is :photo(_) }
 
-  while @cameras.size > 0 and @cameras[0].fires <= @seconds {
+  var happenings = List<Happening>()
+  spec before = self
+  for _ in 0..count {
     // Each camera is either still in the line, or has taken its photo.
     invariant every queued in old @cameras {
       if Int(queued.booking) < @photos.size { @has_photo_by(queued) } else { @is_waiting(queued) }
@@ -179,6 +218,9 @@ fn Shoot.fire_cameras(edit self, coat: Coat, edit happenings: List<Happening>) {
     happenings.push(:photo(taken))
     @photos.push(taken)
   }
+
+  proof if @assignment == :nowhere_to_hide and count > 0 { six_cannot_all_pass(before, self, coat) }
+  happenings
 }
 
 fn Shoot.admit_scrum(edit self, edit happenings: List<Happening>) {
@@ -188,12 +230,14 @@ fn Shoot.admit_scrum(edit self, edit happenings: List<Happening>) {
   if not @cameras.is_empty() { return }
   first = @photos.size
   Scrum { size, arrives, fires } = scrum_after(@assignment, first) else return
+  if @seconds < arrives { return }
   patches = aim_scrum(size, edit @rng)
   @cameras = List.filled_by(size, i => {
     Camera { booking: Booking.all[first + i], patch: patches[i], arrives, fires }
   })
 
   @next_gust = arrives
+  @last_scrum_gust = arrives + windy_seconds
   happenings.push(:arrival(Booking.all[first]))
 }
 
@@ -251,8 +295,7 @@ fn Shoot.stir_wind(edit self, edit happenings: List<Happening>) {
 
 fn Shoot.is_gust_due(self) -> Bool {
   if @seconds < @next_gust or @is_over() { return false }
-  if not @assignment.has_scrums() { return true }
-  @cameras.any(camera => @next_gust <= camera.arrives + windy_seconds)
+  not @assignment.has_scrums() or @next_gust <= @last_scrum_gust
 }
 
 fn Shoot.allows_gust_at(self, center: Vector) -> Bool {
