@@ -92,7 +92,15 @@ h1 em { color: var(--gold) }
 /* The desk beside the stage */
 
 .desk { grid-area: desk; display: flex; flex-direction: column; gap: 0.9rem; padding-block: 1.5rem }
-.desk > header { display: flex; align-items: center; justify-content: space-between }
+.desk > header { display: flex; align-items: center; gap: 0.25rem; user-select: none }
+.desk > header button { flex: none }
+
+/* Otherwise a press that began on it would count, if it was enabled by the time that was let go. */
+.desk > header button:disabled { pointer-events: none }
+
+/* The score's words can take two lines in the height of one, so the buttons push nothing down. */
+.desk > header h2 { display: flex; flex: 1; align-items: center; gap: 0.35rem; white-space: nowrap }
+.desk > header small { font-size: 0.8rem; line-height: 1.1; white-space: normal }
 
 h2 { font: 700 1.6rem / 1.15 var(--font-heading); color: var(--gold) }
 h2 small { font: 0.85rem var(--font-sans); color: var(--faint) }

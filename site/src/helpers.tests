@@ -108,8 +108,9 @@ pub fn start_assignment(tab: BrowserTab, assignment: Assignment) {
 }
 
 // A tab in which every assignment is open.
-pub fn open_veteran() -> BrowserTab {
+pub fn open_veteran(is_touch: Bool = false) -> BrowserTab {
   tab = test_tabs.open_blank_tab()
+  if is_touch { tab.add_touch_screen() }
   tab.store(:local, "best-stars", "20")
   tab.store(:local, "won/red_carpet", "true")
   tab.visit("/")

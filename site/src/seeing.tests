@@ -152,10 +152,31 @@ test "the ball and all six cards are in view, with nothing cut off, on any scree
     (320, 480), (360, 640), (375, 553), (568, 300), (844, 390), (820, 1180), (1366, 650),
   ] {
     tab.resize(width, height)
-    expect not tab.overflows_horizontally(css("html, .camera, .forecast"))
+    expect not tab.overflows_horizontally(css("html, .desk > header, .camera, .forecast"))
     expect tab.texts(css(".forecast")).size == 6 and tab.texts(css(".countdown")).size == 6
-    for box in tab.bounding_boxes(css(".stage, .camera")) {
+    for box in tab.bounding_boxes(css(".stage, .desk > header button, .camera")) {
       expect box.y >= 0.0 and box.y + box.height <= F64(height)
     }
+  }
+}
+
+// Before there was a "Ready!", this row was 29.4 pixels high, or 36 on a touch screen.
+test "Ready! is beside Pause and pushes nothing down, even with a long score" {
+  set_time_limit(2m)
+  (is_touch, row_height) = each((false, 29.5), (true, 36.0))
+  tab = open_veteran(is_touch: is_touch)
+  var player = Player(tab, :nowhere_to_hide)
+  player.wait_until(25.0)
+  player.tidy(rules.homes_near(player.center(0)))
+  player.wait_until(42.0)
+  tab.press("r")
+  expect tab.texts(css(".desk h2"))[0].size == "★ 36 from 12 of 12 photos".size
+  for (width, height) in [(320, 480), (360, 640), (568, 300), (844, 390), (1366, 650)] {
+    tab.resize(width, height)
+    (ready, pause) = (tab.bounding_box("Ready!"), tab.bounding_box("Pause"))
+    expect ready.y == pause.y and 0.0 <= pause.x - (ready.x + ready.width) < 10.0
+    expect ready.y + ready.height <= F64(height)
+    expect tab.bounding_box(css(".desk > header")).height <= row_height
+    expect not tab.overflows_horizontally(css("html, .desk > header, .desk h2"))
   }
 }

@@ -19,9 +19,7 @@ fn play(assignment: Assignment, seed: Int, calls: [Int]) -> Diary {
   var shoot = Shoot(assignment, seed), diary = Diary {}
   for tick in 0..130 * 16 {
     second = tick / 16
-    var happenings = shoot.advance(groomed, if tick == 0 { 0.0 } else { 1.0 / 16.0 })
-    if tick % 16 == 0 and calls.has(second) { happenings += shoot.call_for_photo(groomed) }
-    for happening in happenings {
+    for happening in shoot.advance(groomed, if tick == 0 { 0.0 } else { 1.0 / 16.0 }) {
       match happening {
         :arrival(_) => diary.arrivals.push(second)
         :photo(_) => diary.photos.push(second)
@@ -30,6 +28,10 @@ fn play(assignment: Assignment, seed: Int, calls: [Int]) -> Diary {
           if patches.all(patch => patch.center != gust.center) { diary.gusts.push(second) }
         }
       }
+    }
+
+    if tick % 16 == 0 and calls.has(second) {
+      for _ in shoot.call_for_photo(groomed) { diary.photos.push(second) }
     }
   }
 
@@ -75,9 +77,7 @@ test "called photos get their cards' ratings, come in order, and never pass all 
     if shoot.cameras.is_empty() { continue }
     coat = windswept(edit rng)
     cards = shoot.cameras.map(camera => rate(coat, camera.patch))
-    first = shoot.photos.size
-    _ = shoot.call_for_photo(coat)
-    ratings = shoot.photos[first..].map(photo => photo.rating)
+    ratings = shoot.call_for_photo(coat).map(photo => photo.rating)
     expect ratings == if assignment == :press_day { cards[..1] } else { cards[..] }
     expect ratings.size < 6 or ratings.any(rating => rating.verdict == :disaster)
   }

@@ -118,7 +118,7 @@ pub fn Shoot.advance(edit self, coat: Coat, seconds: F64) -> List<Happening> {
 
   @seconds += seconds
   due = @cameras.count(camera => camera.fires <= @seconds)
-  var happenings = @fire_cameras(due, coat)
+  var happenings = @fire_cameras(due, coat).map(taken => Happening.photo(taken))
   if @assignment.has_scrums() {
     @admit_scrum(edit happenings)
   } else {
@@ -131,7 +131,7 @@ pub fn Shoot.advance(edit self, coat: Coat, seconds: F64) -> List<Happening> {
 
 // Fires the first camera now. The rest of its scrum fire with it, or else the player could move the
 // cowlicks between their photos, and pass all six.
-pub fn Shoot.call_for_photo(edit self, coat: Coat) -> List<Happening> {
+pub fn Shoot.call_for_photo(edit self, coat: Coat) -> List<Photo> {
   // On Press Day just the first camera fires, and otherwise its whole scrum does.
   spec called = if (old @assignment) == :press_day {
     min(1, old @cameras.size)
@@ -153,10 +153,9 @@ pub fn Shoot.call_for_photo(edit self, coat: Coat) -> List<Happening> {
   // Calling is no way to pass all six.
   claim if @assignment == :nowhere_to_hide and called > 0 { @has_disaster_from(old @photos.size) }
 
-  // It touches no earlier photo, the clock or the wind, and nothing happens but the photos.
+  // It touches no earlier photo, the clock or the wind.
   claim every i, photo in old @photos { identical(@photos[i], photo) }
   claim identical(self, Shoot { ..old self, cameras: @cameras, photos: @photos })
-  claim every happening in result { happening is :photo(_) }
 
   @fire_cameras(if @assignment.has_scrums() { @cameras.size } else { min(1, @cameras.size) }, coat)
 }
@@ -199,13 +198,12 @@ spec fn is_far_from(place: Vector, patch: Patch, least: F64) -> Bool {
   distance(place, patch.center) - patch.radius >= least
 }
 
-// Fires this many cameras, from the front of the line.
-fn Shoot.fire_cameras(edit self, count: Int, coat: Coat) -> List<Happening> {
+// Fires this many cameras, from the front of the line, and returns their photos.
+fn Shoot.fire_cameras(edit self, count: Int, coat: Coat) -> List<Photo> {
   proved require 0 <= count <= @cameras.size
   proved require @assignment == :press_day or count == 0 or count == @cameras.size
-  claim every happening in result { happening is :photo(_) }
 
-  var happenings = List<Happening>()
+  first = @photos.size
   spec before = self
   for _ in 0..count {
     // Each camera is either still in the line, or has taken its photo.
@@ -214,13 +212,11 @@ fn Shoot.fire_cameras(edit self, count: Int, coat: Coat) -> List<Happening> {
     }
 
     camera = @cameras.remove(0)
-    taken = Photo(camera.booking.magazine, coat, camera.patch)
-    happenings.push(:photo(taken))
-    @photos.push(taken)
+    @photos.push(Photo(camera.booking.magazine, coat, camera.patch))
   }
 
   proof if @assignment == :nowhere_to_hide and count > 0 { six_cannot_all_pass(before, self, coat) }
-  happenings
+  @photos[first..]
 }
 
 fn Shoot.admit_scrum(edit self, edit happenings: List<Happening>) {

@@ -4,10 +4,11 @@ import ./game
 import ./held_keys
 import ./practice
 
-pub type Shortcut = next_camera | pause | gust | help
+pub type Shortcut = next_camera | ready | pause | gust | help
 
 pub const all = [
   Command { id: Shortcut.next_camera, label: "Face the next camera", keys: "n" },
+  Command { id: Shortcut.ready, label: "Ready! Call for the photo", keys: "r" },
   Command { id: Shortcut.pause, label: "Pause", keys: "p" },
   Command { id: Shortcut.gust, label: "Blow a gust, in the dressing room", keys: "g" },
   Command { id: Shortcut.help, label: "Show this help", keys: "?" },
@@ -18,6 +19,7 @@ var listener = Listener()
 pub fn press(event: KeyEvent) {
   match @listener.press(event, all) {
     some(:next_camera) => game.face_next_camera()
+    some(:ready) => if not event.repeat { game.call_for_photo() }
     some(:pause) => game.pause()
     some(:gust) => if not game.is_shooting { practice.blow_gust() }
     some(:help) => game.open(:help)

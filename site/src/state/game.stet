@@ -44,6 +44,9 @@ pub live patches = @cameras.map(camera => camera.patch)
 // How each waiting camera would rate the coat, if it fired now.
 pub live forecasts = @patches.map(patch => rate(hairdo.coat, patch))
 
+// The wait for a flash to fade keeps a late or doubled press from firing the next camera.
+pub live can_call = not @cameras.is_empty() and @flashes.is_empty() and @overlay is none
+
 pub live photos: List<Photo> = @current?.photos else []
 pub live stars = @current?.stars() else 0
 
@@ -133,6 +136,13 @@ pub fn face_next_camera() {
   ball.bring_round(next.patch.center)
 }
 
+pub fn call_for_photo() {
+  if not @can_call { return }
+  called = if edit @current is some(shoot) { shoot.call_for_photo(hairdo.coat) } else { [] }
+  for taken in called { flash_for(taken) }
+  keep_if_over()
+}
+
 fn let_go() {
   claim hairdo.coat == old hairdo.coat
 
@@ -172,11 +182,12 @@ fn advance_shoot(seconds: F64) {
   @flashes.retain(flash => flash.age < 1.0)
   happenings = if edit @current is some(shoot) { shoot.advance(hairdo.coat, seconds) } else { [] }
   for happening in happenings { respond_to(happening) }
-  if not happenings.is_empty() and @current is some(shoot) and shoot.sheet() is some(sheet) {
-    keep(sheet)
-  }
-
+  if not happenings.is_empty() { keep_if_over() }
   if not @is_shooting { open(:sheet) }
+}
+
+fn keep_if_over() {
+  if @current is some(shoot) and shoot.sheet() is some(sheet) { keep(sheet) }
 }
 
 fn keep(sheet: Sheet) {
@@ -214,17 +225,19 @@ fn respond_to(happening: Happening) {
       if booking.number() == 1 { ball.bring_round(@cameras[0].patch.center) }
     }
     :gust(gust) => ball.add_gust(gust)
-    :photo(taken) => {
-      // Six cheers at once would be deafening, so a scrum has one at most, and one groan.
-      is_spoiled = taken.rating.verdict == :disaster
-      is_repeat = @is_scrum and @flashes.any(flash => (flash.verdict == :disaster) == is_spoiled)
-      if not is_repeat {
-        sound.play(if is_spoiled { :groan } else { :cheer })
-      }
-
-      @flashes.push(Flash { patch: taken.patch, verdict: taken.rating.verdict })
-    }
+    :photo(taken) => flash_for(taken)
   }
+}
+
+fn flash_for(taken: Photo) {
+  // Six cheers at once would be deafening, so a scrum has one at most, and one groan.
+  is_spoiled = taken.rating.verdict == :disaster
+  is_repeat = @is_scrum and @flashes.any(flash => (flash.verdict == :disaster) == is_spoiled)
+  if not is_repeat {
+    sound.play(if is_spoiled { :groan } else { :cheer })
+  }
+
+  @flashes.push(Flash { patch: taken.patch, verdict: taken.rating.verdict })
 }
 
 live next_countdown = @cameras.first().map(camera => time_left(camera).ceil())

@@ -11,6 +11,9 @@ import ../state/game
 pub view CallSheet() {
   <header>
     <h2>"★ {game.stars}" <small>" from {game.photos.size} of {shot_count} photos"</small></h2>
+    <button class="primary small" disabled={not game.can_call} on.click={game.call_for_photo()}>
+      "Ready!"
+    </button>
     <button class="ghost small" on.click={game.pause()}><Icon name={icons.pause}/>"Pause"</button>
   </header>
   <ul class="cameras" aria-label="Waiting cameras" tabindex="-1">

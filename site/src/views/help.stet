@@ -33,6 +33,11 @@ view HowToPlay() {
     "a star if a patch has no cowlick when its camera fires. That becomes two if it’s "
     "{lovely_smoothness}% smooth, and three at {cover_smoothness}%, so comb it all one way."
   </p>
+  <p>
+    <b>"Ready! "</b>
+    "fires the top camera at once, whichever way the ball faces, with no bonus or penalty. The other "
+    "cameras and the gusts keep their times. It rests for a second after each photo."
+  </p>
   <shortcuts.Sheet class="wide-only" commands={commands.all}/>
 }
 
@@ -44,9 +49,10 @@ view AssignmentsHelp() {
   }
   <p>
     <b>"A scrum’s "</b>
-    "cameras fire together after 40 seconds, with gusts in the first half. Their patches overlap, "
-    "and a cowlick spoils every photo that it’s in. Cancel what you can, and hide the last two in a "
-    "tinted blind spot. Six cameras leave none, so think about who gets them."
+    "cameras fire together after 40 seconds, with gusts in the first half. “Ready!” fires them all, "
+    "but brings the next scrum no sooner. Their patches overlap, and a cowlick spoils every photo "
+    "that it’s in. Cancel what you can, and hide the last two in a tinted blind spot. Six cameras "
+    "leave none, so think about who gets them."
   </p>
   <p>
     <b>"The album "</b>

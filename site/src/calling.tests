@@ -1,0 +1,234 @@
+// Calling for a photo, with "Ready!" or R.
+import test_tabs { BrowserTab, css, wait }
+import ./helpers {
+  comb_middle_flat, cover_color, fur_sample, next_frame, open_page, open_veteran, point_at, shows,
+  spoiled_color, start_assignment, start_shoot, tally, whorl_color,
+}
+import ./player { KnownLuck, Player }
+import ./state/luck { Luck }
+
+with test_tabs, Luck = KnownLuck {}
+
+fn score(tab: BrowserTab) -> Text { tab.texts(css(".desk h2")).join("") }
+
+fn countdowns(tab: BrowserTab) -> List<Text> { tab.texts(css(".countdown")) }
+
+fn taken(tab: BrowserTab) -> Int { tab.count(css(".thumbnails canvas")) }
+
+// Press Day, left alone until this time.
+fn press_day_at(time: Duration) -> BrowserTab {
+  tab = start_shoot()
+  wait(time - 1500ms)
+  tab
+}
+
+test "Ready! takes the photo at once, and the next camera keeps its time" {
+  set_time_limit(2m)
+  tab = start_shoot()
+  comb_middle_flat(tab)
+  wait(3300ms)  // 6 seconds
+  expect shows(tab, cover_color, (0.352, 0.0))
+  tab.click("Ready!")
+  expect score(tab) == "★ 3 from 1 of 12 photos" and tab.count(css(".camera")) == 0
+  expect tab.texts(css(".thumbnails .stars")) == ["★★★"]
+
+  wait(3s)  // 9 seconds
+  expect not shows(tab, cover_color, (0.352, 0.0)) and tab.is_disabled("Ready!")
+  tab.press("r")
+  wait(3500ms)
+  expect tab.count(css(".camera")) == 0
+  wait(1s)  // 13.5 seconds
+  expect countdowns(tab) == ["15s"] and tab.is_enabled("Ready!")
+  wait(14s)
+  expect taken(tab) == 1
+  wait(1s)  // 28.5 seconds
+  expect score(tab) == "★ 3 from 2 of 12 photos"
+}
+
+test "R fires the top camera whichever is faced, and leaves the ball and its fur as they were" {
+  set_time_limit(3m)
+  tab = press_day_at(13400ms)
+  tab.click(css(".cameras li:nth-child(2) .camera"))
+  wait(1s)
+  expect tab.texts(css(".forecast"))[0] == "1 cowlick in the patch"
+  fur = fur_sample(tab)
+  tab.press("r")
+  expect tab.texts(css(".camera b")) == ["2. Rolling Comb"]
+  wait(1s)  // 15.4 seconds
+  expect fur_sample(tab) == fur and shows(tab, spoiled_color, (0.371, 0.0))
+  wait(12s)
+  expect taken(tab) == 1
+  wait(1s)  // 28.4 seconds
+  expect taken(tab) == 2
+  wait(74s)
+  expect tab.texts(css(".contact-sheet li"))[0] == "Vanity Fur ☆☆☆ Disaster 1 cowlick in the patch"
+}
+
+test "a double click fires one camera, and the keys still work afterward" {
+  set_time_limit(2m)
+  tab = press_day_at(14s)
+  tab.double_click("Ready!")
+  expect taken(tab) == 1 and tab.is_disabled("Ready!")
+  tab.press("p")
+  tab.click("Resume")
+  wait(2s)
+  expect taken(tab) == 1
+  tab.press("r")
+  expect taken(tab) == 2
+}
+
+test "a key that's held counts as one press" {
+  set_time_limit(2m)
+  key = each("r", "enter")
+  tab = press_day_at(14s)
+  tab.focus("Ready!")
+  tab.key_down(key)
+  for _ in 0..10 {
+    next_frame()
+    tab.key_repeat(key)
+  }
+
+  tab.key_up(key)
+  expect taken(tab) == 1 and tab.is_enabled("Ready!")
+}
+
+test "a press within a second of a camera's own photo does nothing, then or later" {
+  set_time_limit(2m)
+  tab = press_day_at(16500ms)
+  expect taken(tab) == 1 and tab.is_disabled("Ready!")
+  tab.press("r")
+  wait(300ms)
+  expect tab.is_disabled("Ready!")
+  wait(600ms)
+  expect tab.is_enabled("Ready!")
+  wait(600ms)  // 18 seconds
+  expect taken(tab) == 1
+  tab.press("r")
+  expect taken(tab) == 2
+}
+
+test "a click that begins while the button is disabled does nothing, even if it ends later" {
+  set_time_limit(2m)
+  tab = press_day_at(16500ms)
+  (header, button) = (tab.bounding_box(css(".desk > header")), tab.bounding_box("Ready!"))
+  tab.point_at(css(".desk > header"), button.x - header.x + 10.0, button.y - header.y + 10.0)
+  tab.pointer_down()
+  wait(1s)
+  tab.pointer_up()
+  expect taken(tab) == 1
+  tab.pointer_down()
+  tab.pointer_up()
+  expect taken(tab) == 2
+}
+
+test "R takes no photo behind a dialog, or on going back to the shoot" {
+  set_time_limit(2m)
+  (opener, closer) = each(("Pause", "Resume"), ("Help", "Got it"))
+  tab = start_shoot()
+  tab.click(opener)
+  tab.press("r")
+  tab.key_down("r")
+  tab.click(closer)
+  tab.key_repeat("r")
+  tab.key_up("r")
+  wait(2s)
+  expect taken(tab) == 0 and tab.is_enabled("Ready!")
+}
+
+test "the help explains the button and its key" {
+  tab = open_page()
+  tab.click("Help")
+  expect tab.has_text(css(".help"), "Ready! fires the top camera at once")
+  expect tab.has_text(css(".help dl"), "Call for the photo")
+  expect tab.texts(css(".help kbd")).has("R")
+}
+
+test "R does nothing in the dressing room, or to the shoot that follows" {
+  set_time_limit(2m)
+  tab = open_page()
+  before = (tab.screen(), fur_sample(tab))
+  tab.press("r")
+  next_frame()
+  expect (tab.screen(), fur_sample(tab)) == before and not tab.is_visible("Ready!")
+  tab.click("Start the shoot")
+  wait(2s)
+  expect taken(tab) == 0 and tab.is_visible("Ready!")
+}
+
+test "the last three cameras can be called in turn, and the sheet is kept from the third" {
+  set_time_limit(3m)
+  reloads = each(false, true)
+  tab = press_day_at(83s)
+  for count in [10, 11, 12] {
+    wait(2s)
+    tab.press("r")
+    expect taken(tab) == count
+  }
+
+  expect tab.count(css(".contact-sheet")) == 0
+  if reloads {
+    tab.reload()
+    tab.click("See your contact sheet")
+  } else {
+    wait(1400ms)
+  }
+
+  expect tab.texts(css(".contact-sheet li b"))[8..]
+    == ["National Geodesic", "Fluffington Post", "Sphere of the Year", "Ball Street Journal"]
+  expect tab.stored(:local, "album/press_day") is not none
+}
+
+test "R in the middle of a drag photographs the coat as it is, and the drag goes on" {
+  set_time_limit(2m)
+  (is_out, stars) = each((false, "☆☆☆"), (true, "★☆☆"))
+  player = Player(open_page(), :press_day)
+  tab = player.tab
+  whorl = player.coat.cowlicks_in(player.shoot.cameras[0].patch)[0]
+  seen = player.viewpoint.see(whorl.place())
+  point_at(tab, (seen.x, seen.y))
+  tab.pointer_down()
+  point_at(tab, (0.0, if is_out { -0.5 } else { -0.2 }))
+  card = tab.texts(css(".camera .stars")).first() else "☆☆☆"
+  tab.press("r")
+  point_at(tab, (0.5, -0.5))
+  tab.pointer_up()
+  point_at(tab, (1.3, 1.3))
+  wait(1s)
+  expect card == stars and tab.texts(css(".thumbnails .stars")) == [card]
+  expect shows(tab, whorl_color, (0.5, -0.5))
+}
+
+test "R doesn't lift a comb that the keyboard is holding" {
+  set_time_limit(2m)
+  is_combing = each(false, true)
+  tab = start_shoot()
+  before = fur_sample(tab)
+  if is_combing { tab.key_down("c") }
+  tab.press("r")
+  next_frame()
+  expect taken(tab) == 1 and fur_sample(tab) == before
+  helpers.turn_by_wheel(tab, 0.6)
+  if is_combing { tab.key_up("c") }
+  helpers.turn_by_wheel(tab, -0.6)
+  expect (fur_sample(tab) != before) == is_combing
+}
+
+test "Ready! fires a whole scrum, and the gusts and the next scrum keep their times" {
+  set_time_limit(3m)
+  tab = open_veteran()
+  start_assignment(tab, :nowhere_to_hide)
+  wait(5500ms)
+  passes = tab.texts(css(".camera .stars"))
+  tab.click("Ready!")
+  stars = tab.texts(css(".thumbnails .stars"))
+  expect stars.size == 6 and stars.filter(row => row != "☆☆☆") == passes and passes.size < 6
+
+  wait(34s)  // 39.5 seconds
+  expect tab.count(css(".camera")) == 0 and tab.is_disabled("Ready!")
+  expect tally(tab) == "5 whorls − 3 partings = 2 always"
+  wait(1s)
+  expect countdowns(tab) == ["40s", "40s", "40s", "40s", "40s", "40s"]
+  tab.press("r")
+  wait(1400ms)
+  expect tab.count(css(".contact-sheet li")) == 12
+}
