@@ -57,6 +57,20 @@ h1 em { color: var(--gold) }
 .stage:active { cursor: grabbing }
 .stage canvas { position: absolute; inset: 0; width: 100%; height: 100% }
 
+/* It's in a corner of the stage, so that nothing moves when it comes or goes. */
+#tint-key {
+  position: absolute;
+  top: max(0px, 8% - 2rem);
+  left: clamp(0px, 10% - 1.5rem, 4%);
+  width: 7.6em;
+  margin: 0;
+  font-size: clamp(0.7rem, 2.2vmin, 1rem);
+  line-height: 1.3;
+  pointer-events: none;
+}
+
+#tint-key mark { padding: 0 0.2em; border-radius: 3px; color: inherit; background: rgb(20 90 255 / 0.7) }
+
 /* The count of cowlicks */
 
 .count { grid-area: count; display: grid; align-content: end; gap: 1.25rem; padding-block: 1.5rem }

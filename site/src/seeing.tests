@@ -112,6 +112,10 @@ fn count_tinted(player: Player) -> Int {
   tinted
 }
 
+fn explains_tint(tab: BrowserTab) -> Bool {
+  tab.has_text(css("main"), "No camera sees the tinted fur.")
+}
+
 test "just a scrum's blind spots are tinted, on the ball and in the mirror" {
   set_time_limit(4m)
   var player = Player(open_veteran(), :red_carpet)
@@ -119,7 +123,7 @@ test "just a scrum's blind spots are tinted, on the ball and in the mirror" {
     player.wait_until(seconds)
     player.face(player.blind_spot())
     next_frame()
-    expect count_tinted(player) > 25
+    expect count_tinted(player) > 25 and explains_tint(player.tab)
 
     // Only the belt of four has a second one, opposite the first.
     behind =
@@ -137,10 +141,35 @@ test "nothing is tinted in a scrum of six, or on Press Day" {
   for place in [player.center(0) + player.center(1) + player.center(2), player.center(5)] {
     player.face(place.normalize_or_zero())
     next_frame()
-    expect count_tinted(player) == 0
+    expect count_tinted(player) == 0 and not explains_tint(player.tab)
   }
 
-  expect stage_color(start_shoot(), (0.0, -0.6)).a == 0
+  tab = start_shoot()
+  expect stage_color(tab, (0.0, -0.6)).a == 0 and not explains_tint(tab)
+}
+
+test "the words about the tint are clear of the ball, and go with the tint, moving nothing" {
+  set_time_limit(2m)
+  (width, height) = each((320, 480), (360, 640), (568, 300), (1280, 800))
+  tab = open_veteran()
+  tab.resize(width, height)
+  expect not explains_tint(tab)
+  helpers.start_assignment(tab, :red_carpet)
+  wait(2s)
+  (stage, words) = (tab.bounding_box(css(".stage")), tab.bounding_box(css("#tint-key")))
+  expect explains_tint(tab) and words.x >= max(stage.x, 0.0) and words.y >= stage.y
+
+  // The fur reaches about 1.2 from the ball's middle.
+  corner = vec2(words.x + words.width - stage.x, words.y + words.height - stage.y)
+  half = stage.width / 2.0
+  expect (corner - vec2(half, half)).length() > 1.2 * half / 1.55
+
+  expect is_tint(stage_color(tab, (-0.92, 0.0)))
+  layout = tab.bounding_boxes(css(".stage, .desk > header"))
+  tab.press("r")
+  wait(1400ms)
+  expect not explains_tint(tab) and not is_tint(stage_color(tab, (-0.92, 0.0)))
+  expect tab.bounding_boxes(css(".stage, .desk > header")) == layout
 }
 
 test "the ball and all six cards are in view, with nothing cut off, on any screen" {

@@ -41,6 +41,9 @@ pub live is_scrum = @is_shooting and (@current?.assignment.has_scrums() else fal
 pub live cameras: List<Camera> = @current?.cameras else []
 pub live patches = @cameras.map(camera => camera.patch)
 
+// A scrum's blind spots are tinted, and six cameras leave none.
+pub live has_tint = @is_scrum and 0 < @cameras.size < 6
+
 // How each waiting camera would rate the coat, if it fired now.
 pub live forecasts = @patches.map(patch => rate(hairdo.coat, patch))
 

@@ -68,9 +68,7 @@ fn paint_waiting(pen: Pen) {
 }
 
 pub fn paint_tint(pen: Pen, viewpoint: Viewpoint) {
-  if game.is_scrum and not game.patches.is_empty() {
-    paint_blind_spots(pen, game.patches, viewpoint)
-  }
+  if game.has_tint { paint_blind_spots(pen, game.patches, viewpoint) }
 }
 
 // The most urgent camera's is painted last, so that nothing hides it.

@@ -20,6 +20,7 @@ pub view Stage() {
     class="stage"
     role="img"
     aria-label="A furry ball to comb"
+    aria-describedby={if game.has_tint { "tint-key" } else { none }}
     on.pointerdown={pointer.press(event)}
     on.pointermove={pointer.move(event)}
     on.pointerup={if pointer.lift(event) is some(tapped) { face_camera_at(tapped) }}
@@ -30,6 +31,7 @@ pub view Stage() {
   >
     <canvas id="fur" on.mount={await follow_ball(element, paint_coat)}></canvas>
     <canvas id="props" on.mount={await animate_props(element)}></canvas>
+    if game.has_tint { <p id="tint-key">"No camera sees the " <mark>"tinted"</mark> " fur."</p> }
   </div>
 }
 
