@@ -109,7 +109,8 @@ round each cell.
 5. **On Press Day, patches keep 0.3 radians apart. No gust starts on a patch with under eight seconds
    left.** A shoot checks each place that it picks, and tries again if that fails. It's proved that
    no patch or gust of a shoot's gets past that check, as the code's own `distance` measures it.
-   That they all still come on time is only tested.
+   That they all still come on time is only tested. The time that's left is the countdown's, so a
+   photo that you call for can catch a gust.
 6. **A finished shoot is there, unchanged, until another is finished, even after a reload.** It's
    proved that setting up or abandoning a shoot leaves it alone, and that a sheet that's read back
    has twelve photos, with the assignment, hair, patches and magazines that were put on its film.
@@ -118,11 +119,11 @@ round each cell.
    the browser's text, and that a damaged one is refused.
 7. **A scrum's photos all show the same coat. With five cameras or fewer there's a blind spot with
    room for a circle of radius 0.5 radians, and with six at least one photo fails.** The first is
-   proved. The blind spot, or that six patches cover every cell, is checked each time that a scrum
-   is aimed, and it's proved that none gets past that check. From that it's proved that one of six
-   photos fails, for any coat. It's only tested that the check always passes, that the patches are
-   on a cube's faces, that the scrums and their gusts come when they should, and that the
-   tint is where the blind spots are.
+   proved, whether or not you call. The blind spot, or that six patches cover every cell, is checked
+   each time that a scrum is aimed, and it's proved that none gets past that check. From that it's
+   proved that one of six photos fails, for any coat. It's only tested that the check always passes,
+   that the patches are on a cube's faces, that the scrums and their gusts come when they should,
+   and that the tint is where the blind spots are, with its words beside it.
 8. **No win is lost, and no album sheet gives way to one that isn't better,** so long as the browser
    keeps them. It's proved which sheets win, which of two is better, and that a sheet that's offered
    to the album goes in just if it's better, or if there's none that can be read. It's only tested
@@ -131,9 +132,14 @@ round each cell.
 9. **A locked assignment can't be started.** The compiler checks that just one function makes a
    shoot. It's proved that this refuses an assignment just when it's told that the one before isn't
    won. That the page tells it the truth is only tested.
-10. **A photo that you call for gets just the verdict that its card was showing.**
-11. **A finished shoot has twelve photos, one from each camera, in the order of their numbers.**
-12. **Calling for a photo moves no hair.**
+10. **A photo that you call for gets just the verdict that its card was showing.** It's proved that
+    a call fires the top camera, or its whole scrum, and no other, and that each photo rates the
+    present coat in its camera's patch. It's only tested that the card shows that rating, that the
+    later cameras and the gusts keep their times, and which presses count as a call.
+11. **A finished shoot has twelve photos, one from each camera, in the order of their numbers.** This
+    is proved, for any mix of calls and countdowns. That the page shows them so is only tested.
+12. **Calling for a photo moves no hair.** It's proved that taking the photo moves none, and neither
+    turns the ball nor ends a stroke. For the key press, the flash and the sound, that's only tested.
 
 The proofs about the page's vars rest on Stet's experimental model of a page, and no proof covers
 the drawing. Page tests play with a mouse, fingers and keys, take away the window's focus, and read

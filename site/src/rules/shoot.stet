@@ -117,7 +117,7 @@ pub fn Shoot.advance(edit self, coat: Coat, seconds: F64) -> List<Happening> {
   claim every happening in result { @is_fair(happening) }
 
   @seconds += seconds
-  due = @cameras.count(camera => camera.fires <= @seconds)
+  due = @cameras.find_where(camera => not (camera.fires <= @seconds)) else @cameras.size
   var happenings = @fire_cameras(due, coat).map(taken => Happening.photo(taken))
   if @assignment.has_scrums() {
     @admit_scrum(edit happenings)
@@ -149,6 +149,8 @@ pub fn Shoot.call_for_photo(edit self, coat: Coat) -> List<Photo> {
   claim every i in 0..called {
     @photos[old @photos.size + i].rating == rate(coat, (old @cameras)[i].patch)
   }
+
+  claim identical(result, @photos[old @photos.size..])
 
   // Calling is no way to pass all six.
   claim if @assignment == :nowhere_to_hide and called > 0 { @has_disaster_from(old @photos.size) }

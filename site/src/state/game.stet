@@ -141,9 +141,21 @@ pub fn face_next_camera() {
 
 pub fn call_for_photo() {
   if not @can_call { return }
-  called = if edit @current is some(shoot) { shoot.call_for_photo(hairdo.coat) } else { [] }
-  for taken in called { flash_for(taken) }
+  for taken in take_called_photos() { flash_for(taken) }
   keep_if_over()
+}
+
+fn take_called_photos() -> List<Photo> {
+  // This moves no hair, and neither turns the ball nor ends a stroke.
+  claim hairdo.coat == old hairdo.coat
+  claim identical(ball.viewpoint, old ball.viewpoint) and identical(ball.stroke, old ball.stroke)
+
+  // Each photo rates the present coat in its camera's patch, just as `forecasts` does for the card.
+  claim if old @current is some(shoot) {
+    every i, taken in result { taken.rating == rate(hairdo.coat, shoot.cameras[i].patch) }
+  }
+
+  if edit @current is some(shoot) { shoot.call_for_photo(hairdo.coat) } else { [] }
 }
 
 fn let_go() {

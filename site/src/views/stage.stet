@@ -31,7 +31,9 @@ pub view Stage() {
   >
     <canvas id="fur" on.mount={await follow_ball(element, paint_coat)}></canvas>
     <canvas id="props" on.mount={await animate_props(element)}></canvas>
-    if game.has_tint { <p id="tint-key">"No camera sees the " <mark>"tinted"</mark> " fur."</p> }
+    if game.has_tint {
+      <p id="tint-key">"No camera sees the " <mark>"tinted"</mark> " fur."</p>
+    }
   </div>
 }
 
