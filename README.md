@@ -75,85 +75,82 @@ in any finished shoot, so it may not be the album sheet's. Any sheet can be save
 
 The coat is 2,562 hairs at the corners of 5,120 triangular cells. Cowlicks aren't pieces that are
 put on it. They're found afresh after each change, by counting how often the hair turns on the way
-round each cell.
+round each cell. Distances are in radians, and a quarter of the way round the ball is about 1.57.
+
+Each rule says which part of it is proved. These gaps are common to them all:
+
+- **What you see is only tested.** That includes the tally, the cards, the sheets, and that the
+  rings, the badges and the tint are in the right places.
+- **The controls and the clock are mostly only tested.** That includes which press does what, where
+  the pointer is on the ball, and that cameras and gusts come on time.
+- **Storing is only tested,** as are reloading and using two tabs. Rules 6 and 8 hold only so long
+  as the browser keeps what it's given. REVIEWS.md has a case where two tabs don't add up.
+- **Measuring is only tested.** The proofs use the game's own measures of distance, of smoothness
+  and of what lies in a patch, so they wouldn't notice a mistake in those.
+- **Proofs about the page's state** rest on Stet's model of a page, which is experimental.
 
 1. **Whorls minus partings is always two.** This is proved for every way that the hairs could lie,
-   as is that the list of cowlicks is never out of date. It rests on one sum over the net of cells,
-   which the compiler works out and checks. That each cowlick is in the cell where you'd see it is
-   only tested, against a plain model and against coats whose cowlicks are known.
+   and so is that the count is never out of date. That the cowlicks which are counted are the ones
+   that you'd see in the fur is only tested.
 2. **A photograph passes exactly when no cowlick lies in its patch.** This is proved, as are the
-   stars that each smoothness earns. So is that a waiting camera keeps its patch, and photographs
-   that patch just when its time is up or it's called, and that a shoot never loses or changes a
-   photo. It's only tested that a patch covers the right part of the ball, that its ring shows that
-   part even at the ball's edge, how smoothness is measured, that cameras arrive on time, and that
-   the page gives the shoot the present coat and the right time.
+   stars that each smoothness earns. So is that a waiting camera keeps its patch, that it fires just
+   when its time is up or you call, and that a shoot never loses or changes a photo. That a camera
+   which fires by itself is shown the present coat is only tested.
 3. **Combing changes only hair that's under the comb, and on the side that you can see.** It's
-   proved that a move changes no hair that's then on the far side, that it changes only hair within
-   0.3 radians of its stops, which come each 0.03 radians toward the pointer, and that it leaves the
-   comb at the last one. The claim has its own figures, but shares the code's `walk` and `distance`.
-   So it's only tested that this follows the pointer, by zigzags and turns on gust-blown fur, and by
-   a check after each event of every page test. The comb trails the pointer by up to a step, and can
-   cut a corner by that much.
+   proved that no hair changes on the far side, or more than 0.3 radians from the comb's path. That
+   this path follows your pointer is only tested. The comb moves in steps of 0.03 radians, so it can
+   trail the pointer, or cut a corner, by that much.
    - The rule is about the hairs' roots, so the painted locks may stir a little beyond the ring.
    - In very twisted fur a drag may now and then raise a pair under the comb. That's allowed, since
      the player sees it and can comb again.
 4. **Only the comb, a gust or the start of a shoot changes the coat.** Only state/hairdo.stet can
-   write the coat, and it has just those three changes. The compiler checks that no other handler or
-   task reaches them, and that only a press puts the comb down. It's proved that turning the ball or
-   moving the pointer changes no hair while the comb is up, and that the ball changes with time only
-   within 0.62 radians of a gust. In case that file ever gains a fourth change, it's also proved
-   that no hair moves on opening or closing a dialog, pausing, facing a camera or abandoning a
-   shoot. For what calls on the browser, such as the sound or a photo, page tests compare the fur
-   just after a stroke. All of this would hold if the comb and the wind moved nothing, so what those
-   do to the hair is only tested.
-5. **On Press Day, patches keep 0.3 radians apart. No gust starts on a patch with under eight seconds
-   left.** A shoot checks each place that it picks, and tries again if that fails. It's proved that
-   no patch or gust of a shoot's gets past that check, as the code's own `distance` measures it.
-   That they all still come on time is only tested. The time that's left is the countdown's, so a
-   photo that you call for can catch a gust.
+   change it, and that has just those three ways. The compiler checks which code may use each, and
+   that only a press puts the comb down.
+   - It's proved that no hair moves when you turn the ball or move the pointer with the comb up,
+     open or close a dialog, pause, face a camera or abandon a shoot. With the comb up, waiting
+     changes only hair within 0.62 radians of a gust.
+   - It's only tested that a sound or a flash moves no hair, and that the comb and the wind move
+     hair as they should.
+   - The right button is proved to lift the comb and start a turn, but only when no other button is
+     down. If the left still is, the comb stays down, which is a bug in REVIEWS.md.
+5. **On Press Day, waiting cameras' patches keep 0.3 radians apart. No gust starts on a patch with
+   under eight seconds left.** A shoot checks each place that it picks, and picks again if that one
+   won't do. It's proved that it never uses a place that breaks this rule. The seconds are the
+   countdown's, so a photo that you call for early can catch a gust.
 6. **A finished shoot is there, unchanged, until another is finished, even after a reload.** It's
-   proved that setting up or abandoning a shoot leaves it alone, and that a sheet that's read back
-   has twelve photos, with the assignment, hair, patches and magazines that were put on its film.
-   Verdicts aren't stored, so rule 2's proof covers those photos too. It's only tested that the
-   sheet is stored, with the best score, from the moment of its last photo, that it comes back from
-   the browser's text, and that a damaged one is refused.
+   proved that starting or abandoning a shoot leaves the sheet that the page holds. It's also proved
+   that a sheet that's read back has the assignment and the twelve photos that were stored, judged
+   afresh by rule 2. It's only tested that a sound sheet can be read, and a damaged one is refused.
 7. **A scrum's photos all show the same coat. With five cameras or fewer there's a blind spot with
-   room for a circle of radius 0.5 radians, and with six at least one photo fails.** The first is
-   proved, whether or not you call. The blind spot, or that six patches cover every cell, is checked
-   each time that a scrum is aimed, and it's proved that none gets past that check. From that it's
-   proved that one of six photos fails, for any coat. It's only tested that the check always passes,
-   that the patches are on a cube's faces, that the scrums and their gusts come when they should,
-   and that the tint is where the blind spots are, with its words beside it.
-8. **No win is lost, and no album sheet gives way to one that isn't better,** so long as the browser
-   keeps them. It's proved which sheets win, which of two is better, and that a sheet that's offered
-   to the album goes in just if it's better, or if there's none that can be read. It's only tested
-   that the page stores each win, score and sheet, that a sound sheet can be read, and that two tabs
-   add up.
-9. **A locked assignment can't be started.** The compiler checks that just one function makes a
-   shoot. It's proved that this refuses an assignment just when it's told that the one before isn't
-   won. That the page tells it the truth is only tested.
+   room for a circle of radius 0.5 radians, and with six at least one photo fails.** The same coat
+   is proved, whether or not you call. The blind spot, or that six patches cover the ball, is
+   checked each time that a scrum is aimed. Given that check, it's proved that one of six photos
+   fails, however you comb. It's only tested that the check always passes, and that the patches are
+   on a cube's faces.
+8. **No win is lost, and no album sheet gives way to one that isn't better.** It's proved which
+   sheets win, and which of two is better. So is that the album takes a sheet just when it's better
+   than the one that's there, or there's none that can be read. That a win is kept is only tested.
+9. **A locked assignment can't be started.** There's just one way to start a shoot, and it's proved
+   to refuse just when the assignment before isn't marked as won. That the page gives it the right
+   marks is only tested.
 10. **A photo that you call for gets just the verdict that its card was showing.** It's proved that
-    a call fires the top camera, or its whole scrum, and no other, and that each photo rates the
-    present coat in its camera's patch. It's only tested that the card shows that rating, that the
-    later cameras and the gusts keep their times, and which presses count as a call.
+    a call fires the top camera, or its whole scrum, and no other, and that each photo judges the
+    present coat in its camera's patch. That the card was showing that verdict is only tested.
 11. **A finished shoot has twelve photos, one from each camera, in the order of their numbers.** This
-    is proved, for any mix of calls and countdowns. That the page shows them so is only tested.
+    is proved, for any mix of calls and countdowns.
 12. **Calling for a photo moves no hair.** It's proved that taking the photo moves none, and neither
     turns the ball nor ends a stroke. For the key press, the flash and the sound, that's only tested.
 
-The proofs about the page's vars rest on Stet's experimental model of a page, and no proof covers
-the drawing. Page tests play with a mouse, fingers and keys, take away the window's focus, and read
-back the tally, the countdowns, the score, the contact sheet and pixels of the canvases. They can
-click the right button but can't hold it. So it's proved that it starts a turn and lifts the comb,
-and how far a turn goes is tested with the main button. What the sounds are like isn't tested, and nor
-are the words on a saved picture.
+Page tests play with a mouse, fingers and keys, take away the window's focus, and read back the
+page's words and the canvases' pixels. Nothing tests a drag with the right button, what the sounds
+are like, or the words on a saved picture.
 
 ## What a drag promises
 
-It's proved that a stroke drags just when it starts within 0.12 radians of a cowlick, with no hair
-of the far side in the comb's reach. Each step checks that one of that kind is still as near, and
-lets go if it isn't. It's also proved that a step leaves the comb pulling at a place where there is
-one. The rest is only tested.
+It's proved that a stroke drags just when it starts within 0.12 radians of a cowlick, and the comb
+doesn't overhang the ball's edge. Each step checks that a cowlick of that kind is still as near, and
+lets go if there's none. So it's proved that the comb never goes on dragging with nothing in its
+teeth. The rest is only tested.
 
 - The cowlick keeps up with the comb until an opposite one is that near. The stroke is then spent,
   and only softens the fur.
