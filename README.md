@@ -149,8 +149,8 @@ are like, or the words on a saved picture.
 
 It's proved that a stroke drags just when it starts within 0.12 radians of a cowlick, and the comb
 doesn't overhang the ball's edge. Each step checks that a cowlick of that kind is still as near, and
-lets go if there's none. So it's proved that the comb never goes on dragging with nothing in its
-teeth. The rest is only tested.
+lets go if there's none. It's proved that no step leaves the comb dragging with nothing in its teeth.
+The rest is only tested.
 
 - The cowlick keeps up with the comb until an opposite one is that near. The stroke is then spent,
   and only softens the fur.
