@@ -75,3 +75,74 @@ debugging protocol. That can hold two mouse buttons, which page tests can't.
 Wiping or damaging the storage under a tab that has just finished a shoot can break the `tested
 claim` in state/game.stet, which a development build reports in the console. I don't count that as a
 bug.
+
+## 2027-01-08, a second look, at 04d2a99
+
+The code is as the review above found it, so its three bugs stand. I looked where it didn't, and
+played the release build in Chromium through its debugging protocol. I found three more bugs, none
+of which loses a stored result or misjudges a photo.
+
+### Bugs, worst first
+
+**1. On a small phone, a double tap on a winning sheet's "Next" fires the first scrum.**
+
+This is a second way into bug 3 above. It needs no particular scrolling, and no "Start the shoot".
+
+- Input: on a touch screen of 375 by 629, open a winning Press Day sheet and scroll to its end. Tap
+  the middle of "Next: The Red Carpet" twice, 0.3 to 0.45 seconds apart.
+- Right: The Red Carpet starts with no photo taken, since the player never saw "Ready!".
+- Seen: in five tries of five, the score was "from 3 of 12 photos" at once. Each had a disaster, so
+  the assignment was lost. It also happens at 375 by 553 and 360 by 560. Taps 0.24 seconds apart did
+  no harm, and at 390 by 664 the two buttons aren't in the same place.
+
+**2. After the browser resets its graphics, the ball, the mirror and the portraits stay blank.**
+
+- Input: pause Press Day at 30 seconds, restart Chromium's GPU process with the protocol's
+  `Browser.crashGpuProcess`, wait eight seconds, and resume. Do the same with a contact sheet open.
+  That stands in for a driver reset, or a phone that takes back its graphics memory, which I
+  couldn't try.
+- Right: the pictures come back, since the browser reported each canvas on the stage and the desk
+  as restored, and the page still has the coat and the photos.
+- Seen: the face and the badges float on the backdrop with no ball, and the mirror and both
+  thumbnails are empty. The sheet has twelve captions under twelve blanks. A stroke brings back the
+  ball and the mirror, but not the thumbnails. The sheet has to be closed and opened again.
+
+**3. On a small screen, the theorem is announced out of sight.**
+
+- Input: on a first visit in a window of 1280 by 585, scroll the dressing room to its end, to read
+  the last lesson. Cancel the opening pair, and drag the last two whorls together. Or do that at 375
+  by 553, scrolled to the top so that the ball shows.
+- Right: the player sees "They won't cancel!", and that they've found the hairy ball theorem. That's
+  the discovery which SPEC.md promises, and which the lessons lead up to.
+- Seen: in the window, the message is wholly above the top, and it pushes the lesson's tick off the
+  bottom. On the phone, both are below the bottom. Nothing says to scroll. At 1366 by 625 only the
+  message's last line shows, and at 390 by 664 only its top 36 pixels. At 1280 by 800 it all does.
+
+### For the owner to decide
+
+- On a tall phone, such as 390 by 844, "Abandon this shoot" comes up right under the finger that
+  tapped Pause. A quick second tap is dropped, but one that's half a second later throws the shoot
+  away, with no question asked.
+- A tab that couldn't store its latest sheet goes on showing it as the latest, after another tab has
+  finished and stored a later one. README.md says both that the tab holds its result, and that the
+  shoot that's finished last is the latest in both tabs. It has the same setup as bug 1 above.
+- On later visits, the dressing room opens with "They won't cancel! Both are whorls". That's beside
+  the opening coat, whose middle pair are a whorl and a parting, and do cancel.
+- At 390 by 664, "Blow a gust" is more than a screen below the ball and the tally, though its lesson
+  says to watch the count.
+
+### What else I tried, and found sound
+
+- Storage that's blocked outright: a win, its album sheet and the next assignment last for the
+  visit, with the warning. A score, a win, the lessons and the sound setting all damaged at once,
+  and one assignment's sheet in another's place: the sound sheet still gave its score and its win.
+- Going back to a page that the browser had cached, after another tab had won meanwhile.
+- G, C, N, P and ? behind Help. Enter held on "Start the shoot" and on "Ready!", and Enter or Space
+  pressed twice on the first.
+- 1,665 random steps on the development build, mixing three fingers, a pen, three mouse buttons, the
+  wheel, held keys, dialogs and resizing. No claim failed, and after each of 37 rounds nothing was
+  stuck down and a finger could comb.
+- The stage as cameras arrive, in all three assignments and 15 window sizes. It moves only in
+  narrow windows, where it shrinks by 15 pixels at the second scrum.
+- The words on a saved Nowhere to Hide picture. Sound, when a finger's drag is the first thing on
+  the page, which is on by the start of a shoot. Six shoots in a row, with the heap under 7 MB.
