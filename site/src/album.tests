@@ -1,28 +1,15 @@
 // The album, the wins and the best scores, from one visit and one tab to another.
-import json
 import test_tabs { BrowserTab, css, wait }
 import ./helpers {
-  assignment_cards, comb_first_patches, comb_middle_flat, open_assignments, open_page,
-  sheet_summary, start_assignment, start_shoot,
+  assignment_cards, comb_first_patches, comb_middle_flat, film_of, latest, old_film_of,
+  open_assignments, open_page, read, sheet_summary, start_assignment, start_shoot, warning,
 }
 import ./player { KnownLuck, Player }
 import ./rules/assignments { Assignment }
-import ./rules/film { Film, old_text_of }
-import ./rules/helpers as rules { homes_near, sheet_of }
+import ./rules/helpers as rules { homes_near }
 import ./state/luck { Luck }
 
 with test_tabs
-
-const latest = "See your contact sheet"
-const warning = "so it only lasts for this visit"
-
-// The words on the sheet that a button opens. Its outcome and its score come first.
-fn read(tab: BrowserTab, button: Str) -> List<Text> {
-  tab.click(button)
-  words = tab.texts(css(".outcome, .score, .contact-sheet li"))
-  tab.click("Close")
-  words
-}
 
 fn open_with(stored: [(Text, Text)]) -> BrowserTab {
   tab = test_tabs.open_blank_tab()
@@ -31,12 +18,6 @@ fn open_with(stored: [(Text, Text)]) -> BrowserTab {
   tab.set_frame_rate(5)
   tab
 }
-
-fn film_of(assignment: Assignment, stars: Str) -> Text {
-  json.encode(Film(sheet_of(assignment, stars)))
-}
-
-fn old_film_of(stars: Str) -> Text { old_text_of(sheet_of(:press_day, stars)) }
 
 fn idle_through(tab: BrowserTab, assignment: Assignment) {
   start_assignment(tab, assignment)

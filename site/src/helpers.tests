@@ -1,7 +1,10 @@
 // Steps and questions for the page tests. Points are in the stage's units, with the ball's middle
 // at (0, 0), its right edge at (1, 0) and its top at (0, 1).
+import json
 import test_tabs { BrowserTab, TestColor, css, open_tab }
 import ./rules/assignments { Assignment }
+import ./rules/film { Film, old_text_of }
+import ./rules/helpers as rules { sheet_of }
 
 pub type Spot = (F64, F64)
 
@@ -120,3 +123,20 @@ pub fn open_veteran(is_touch: Bool = false) -> BrowserTab {
 
 // The contact sheet's line about its assignment, and its score.
 pub fn sheet_summary(tab: BrowserTab) -> List<Text> { tab.texts(css(".outcome, .score")) }
+
+pub const latest = "See your contact sheet"
+pub const warning = "so it only lasts for this visit"
+
+// The words on the sheet that a button opens. Its outcome and its score come first.
+pub fn read(tab: BrowserTab, button: Str) -> List<Text> {
+  tab.click(button)
+  words = tab.texts(css(".outcome, .score, .contact-sheet li"))
+  tab.click("Close")
+  words
+}
+
+pub fn film_of(assignment: Assignment, stars: Str) -> Text {
+  json.encode(Film(sheet_of(assignment, stars)))
+}
+
+pub fn old_film_of(stars: Str) -> Text { old_text_of(sheet_of(:press_day, stars)) }
