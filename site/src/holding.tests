@@ -1,8 +1,9 @@
 // What a tab holds while the browser is full, and stores once there's room.
+import random
 import test_tabs { BrowserTab, css, wait }
 import ./helpers {
-  assignment_cards, comb_first_patches, drag, first_parting, first_whorl, latest, open_page, read,
-  warning,
+  assignment_cards, comb_first_patches, drag, first_parting, first_whorl, film_of, latest,
+  old_film_of, open_page, read, warning,
 }
 import ./player { KnownLuck }
 import ./state/luck { Luck }
@@ -80,4 +81,62 @@ test "a tab that once couldn't store a lesson stores it with its next, beside an
   one.reload()
   expect one.texts(css(".lessons .done b"))
     == ["Cancel a pair", "Look round the back", "Make a mess"]
+}
+
+// A Press Day sheet, written as the stars of its twelve photos. Two may differ and have one score.
+fn draw_sheet(edit rng: random.Rng, score: Int) -> Text {
+  var photos = List.filled_by(12, i => (score + i) / 12)
+  rng.shuffle(edit photos)
+  photos.map(stars => "{stars}").join("")
+}
+
+fn score_of(sheet: Str) -> Int { sheet.bytes.sum(digit => Int(digit - '0')) }
+
+// On Press Day that's the first to have the most stars.
+fn finest_of(sheets: [Text]) -> Text {
+  sheets.first_where(sheet => sheets.all(other => score_of(other) <= score_of(sheet)))
+    else panic("there's a sheet")
+}
+
+// A shoot takes too long to play this often. So the page gets each result as a sheet from before
+// the album, which it adds just as it does its own, and the test stands in for the other tab.
+test "whenever there's room, the browser ends up with the best of all that any tab has finished" {
+  set_time_limit(5m)
+  var rng = random.new(each(0..3))
+  var stored = List<Text>(), held = List<Text>()
+  tab = open_page()
+  for round in 0..30 {
+    tab.set_storage_full(false)
+    if stored.is_empty() or rng.below(2) == 0 {
+      stored.push(draw_sheet(edit rng, round + rng.below(4)))
+      is_heard = rng.below(3) > 0
+      tab.store(:local, "best-stars", "{score_of(finest_of(stored))}", is_heard: is_heard)
+      tab.store(
+        :local,
+        "album/press_day",
+        film_of(:press_day, finest_of(stored)),
+        is_heard: is_heard,
+      )
+      if score_of(finest_of(stored)) >= 12 { tab.store(:local, "won/press_day", "true") }
+    }
+
+    is_full = rng.below(2) == 0
+    tab.set_storage_full(is_full)
+    held.push(draw_sheet(edit rng, round + rng.below(4)))
+    tab.store(:local, "contact-sheet", old_film_of(held[held.size - 1]))
+    if not is_full { stored.append(replace(edit held, [])) }
+
+    (kept, shown) = (finest_of(stored), finest_of(stored + held))
+    expect tab.stored(:local, "best-stars") == "{score_of(kept)}"
+    expect tab.stored(:local, "album/press_day") == film_of(:press_day, kept)
+    expect (tab.stored(:local, "won/press_day") == "true") == (score_of(kept) >= 12)
+    expect assignment_cards(tab)[0].ends_with("Your best is {score_of(shown)} of 36 stars.")
+    expect tab.has_text(css(".desk"), warning) == (shown != kept)
+
+    tab.store(:local, "contact-sheet", none)
+    if rng.below(8) == 0 {
+      tab.reload()
+      held.clear()
+    }
+  }
 }
