@@ -68,8 +68,12 @@ in any finished shoot, so it may not be the album sheet's. Any sheet can be save
 - A score and a sheet from before there were assignments are Press Day's, and count toward its win.
 - A damaged sheet is left out, and nothing else is lost.
 - If the browser won't store a result, the page says so, and that tab holds it for this visit. Any
-  older one stays in the browser, and shows on the next visit. The tab tries again when it next
-  finishes a shoot, but never over what another tab has stored there meanwhile.
+  older one stays in the browser, and shows on the next visit.
+- Whenever a tab finishes a shoot and there's room, it stores that result and any that it's holding,
+  weighed against what other tabs have stored. In a tie, the sheet that was stored first stays. The
+  warning goes once nothing is left to store, and until then the tab may show its own sheet as the
+  latest.
+- A lesson that can't be stored is held in the same way, and is stored with the next.
 
 ## The rules that it keeps
 
@@ -84,7 +88,7 @@ Each rule says which part of it is proved. These gaps are common to them all:
 - **The controls and the clock are mostly only tested.** That includes which press does what, where
   the pointer is on the ball, and that cameras and gusts come on time.
 - **Storing is only tested,** as are reloading and using two tabs. Rules 6 and 8 hold only so long
-  as the browser keeps what it's given. REVIEWS.md has a case where two tabs don't add up.
+  as the browser keeps what it's given.
 - **Measuring is only tested.** The proofs use the game's own measures of distance, of smoothness
   and of what lies in a patch, so they wouldn't notice a mistake in those.
 - **Proofs about the page's state** rest on Stet's model of a page, which is experimental.
@@ -140,6 +144,9 @@ Each rule says which part of it is proved. These gaps are common to them all:
     is proved, for any mix of calls and countdowns.
 12. **Calling for a photo moves no hair.** It's proved that taking the photo moves none, and neither
     turns the ball nor ends a stroke. For the key press, the flash and the sound, that's only tested.
+13. **A result that's finished while the browser has room is never lost to a worse one, in any tab.**
+    Beyond rule 8, this is only tested. A browser has no lock on its storage, so two tabs that finish
+    within a few milliseconds of each other could still break it.
 
 Page tests play with a mouse, fingers and keys, take away the window's focus, and read back the
 page's words and the canvases' pixels. Nothing tests a drag with the right button, what the sounds

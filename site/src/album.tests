@@ -93,20 +93,26 @@ test "sheets from a tab that still has the old page enter the album only if they
 test "an old sheet isn't written over while the browser has no other copy" {
   set_time_limit(3m)
   old_film = old_film_of("300000000000")
-  tab = test_tabs.open_blank_tab()
-  tab.store(:local, "contact-sheet", old_film)
-  tab.store(:local, "best-stars", "20")
-  tab.set_storage_full(true)
-  tab.visit("/")
-  tab.set_frame_rate(5)
-  tab.set_storage_full(false)
 
-  // Another tab's write stops this one from saving that slot, as a lack of room would.
-  tab.store(:local, "album/press_day", "damaged")
+  // Of the browser's 5 MB, this leaves room to replace a sheet, but not to add one.
+  filler = "x".repeat(5 * 1024 * 1024 - old_film.size * 3 / 2)
+  tab = open_with([("contact-sheet", old_film), ("best-stars", "20"), ("filler", filler)])
   idle_through(tab, :red_carpet)
   expect read(tab, latest)[0].starts_with("The Red Carpet") and tab.has_text(css(".desk"), warning)
   tab.reload()
   expect read(tab, "Album: Press Day")[1] == "3 of 36 stars. Your best is 20."
+}
+
+test "a tab that once couldn't store its sheet still puts an old page's in the album" {
+  set_time_limit(3m)
+  tab = open_page()
+  tab.set_storage_full(true)
+  idle_through(tab, :press_day)
+  tab.set_storage_full(false)
+  tab.store(:local, "contact-sheet", old_film_of("333333333000"))
+  idle_through(tab, :press_day)
+  tab.reload()
+  expect read(tab, "Album: Press Day")[1] == "27 of 36 stars. Your best is 27."
 }
 
 test "of two tabs, the better sheet is the album's and the later is the latest" {

@@ -2,7 +2,7 @@
 import random
 import test_tabs { BrowserTab, css, wait }
 import ./helpers {
-  assignment_cards, comb_first_patches, drag, first_parting, first_whorl, film_of, latest,
+  assignment_cards, comb_middle_flat, drag, first_parting, first_whorl, film_of, latest,
   old_film_of, open_page, read, warning,
 }
 import ./player { KnownLuck }
@@ -17,12 +17,21 @@ fn open_hidden() -> BrowserTab {
   tab
 }
 
+// It's called for at once, so that no gust can spoil it.
+fn take_cover_shot(tab: BrowserTab) {
+  expect test_tabs.becomes_true(20s, () => tab.count(css(".camera")) == 1)
+  tab.click(css(".camera"))
+  wait(1s)
+  for _ in 0..2 { comb_middle_flat(tab) }
+  expect tab.texts(css(".forecast"))[0].starts_with("★★★")
+  tab.press("r")
+}
+
 // Returns the words under the sheet's twelve photos.
 fn finish_press_day(tab: BrowserTab, stars: Int) -> List<Text> {
   tab.show()
   tab.click("Start the shoot")
-  wait(1500ms)
-  comb_first_patches(tab, stars / 3)
+  for _ in 0..stars / 3 { take_cover_shot(tab) }
   expect test_tabs.becomes_true(100s, () => tab.count(css(".contact-sheet")) == 1)
   expect tab.texts(css(".score"))[0].starts_with("{stars} of 36 stars.")
   photos = tab.texts(css(".contact-sheet li"))

@@ -52,20 +52,20 @@ pub fn sheet_on(film: Film?, assignment: Assignment) -> Sheet? {
   if sheet.assignment == assignment { sheet } else { none }
 }
 
-// Puts a sheet in its place in the album, unless the one that's there is as good.
-pub fn offer(edit place: Film?, sheet: Sheet) {
-  spec is_wanted = sheet_on(old place, sheet.assignment) is not some(held) or sheet.beats(held)
-  claim if is_wanted {
-    place is some(film) and film.is_film_of(sheet)
-  } else {
-    identical(place, old place)
-  }
+// Puts a film in its place in the album, unless the sheet that's there is as good.
+pub fn offer(edit place: Film?, film: Film?) {
+  spec is_wanted = film?.develop() is some(sheet)
+    and (sheet_on(old place, sheet.assignment) is not some(held) or sheet.beats(held))
+  claim if is_wanted { identical(place, film) } else { identical(place, old place) }
 
   // A winning sheet never gives way to one that didn't win, or that has no more stars.
-  claim if sheet_on(old place, sheet.assignment) is some(held) and held.is_won() {
+  claim if film?.develop() is some(sheet)
+      and sheet_on(old place, sheet.assignment) is some(held)
+      and held.is_won() {
     identical(place, old place) or (sheet.is_won() and sheet.stars() > held.stars())
   }
 
+  sheet = film?.develop() else return
   if sheet_on(place, sheet.assignment) is some(held) and not sheet.beats(held) { return }
-  place = Film(sheet)
+  place = film
 }

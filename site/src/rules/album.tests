@@ -2,7 +2,7 @@ import ./helpers { sheet_of }
 
 fn album_after(offered: [Str]) -> Sheet? {
   var place: Film? = none
-  for stars in offered { offer(edit place, sheet_of(:red_carpet, stars)) }
+  for stars in offered { offer(edit place, Film(sheet_of(:red_carpet, stars))) }
   sheet_on(place, :red_carpet)
 }
 
@@ -18,7 +18,7 @@ test "a film that's in the wrong place is left out, and any sheet replaces it" {
   var place: Film? = Film(sheet_of(:press_day, "333333333333"))
   expect sheet_on(place, :red_carpet) is none
   worst = sheet_of(:red_carpet, "000000000000")
-  offer(edit place, worst)
+  offer(edit place, Film(worst))
   expect sheet_on(place, :red_carpet) == some(worst)
 }
 

@@ -4,44 +4,53 @@ import ../rules/album as rules { Standing, offer, sheet_on }
 import ../rules/assignments { Assignment }
 import ../rules/film { Film }
 import ../rules/sheet { Sheet }
+import ./pool { pool }
 
-// A score, a win and a sheet each have their own slot, so that damage to one leaves the others. A
-// slot that can't be saved holds its value for the visit, and never saves over another tab's.
-helper shelf(assignment: Assignment, score: storage.slot<Int>) {
-  live win = storage.slot("won/{assignment.name}", false, shows_notice: false)
-  live film = storage.slot<Film?>("album/{assignment.name}", none, shows_notice: false)
+// A score, a win and a sheet are each stored apart, so that damage to one leaves the others.
+helper shelf(assignment: Assignment, score_key: Str, stored_score: storage.slot<Int>) {
+  live win_key = "won/{assignment.name}"
+  live film_key = "album/{assignment.name}"
+  live stored_win = storage.slot(@win_key, false)
+  live stored_film = storage.slot<Film?>(@film_key, none)
+
+  live score = pool(score_key, stored_score, keep_higher)
+  live win = pool(@win_key, @stored_win, keep_win)
+  live film = pool(@film_key, @stored_film, offer)
 
   pub live sheet = sheet_on(@film.value, assignment)
-  pub live standing = Standing(assignment, score.value, @win.value, @sheet)
-  pub live is_unsaved = score.has_failed or @win.has_failed or @film.has_failed
+  pub live standing = Standing(assignment, @score.value, @win.value, @sheet)
+  pub live is_unsaved = @score.is_unsaved or @win.is_unsaved or @film.is_unsaved
 
   pub fn add(finished: Sheet) {
-    if finished.is_won() { @win.set(true) }
-    earned = finished.stars()
-    score.change(best => best = max(best, earned))
-    @film.change(place => offer(edit place, finished))
+    @win.add(finished.is_won())
+    @score.add(finished.stars())
+    @film.add(Film(finished))
   }
 
   pub fn save_again() {
-    if @win.has_failed { @win.set(true) }
-    if score.has_failed {
-      score.change(_ => {})
-    }
-
-    if @film.has_failed {
-      @film.change(_ => {})
-    }
+    @win.save_again()
+    @score.save_again()
+    @film.save_again()
   }
 }
 
-// Press Day's score has the key that it had when there was no other.
-live press_day_score = storage.slot("best-stars", 0, shows_notice: false)
-live red_carpet_score = storage.slot("best-stars/red_carpet", 0, shows_notice: false)
-live nowhere_to_hide_score = storage.slot("best-stars/nowhere_to_hide", 0, shows_notice: false)
+fn keep_higher(edit best: Int, stars: Int) { best = max(best, stars) }
 
-live press_day = shelf(:press_day, @press_day_score)
-live red_carpet = shelf(:red_carpet, @red_carpet_score)
-live nowhere_to_hide = shelf(:nowhere_to_hide, @nowhere_to_hide_score)
+fn keep_win(edit is_won: Bool, has_won: Bool) { is_won = is_won or has_won }
+
+// Press Day's score has the key that it had when there was no other.
+const press_day_key = "best-stars"
+const red_carpet_key = "best-stars/red_carpet"
+const nowhere_to_hide_key = "best-stars/nowhere_to_hide"
+
+// These slots are declared where their keys are constants, so that the compiler guards the keys.
+live press_day_score = storage.slot(press_day_key, 0)
+live red_carpet_score = storage.slot(red_carpet_key, 0)
+live nowhere_to_hide_score = storage.slot(nowhere_to_hide_key, 0)
+
+live press_day = shelf(:press_day, press_day_key, @press_day_score)
+live red_carpet = shelf(:red_carpet, red_carpet_key, @red_carpet_score)
+live nowhere_to_hide = shelf(:nowhere_to_hide, nowhere_to_hide_key, @nowhere_to_hide_score)
 
 pub live standings = [@press_day.standing, @red_carpet.standing, @nowhere_to_hide.standing]
 live sheets = [@press_day.sheet, @red_carpet.sheet, @nowhere_to_hide.sheet]

@@ -1,5 +1,6 @@
 // The shoot, if one has been started, and the clock that moves everything on.
 import browser
+import json
 import storage
 import ../rules/album as rules { begin_shoot }
 import ../rules/assignments { Assignment }
@@ -53,18 +54,20 @@ pub live can_call = not @cameras.is_empty() and @flashes.is_empty() and @overlay
 pub live photos: List<Photo> = @current?.photos else []
 pub live stars = @current?.stars() else 0
 
-live latest = storage.slot<Film?>(
-  "contact-sheet",
-  none,
-  shows_notice: false,
-  on.outside_change: follow_other_tab(),
-)
+const latest_key = "contact-sheet"
+
+live latest =
+  storage.slot<Film?>(latest_key, none, shows_notice: false, on.outside_change: follow_other_tab())
 
 // The contact sheet of the latest shoot to have taken all its photos.
 pub var finished: Sheet? = kept_sheet()
 
-pub live is_unsaved =
-  @latest.has_failed or Assignment.all.any(assignment => album.is_unsaved(assignment))
+// Whether that sheet was left out of the browser, so as to spare an old one.
+var is_held_back = false
+
+pub live is_unsaved = @latest.has_failed
+  or @is_held_back
+  or Assignment.all.any(assignment => album.is_unsaved(assignment))
 
 // A shoot is on the contact sheet, and counts toward the best score, the win and the album, as soon
 // as it's over.
@@ -207,24 +210,31 @@ fn keep_if_over() {
 
 fn keep(sheet: Sheet) {
   @finished = sheet
+  adopt_old_sheet()
   album.add(sheet)
 
   // A sheet from before the album has no other copy in the browser, until the album's is saved.
-  if not (has_old_sheet() and album.is_unsaved(:press_day)) { @latest.set(Film(sheet)) }
+  @is_held_back = old_sheet() is not none and album.is_unsaved(:press_day)
+  if not @is_held_back { @latest.set(Film(sheet)) }
 }
 
-fn has_old_sheet() -> Bool { @latest.value is some(film) and film.predates_album() }
+// This asks the browser, since a slot that has failed to save doesn't hear of another tab's sheet.
+fn old_sheet() -> Sheet? {
+  film = try json.try_decode<Film>(try Storage.get(:local, latest_key))
+  if film.predates_album() { film.develop() } else { none }
+}
 
 task start_album { adopt_old_sheet() }
 
 fn adopt_old_sheet() {
-  if has_old_sheet() and kept_sheet() is some(sheet) { album.add(sheet) }
+  if old_sheet() is some(sheet) { album.add(sheet) }
 }
 
 fn kept_sheet() -> Sheet? { (try @latest.value).develop() }
 
 fn follow_other_tab() {
   @finished = kept_sheet() else return
+  @is_held_back = false
 
   // That tab may have been open since before there was an album.
   adopt_old_sheet()

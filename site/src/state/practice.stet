@@ -6,11 +6,15 @@ import ../rules/lessons { Lesson, have_last_two_met }
 import ../rules/sphere { random_place, walk }
 import ./ball
 import ./hairdo
+import ./pool { pool }
 
 // Holding a key down would otherwise start enough gusts to slow the page.
 const most_gusts = 3
 
-live ticks = storage.slot("lessons", Set<Lesson>())
+const ticks_key = "lessons"
+
+live stored_ticks = storage.slot(ticks_key, Set<Lesson>())
+live ticks = pool(ticks_key, @stored_ticks, tick_all, shows_notice: true)
 pub live learned = @ticks.value
 
 pub fn blow_gust() {
@@ -29,7 +33,9 @@ pub fn note_progress() {
 }
 
 fn learn(lesson: Lesson) {
-  if not @learned.has(lesson) {
-    @ticks.change(kept => { _ = kept.add(lesson) })
-  }
+  if not @learned.has(lesson) { @ticks.add(Set.of([lesson])) }
+}
+
+fn tick_all(edit ticked: Set<Lesson>, lessons: Set<Lesson>) {
+  for lesson in lessons { _ = ticked.add(lesson) }
 }
