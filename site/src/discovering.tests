@@ -1,0 +1,68 @@
+// How the page announces that the last two won't cancel.
+import test_tabs { BoundingBox, BrowserTab, css, wait }
+import ./helpers {
+  Spot, crown, drag, first_parting, first_whorl, next_frame, open_page, pixels_of, point_at, shows,
+  whorl_color,
+}
+
+with test_tabs
+
+const headline = "They won’t cancel!"
+const meeting = (-0.784, -0.353)
+
+// Leaves the last two whorls on either side of the ball's front.
+fn prepare(tab: BrowserTab) {
+  drag(tab, [first_whorl, first_parting])
+  drag(tab, [crown, (0.0, 0.0)])
+  drag(tab, [(-1.3, -1.2), (-0.671, -0.917)])
+}
+
+// The pointer is still down when this returns.
+fn bring_together(tab: BrowserTab) {
+  point_at(tab, (-meeting.0, -meeting.1))
+  tab.pointer_down()
+  point_at(tab, meeting)
+  wait(1s)
+}
+
+// The square that's within `reach` of a spot.
+fn box_round(tab: BrowserTab, spot: Spot, reach: F64) -> BoundingBox {
+  stage = tab.bounding_box(css(".stage"))
+  (x, y) = pixels_of(tab, (spot.0 - reach, spot.1 + reach))
+  size = stage.width * reach / 1.55
+  BoundingBox { x: stage.x + x, y: stage.y + y, width: size, height: size }
+}
+
+fn is_within(box: BoundingBox, width: Int, height: Int) -> Bool {
+  0.0 <= box.x <= F64(width) - box.width and 0.0 <= box.y <= F64(height) - box.height
+}
+
+fn messages(tab: BrowserTab) -> List<BoundingBox> {
+  tab.bounding_boxes(css(".discovery, .toast", showing: headline))
+}
+
+test "the theorem is announced in sight, beside both whorls, and the stroke goes on" {
+  set_time_limit(3m)
+  (width, height) = each((375, 553), (390, 664), (1280, 585), (1366, 625))
+  tab = open_page()
+  tab.resize(width, height)
+  prepare(tab)
+  if width > height { tab.scroll_by(css(".desk"), 0.0, 2000.0) }
+  stage = tab.bounding_box(css(".stage"))
+  bring_together(tab)
+
+  whorls = box_round(tab, meeting, 0.3)
+  expect messages(tab).any(message => is_within(message, width, height))
+  expect is_within(whorls, width, height) and not messages(tab).any(box => box.overlaps(whorls))
+  expect tab.bounding_box(css(".stage")) == stage
+
+  point_at(tab, (0.0, -0.35))
+  tab.pointer_up()
+  point_at(tab, (0.5, 0.5))
+  next_frame()
+  expect shows(tab, whorl_color, (0.0, -0.35))
+
+  tab.reload()
+  wait(1s)
+  expect messages(tab) == [tab.bounding_box(css(".desk .discovery"))]
+}
