@@ -1,11 +1,14 @@
 // How the page announces that the last two won't cancel.
+import random
 import test_tabs { BoundingBox, BrowserTab, css, wait }
 import ./helpers {
   Spot, crown, drag, first_parting, first_whorl, next_frame, open_page, pixels_of, point_at, shows,
   whorl_color,
 }
+import ./player { KnownLuck, Player }
+import ./state/luck { Luck }
 
-with test_tabs
+with test_tabs, Luck = KnownLuck {}
 
 const headline = "They won’t cancel!"
 const meeting = (-0.784, -0.353)
@@ -65,4 +68,49 @@ test "the theorem is announced in sight, beside both whorls, and the stroke goes
   tab.reload()
   wait(1s)
   expect messages(tab) == [tab.bounding_box(css(".desk .discovery"))]
+}
+
+// This works in a shoot, and no time passes. The whorls meet in the middle of the stage.
+fn comb_together_by_keys(edit player: Player) {
+  [one, other] = player.coat.cowlicks.map(whorl => whorl.place()) else panic("it's groomed")
+  halfway = player.viewpoint.top.cross(one).normalize_or_zero()
+  player.face(one)
+  player.tab.key_down("c")
+  player.face(halfway)
+  player.face(other)
+  player.tab.key_up("c")
+}
+
+// A size from each of the page's layouts, and the smallest phones either way up.
+const windows = [
+  (320, 568), (568, 320), (360, 400), (820, 1180), (844, 390), (1041, 600), (1920, 1080),
+]
+
+test "the theorem is in sight and hides neither whorl, in any window, however it's scrolled" {
+  set_time_limit(6m)
+  (width, height) = each(windows)
+  is_shooting = each(false, true)
+  var rng = random.new(width + height)
+  tab = open_page()
+  tab.resize(width, height)
+  var player: Player? = none
+  if is_shooting { player = Player(tab, :press_day) } else { prepare(tab) }
+
+  // The ball ends up anywhere from where it was to the top of the window.
+  tab.scroll_by(css(".desk"), 0.0, 600.0 * rng.float())
+  tab.scroll_by(css("h1"), 0.0, -2000.0)
+  tab.scroll_by(css("h1"), 0.0, box_round(tab, (0.0, 0.0), 1.0).y * rng.float())
+  stage = tab.bounding_box(css(".stage"))
+  if edit player is some(playing) {
+    comb_together_by_keys(edit playing)
+  } else {
+    bring_together(tab)
+  }
+
+  wait(1s)
+
+  whorls = box_round(tab, if is_shooting { (0.0, 0.0) } else { meeting }, 0.3)
+  expect messages(tab).any(message => is_within(message, width, height))
+  expect not messages(tab).any(message => message.overlaps(whorls))
+  expect tab.bounding_box(css(".stage")) == stage
 }
