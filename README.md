@@ -33,6 +33,10 @@ below. The other way to keep that rule is to disable the button in a scrum.
   a dialog is open, or for a second of the shoot's time after any photo. Such a press isn't
   remembered, and holding R counts as one press. R neither turns the ball nor ends a stroke.
 
+When the last lesson is first ticked, "They won't cancel!" appears in the dressing room. If that copy
+isn't wholly in sight, as in a shoot, a toast says it too, away from the two whorls. The toast stays
+until you dismiss it or start a shoot, and never comes back.
+
 ## The assignments
 
 Winning one opens the next, for good, and only a finished shoot counts. Each starts from the groomed

@@ -214,6 +214,25 @@ button.album { position: absolute; inset: auto 0.4rem 0.4rem auto }
 .call p { margin: 0 }
 button.start { min-height: 3.2rem; font-size: 1.15rem; font-weight: 700 }
 
+/* The theorem's toast, whose first line is its headline */
+
+/* It lies over the title, and clear of the ball. */
+.toasts.announcing { --toasts-inset: 0 auto auto max(0px, 50vw - 50dvh - 17.5rem); width: 19.5rem; max-width: 100vw; padding: 0.5rem }
+
+.announcing .toast[data-kind="success"] {
+  position: relative;
+  width: 100%;
+  max-width: none;
+  padding: 0.7rem 0.8rem;
+  color: var(--ink);
+  background: var(--whorl);
+
+  & > span { white-space: pre-line }
+  & > span::first-line { font: 700 1.2rem / 1.6 var(--font-heading) }
+  & > button { position: absolute; inset: 0.5rem 0.5rem auto auto; border-color: var(--ink); color: inherit }
+  & > .toast-dismiss { display: none }
+}
+
 /* The portraits */
 
 .stars, .verdict { color: var(--verdict) }
@@ -295,6 +314,7 @@ dialog.contact-sheet { width: 66rem; max-width: calc(100vw - 1.5rem) }
   .shooting .mirror canvas { width: 7rem }
   .mirror figcaption { display: none }
   .tally { padding-block: 0.3rem }
+  .toasts.announcing { --toasts-inset: auto 0 0 auto }
   .contact-sheet ol { grid-template-columns: repeat(4, 1fr) }
 }
 
@@ -310,6 +330,10 @@ dialog.contact-sheet { width: 66rem; max-width: calc(100vw - 1.5rem) }
   .shooting .stage { width: min(100% + 1.5rem, max(100dvh - 15.5rem, 200px)) }
   .studio:not(.shooting) .desk { contain: none }
   .desk > [role="status"], .call { order: -1 }
+
+  /* With no column to spare, it goes to the end of the window that the whorls aren't at. */
+  .toasts.announcing { --toasts-inset: auto 0 0; width: 32rem; margin-inline: auto }
+  .toasts.announcing.on-top { --toasts-inset: 0 0 auto }
 }
 
 /* Six cards have to fit in the window with the stage. */

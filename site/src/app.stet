@@ -1,5 +1,4 @@
 import icons { Icon }
-import widgets/toasts
 import ./rules/album as rules { begin_shoot }
 import ./rules/coat { Coat }
 import ./rules/comb { Stroke }
@@ -17,6 +16,7 @@ import ./state/practice
 import ./state/sound
 import ./views/call_sheet { CallSheet, PauseDialog }
 import ./views/contact_sheet { ContactSheet, Thumbnails }
+import ./views/discovery { Toasts }
 import ./views/dressing_room { DressingRoom }
 import ./views/help { HelpDialog }
 import ./views/stage { Mirror, Stage }
@@ -74,7 +74,7 @@ view Page() {
       some(:help) => <HelpDialog/>
       none => {}
     }
-    <toasts.ToastList/>
+    <Toasts/>
   </main>
 }
 

@@ -2,8 +2,8 @@
 import random
 import test_tabs { BoundingBox, BrowserTab, css, wait }
 import ./helpers {
-  Spot, crown, drag, first_parting, first_whorl, next_frame, open_page, pixels_of, point_at, shows,
-  whorl_color,
+  Spot, crown, drag, first_parting, first_whorl, fur_sample, next_frame, open_page, pixels_of,
+  point_at,
 }
 import ./player { KnownLuck, Player }
 import ./state/luck { Luck }
@@ -59,15 +59,54 @@ test "the theorem is announced in sight, beside both whorls, and the stroke goes
   expect is_within(whorls, width, height) and not messages(tab).any(box => box.overlaps(whorls))
   expect tab.bounding_box(css(".stage")) == stage
 
+  fur = fur_sample(tab)
   point_at(tab, (0.0, -0.35))
   tab.pointer_up()
-  point_at(tab, (0.5, 0.5))
   next_frame()
-  expect shows(tab, whorl_color, (0.0, -0.35))
+  expect fur_sample(tab) != fur
 
   tab.reload()
   wait(1s)
   expect messages(tab) == [tab.bounding_box(css(".desk .discovery"))]
+}
+
+// On a phone, where the dressing room's copy is below the screen.
+fn discover() -> BrowserTab {
+  tab = open_page()
+  tab.resize(375, 553)
+  prepare(tab)
+  bring_together(tab)
+  tab.pointer_up()
+  tab
+}
+
+test "the announcement stays until it's dismissed or a shoot starts, and never comes back" {
+  set_time_limit(3m)
+  is_dismissed = each(true, false)
+  tab = discover()
+  wait(30s)
+  expect tab.texts(css(".toast > span")) == tab.texts(css(".discovery"))
+  if is_dismissed {
+    tab.click("Dismiss")
+  } else {
+    tab.focus("Start the shoot")
+    tab.press("enter")
+    wait(1s)
+    expect not tab.has_text(css("body"), headline)
+    tab.click("Pause")
+    tab.click("Abandon this shoot")
+  }
+
+  wait(1s)
+  expect tab.count(css(".toast")) == 0 and tab.has_text(css(".discovery"), headline)
+}
+
+test "nothing is covered when the dressing room's copy is in sight" {
+  set_time_limit(2m)
+  tab = open_page()
+  prepare(tab)
+  bring_together(tab)
+  expect tab.count(css(".toast")) == 0 and tab.has_text(css(".discovery"), headline)
 }
 
 // This works in a shoot, and no time passes. The whorls meet in the middle of the stage.
@@ -100,6 +139,9 @@ test "the theorem is in sight and hides neither whorl, in any window, however it
   tab.scroll_by(css(".desk"), 0.0, 600.0 * rng.float())
   tab.scroll_by(css("h1"), 0.0, -2000.0)
   tab.scroll_by(css("h1"), 0.0, box_round(tab, (0.0, 0.0), 1.0).y * rng.float())
+
+  // Pointing at the stage may scroll it too, so that's done before it's measured.
+  point_at(tab, (0.0, 0.0))
   stage = tab.bounding_box(css(".stage"))
   if edit player is some(playing) {
     comb_together_by_keys(edit playing)

@@ -96,6 +96,7 @@ fn set_up_shoot(take shoot: Shoot) {
 
   let_go()
   ball.groom()
+  practice.stop_announcing()
   resume()
   @chosen = shoot.assignment
   @current = shoot

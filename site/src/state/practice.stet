@@ -17,6 +17,9 @@ live stored_ticks = storage.slot(ticks_key, Set<Lesson>())
 live ticks = pool(ticks_key, @stored_ticks, tick_all, shows_notice: true)
 pub live learned = @ticks.value
 
+// This is true from when the last lesson is ticked here, until that's dismissed or a shoot starts.
+pub var is_announcing = false
+
 pub fn blow_gust() {
   if ball.gusts.size >= most_gusts { return }
   var rng = random.new(Random.below(1 << 30))
@@ -33,8 +36,12 @@ pub fn note_progress() {
 }
 
 fn learn(lesson: Lesson) {
-  if not @learned.has(lesson) { @ticks.add(Set.of([lesson])) }
+  if @learned.has(lesson) { return }
+  @ticks.add(Set.of([lesson]))
+  if lesson == :last_two { @is_announcing = true }
 }
+
+pub fn stop_announcing() { @is_announcing = false }
 
 fn tick_all(edit ticked: Set<Lesson>, lessons: Set<Lesson>) {
   for lesson in lessons { _ = ticked.add(lesson) }

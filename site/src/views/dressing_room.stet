@@ -6,10 +6,11 @@ import ../state/game
 import ../state/practice
 import ./assignments { Assignments }
 import ./contact_sheet { UnsavedWarning }
+import ./discovery { Discovery }
 
 pub view DressingRoom() {
   <h2>"The dressing room"</h2>
-  <div role="status">
+  <div id="discovery" role="status">
     if practice.learned.has(:last_two) { <Discovery/> }
   </div>
   <Assignments/>
@@ -39,12 +40,4 @@ pub view DressingRoom() {
     }
   </ol>
   <button on.click={practice.blow_gust()}><Icon name={icons.wind}/>"Blow a gust"</button>
-}
-
-view Discovery() {
-  <p class="discovery">
-    <b>"They won’t cancel!"</b>
-    " Both are whorls, and every new parting brings a whorl of its own. No ball can be combed flat all over. You’ve found the "
-    <strong>"hairy ball theorem"</strong>"."
-  </p>
 }
