@@ -1,8 +1,8 @@
 // Calling for a photo, with "Ready!" or R.
 import test_tabs { BrowserTab, css, wait }
 import ./helpers {
-  comb_middle_flat, cover_color, fur_sample, next_frame, open_page, open_veteran, point_at, shows,
-  spoiled_color, start_assignment, start_shoot, tally, whorl_color,
+  comb_middle_flat, cover_color, film_of, fur_sample, latest, next_frame, open_page, open_veteran,
+  point_at, shows, spoiled_color, start_assignment, start_shoot, tally, whorl_color,
 }
 import ./player { KnownLuck, Player }
 import ./state/luck { Luck }
@@ -75,6 +75,72 @@ test "a double click fires one camera, and the keys still work afterward" {
   expect taken(tab) == 1
   tab.press("r")
   expect taken(tab) == 2
+}
+
+// Taps a point of the window, whatever is there.
+fn tap_at(tab: BrowserTab, x: F64, y: F64) {
+  target = css(if tab.count(css("dialog")) == 1 { "dialog" } else { "main" })
+  box = tab.bounding_box(target)
+  tab.finger_down(target, x - box.x, y - box.y)
+  tab.finger_up()
+}
+
+test "a double tap on Start the shoot takes no photo" {
+  set_time_limit(2m)
+  gap = each(300ms, 600ms)
+  tab = open_veteran(is_touch: true)
+  tab.resize(390, 664)
+  tab.set_frame_rate(20)
+  tab.click(css(".assignment.red_carpet"))
+  tab.scroll_by(css(".tally"), 0.0, -2000.0)
+  tab.scroll_by(css("h1"), 0.0, 180.0)
+  tap_at(tab, 250.0, 473.0)
+  wait(gap)
+  tap_at(tab, 250.0, 473.0)
+  wait(2s)
+  expect score(tab) == "★ 0 from 0 of 12 photos" and tab.count(css(".camera")) == 3
+}
+
+test "a double tap on a winning sheet's Next takes no photo" {
+  set_time_limit(2m)
+  gap = each(450ms, 600ms)
+  tab = open_veteran(is_touch: true)
+  tab.resize(375, 629)
+  tab.set_frame_rate(20)
+  tab.store(:local, "contact-sheet", film_of(:press_day, "333330000000"))
+  tab.click(latest)
+  tab.scroll_by(css(".score"), 0.0, 5000.0)
+  next = tab.bounding_box("Next: The Red Carpet")
+  for _ in 0..2 {
+    tap_at(tab, next.x + next.width / 2.0, next.y + next.height / 2.0)
+    wait(gap)
+  }
+
+  wait(2s)
+  expect score(tab) == "★ 0 from 0 of 12 photos" and tab.count(css(".camera")) == 3
+}
+
+test "a press in a shoot's first second does nothing, then or later" {
+  set_time_limit(2m)
+  calls_again = each(true, false)
+  tab = open_page()
+  tab.store(:local, "contact-sheet", film_of(:press_day, "000000000000"))
+  tab.click(latest)
+  tab.click("Shoot again")
+  wait(500ms)
+  expect tab.is_disabled("Ready!") and tab.count(css(".camera")) == 1
+  tab.press("r")
+  wait(1s)
+  expect taken(tab) == 0 and tab.is_enabled("Ready!")
+  if calls_again {
+    tab.press("r")
+  } else {
+    wait(14s)  // 15.5 seconds
+    expect taken(tab) == 0
+    wait(1s)
+  }
+
+  expect taken(tab) == 1
 }
 
 test "a key that's held counts as one press" {
