@@ -155,6 +155,9 @@ pub fn Shoot.call_for_photo(edit self, coat: Coat) -> List<Photo> {
   // Calling is no way to pass all six.
   claim if @assignment == :nowhere_to_hide and called > 0 { @has_disaster_from(old @photos.size) }
 
+  // The press that started the shoot can't take a photo by being doubled, wherever it lands.
+  claim if old @seconds < 1.0 { result.is_empty() }
+
   // It touches no earlier photo, the clock or the wind.
   claim every i, photo in old @photos { identical(@photos[i], photo) }
   claim identical(self, Shoot { ..old self, cameras: @cameras, photos: @photos })
