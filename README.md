@@ -13,12 +13,6 @@ That's the hairy ball theorem, and the dressing room lets you find it with no cl
 It's written in Stet, and needs Node 22.15 or later. Stet's pages are experimental, and this one has
 only been tried in Chromium.
 
-## An open question
-
-**Should "Ready!" fire a whole scrum?** It does for now. It was asked to fire the top camera alone,
-but then you could move the cowlicks between a scrum's photos and pass all six, which breaks rule 7
-below. The other way to keep that rule is to disable the button in a scrum.
-
 ## Playing
 
 - **Comb** by dragging across the fur. A stroke that starts on a cowlick drags it along.
@@ -30,8 +24,8 @@ below. The other way to keep that rule is to disable the button in a scrum.
 - **Call for the photo** with "Ready!" or R. The camera at the top of the list fires at once, along
   with the rest of its scrum, whichever way the ball is facing. There's no bonus and no penalty, and
   the other cameras and the gusts keep their timetable. You can't call while no camera is waiting or
-  a dialog is open, or for a second of the shoot's time after any photo. Such a press isn't
-  remembered, and holding R counts as one press. R neither turns the ball nor ends a stroke.
+  a dialog is open, or for a second of the shoot's time after its start or any photo. Such a press
+  isn't remembered, and holding R counts as one press. R neither turns the ball nor ends a stroke.
 
 When the last lesson is first ticked, "They won't cancel!" appears in the dressing room. If that copy
 isn't wholly in sight, as in a shoot, a toast says it too, away from the two whorls. The toast stays
@@ -151,6 +145,8 @@ Each rule says which part of it is proved. These gaps are common to them all:
 13. **A result that's finished while the browser has room is never lost to a worse one, in any tab.**
     Beyond rule 8, this is only tested. A browser has no lock on its storage, so two tabs that finish
     within a few milliseconds of each other could still break it.
+14. **A double tap that starts a shoot takes no photo.** It's proved that a call takes none in the
+    shoot's first second. That "Ready!" is disabled for that second is only tested.
 
 Page tests play with a mouse, fingers and keys, take away the window's focus, and read back the
 page's words and the canvases' pixels. Nothing tests a drag with the right button, what the sounds

@@ -17,6 +17,9 @@ const windy_seconds = 20.0
 // No gust reaches a patch that has less time left than this.
 const calm_seconds = 8.0
 
+// Nobody can call for a photo until a shoot is this old.
+const settling_seconds = 1.0
+
 // On Press Day there's at least this much fur between two patches, to leave cowlicks in.
 const patch_gap = 0.3
 
@@ -129,11 +132,18 @@ pub fn Shoot.advance(edit self, coat: Coat, seconds: F64) -> List<Happening> {
   happenings
 }
 
+pub fn Shoot.can_be_called(self) -> Bool {
+  @seconds >= settling_seconds and not @cameras.is_empty()
+}
+
 // Fires the first camera now. The rest of its scrum fire with it, or else the player could move the
 // cowlicks between their photos, and pass all six.
 pub fn Shoot.call_for_photo(edit self, coat: Coat) -> List<Photo> {
-  // On Press Day just the first camera fires, and otherwise its whole scrum does.
-  spec called = if (old @assignment) == :press_day {
+  // After the first second, just the first camera fires on Press Day, and otherwise its whole
+  // scrum.
+  spec called = if not (old @seconds >= 1.0) {
+    0
+  } else if (old @assignment) == :press_day {
     min(1, old @cameras.size)
   } else {
     old @cameras.size
@@ -162,7 +172,8 @@ pub fn Shoot.call_for_photo(edit self, coat: Coat) -> List<Photo> {
   claim every i, photo in old @photos { identical(@photos[i], photo) }
   claim identical(self, Shoot { ..old self, cameras: @cameras, photos: @photos })
 
-  @fire_cameras(if @assignment.has_scrums() { @cameras.size } else { min(1, @cameras.size) }, coat)
+  if not @can_be_called() { return [] }
+  @fire_cameras(if @assignment.has_scrums() { @cameras.size } else { 1 }, coat)
 }
 
 spec fn Shoot.has_photo_by(self, camera: Camera) -> Bool {

@@ -49,7 +49,8 @@ pub live has_tint = @is_scrum and 0 < @cameras.size < 6
 pub live forecasts = @patches.map(patch => rate(hairdo.coat, patch))
 
 // The wait for a flash to fade keeps a late or doubled press from firing the next camera.
-pub live can_call = not @cameras.is_empty() and @flashes.is_empty() and @overlay is none
+pub live can_call =
+  (@current?.can_be_called() else false) and @flashes.is_empty() and @overlay is none
 
 pub live photos: List<Photo> = @current?.photos else []
 pub live stars = @current?.stars() else 0

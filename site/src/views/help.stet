@@ -36,7 +36,7 @@ view HowToPlay() {
   <p>
     <b>"Ready! "</b>
     "fires the top camera at once, whichever way the ball faces, with no bonus or penalty. The other "
-    "cameras and the gusts keep their times. It rests for a second after each photo."
+    "cameras and the gusts keep their times. It rests for a second at the start, and after each photo."
   </p>
   <shortcuts.Sheet class="wide-only" commands={commands.all}/>
 }
