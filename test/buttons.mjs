@@ -26,6 +26,26 @@ async function look() {
   }
 }
 
+// Every way to press and let go of these buttons, in this many steps.
+function everyWay(buttons, steps) {
+  if (steps === 0) return [[]]
+  return everyWay(buttons, steps - 1).flatMap(way => buttons.map(button => [...way, button]))
+}
+
+// A drag combs if only the left button has been pressed since they were all up. Otherwise it turns.
+function expectedOf(toggles) {
+  const down = new Set()
+  const pressed = new Set()
+  for (const button of toggles) {
+    if (!down.delete(button)) down.add(button)
+    pressed.add(button)
+    if (down.size === 0) pressed.clear()
+  }
+
+  if (pressed.size === 0) return "does nothing"
+  return pressed.size === 1 && pressed.has("left") ? "combs" : "turns"
+}
+
 await withTab(async ({ send, run, visit }) => {
   await send("Emulation.setDeviceMetricsOverride", { width: 1100, height: 500, deviceScaleFactor: 1, mobile: false })
   await visit()
@@ -77,5 +97,12 @@ await withTab(async ({ send, run, visit }) => {
     assert.equal(await drag(toggles), "turns", `the drag after ${toggles} should turn the ball`)
     assert.equal(await drag(["left"]), "combs")
     await startAfresh()
+  }
+
+  const shortWays = [1, 2, 3].flatMap(steps => everyWay(["left", "right", "middle"], steps))
+  for (const toggles of [...shortWays, ...everyWay(["left", "right"], 4)]) {
+    const outcome = await drag(toggles)
+    assert.equal(outcome, expectedOf(toggles), `the drag after ${toggles}`)
+    if (outcome === "combs") await startAfresh()
   }
 })
