@@ -7,7 +7,7 @@ That's the hairy ball theorem, and the dressing room lets you find it with no cl
 
     stet run --watch    # serves the page, and prints its address
     stet prove          # proves the claims
-    stet test           # runs the tests, of which the page's need Chromium
+    stet test --scripts # runs the tests, of which the page's need Chromium
     stet release        # writes the site to site/dist
 
 It's written in Stet, and needs Node 22.15 or later. Stet's pages are experimental, and this one has
@@ -17,7 +17,8 @@ only been tried in Chromium.
 
 - **Comb** by dragging across the fur. A stroke that starts on a cowlick drags it along.
 - **Turn** the ball by dragging the backdrop, or with two fingers, the right button, the wheel, the
-  arrows or WASD. Hold C while you turn to comb from the keyboard.
+  arrows or WASD. Hold C while you turn to comb from the keyboard. Any mouse button but the left
+  ends that mouse's stroke, and the drag then turns the ball until every button is up.
 - **Face a camera** by clicking it or its card, or by pressing N. Its number is on its ring, which
   also shows in the mirror. P pauses.
 - **Score** a star for a patch with no cowlick, two if it's also 70% smooth, and three at 90%.
@@ -113,8 +114,6 @@ Each rule says which part of it is proved. These gaps are common to them all:
      changes only hair within 0.62 radians of a gust.
    - It's only tested that a sound or a flash moves no hair, and that the comb and the wind move
      hair as they should.
-   - The right button is proved to lift the comb and start a turn, but only when no other button is
-     down. If the left still is, the comb stays down, which is a bug in REVIEWS.md.
 5. **On Press Day, waiting cameras' patches keep 0.3 radians apart. No gust starts on a patch with
    under eight seconds left.** A shoot checks each place that it picks, and picks again if that one
    won't do. It's proved that it never uses a place that breaks this rule. The seconds are the
@@ -147,10 +146,13 @@ Each rule says which part of it is proved. These gaps are common to them all:
     within a few milliseconds of each other could still break it.
 14. **A double tap that starts a shoot takes no photo.** It's proved that a call takes none in the
     shoot's first second. That "Ready!" is disabled for that second is only tested.
+15. **Moving the mouse with the right button down never combs.** It's proved that such a move changes
+    no hair and ends that mouse's stroke, whatever else is down. Reading the buttons from the browser
+    is only tested, as is that the drag turns the ball until they're all up.
 
 Page tests play with a mouse, fingers and keys, take away the window's focus, and read back the
-page's words and the canvases' pixels. Nothing tests a drag with the right button, what the sounds
-are like, or the words on a saved picture.
+page's words and the canvases' pixels. They can't hold the right button, so test/buttons.mjs does
+that in Chromium. Nothing tests what the sounds are like, or the words on a saved picture.
 
 ## What a drag promises
 

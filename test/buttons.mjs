@@ -99,6 +99,18 @@ await withTab(async ({ send, run, visit }) => {
     await startAfresh()
   }
 
+  // A turn that ends off the stage is over too.
+  for (const [first, last] of [["left", "right"], ["right", "left"]]) {
+    await moveTo(whorl)
+    for (const button of ["left", "right", first]) await toggle(button)
+    for (const across of [-1, -1.8]) await moveTo(across)
+    await toggle(last)
+    const before = await run(look)
+    for (const across of [-1, whorl]) await moveTo(across)
+    assert((await run(look)).fur === before.fur, `the ball moved with ${last} let go off the stage`)
+    await startAfresh()
+  }
+
   const shortWays = [1, 2, 3].flatMap(steps => everyWay(["left", "right", "middle"], steps))
   for (const toggles of [...shortWays, ...everyWay(["left", "right"], 4)]) {
     const outcome = await drag(toggles)

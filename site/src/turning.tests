@@ -85,7 +85,7 @@ test "the mirror shows the whorl on the far side" {
   expect near.has(whorl_color)
 }
 
-// A page test can't hold the right button down, so the drag is left to pointer.stet's claims.
+// A page test can't hold the right button down, so the drag is left to test/buttons.mjs.
 test "the right button takes hold of the ball, and puts the comb away" {
   uses_right = each(false, true)
   tab = open_page()

@@ -1,5 +1,6 @@
 // What the mouse and fingers do on the stage. One that's put down on the ball combs it, and any
 // other drag turns it.
+import browser
 import vectors { vec2 }
 import extra/gestures { Motion, Pointers }
 import ../paint/shapes { stage_reach }
@@ -22,8 +23,17 @@ pub fn press(event: PointerEvent) {
   if @is_turning { ball.put_comb_away() }
 }
 
-pub fn move(event: PointerEvent) {
+// The sum of the buttons that are down, where the main one is 1, the right 2 and the middle 4.
+pub fn buttons_of(event: PointerEvent) -> Int {
+  browser.event_of(event.handle)?.as<browser.MouseEvent>()?.buttons else 0
+}
+
+pub fn move(event: PointerEvent, buttons: Int) {
   claim if old ball.stroke is none { hairdo.coat == old hairdo.coat and ball.stroke is none }
+
+  // With any button but the main one down, the mouse combs nothing, and its stroke is over.
+  claim if buttons > 1 { hairdo.coat == old hairdo.coat }
+  claim if buttons > 1 and old ball.holder == :pointer(event.id) { ball.stroke is none }
 
   // Once a turn has started, each motion turns the ball, unless something else has the comb down.
   claim if old @is_turning {
@@ -34,6 +44,13 @@ pub fn move(event: PointerEvent) {
 
   motion = @pointers.move(event)
   if is_another_combing(event) { return }
+
+  // A browser reports a mouse's second button as a move, and not as a press.
+  if buttons > 1 {
+    ball.put_comb_away()
+    if @pointers.count() > 0 { @is_turning = true }
+  }
+
   if not @is_turning {
     ball.move_comb(point_of(event))
   } else if motion is some(drag) {

@@ -22,7 +22,7 @@ pub view Stage() {
     aria-label="A furry ball to comb"
     aria-describedby={if game.has_tint { "tint-key" } else { none }}
     on.pointerdown={pointer.press(event)}
-    on.pointermove={pointer.move(event)}
+    on.pointermove={pointer.move(event, pointer.buttons_of(event))}
     on.pointerup={if pointer.lift(event) is some(tapped) { face_camera_at(tapped) }}
     on.pointercancel={pointer.cancel(event)}
     on.pointerleave={pointer.leave(event)}
