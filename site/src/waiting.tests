@@ -1,6 +1,9 @@
 // What a shoot says while no camera is waiting.
+import random
+import sim { always }
 import test_tabs { BrowserTab, css, wait }
 import ./helpers { open_veteran, start_assignment, start_shoot }
+import ./rules/assignments { Assignment }
 
 with test_tabs
 
@@ -46,4 +49,46 @@ test "after an early call, The Red Carpet counts down to its next scrum, in sigh
   wait(1s)
   expect tab.count(css(".camera")) == 4 and not line(tab).contains("Next")
   expect tab.has_text(css("main"), tip)
+}
+
+// The second in which each of the twelve cameras arrives.
+table arrivals(assignment: Assignment) -> [Int; 12] {
+  :press_day       => [0, 13, 23, 32, 40, 47, 53, 59, 65, 81, 82, 83]
+  :red_carpet      => [0, 0, 0, 40, 40, 40, 40, 80, 80, 80, 80, 80]
+  :nowhere_to_hide => [0, 0, 0, 0, 0, 0, 40, 40, 40, 40, 40, 40]
+}
+
+test "whenever it's called, a shoot shows either a camera or how long until the next" {
+  set_time_limit(5m)
+  assignment = each(Assignment.all)
+  var rng = random.new(Int(assignment))
+  tab = open_veteran()
+  start_assignment(tab, assignment)
+  wait(500ms)
+  for second in 0..120 {
+    if rng.below(3) == 0 { tab.press("r") }
+    next = arrivals(assignment).get(tab.count(css(".thumbnails canvas"))) else break
+    if next <= second {
+      expect tab.count(css(".camera")) > 0 and not line(tab).contains("Next")
+    } else {
+      coming = if assignment == :press_day { "camera" } else { "scrum" }
+      expect line(tab) == "Next {coming} in {next - second}s"
+    }
+
+    expect tab.has_text(css("main"), tip) == (next <= second)
+    wait(1s)
+  }
+}
+
+test "with no calls, the countdown to a camera doesn't show for even one frame" {
+  set_time_limit(5m)
+  assignment = each(Assignment.press_day, Assignment.red_carpet)
+  tab = open_veteran()
+  always(
+    () => not tab.has_text(css("main"), "Next "),
+    () => {
+      start_assignment(tab, assignment)
+      wait(84s)
+    },
+  )
 }
