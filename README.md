@@ -27,6 +27,9 @@ only been tried in Chromium.
   the other cameras and the gusts keep their timetable. You can't call while no camera is waiting or
   a dialog is open, or for a second of the shoot's time after its start or any photo. Such a press
   isn't remembered, and holding R counts as one press. R neither turns the ball nor ends a stroke.
+- **Wait** for the next camera after an early call. While none is waiting and more are to come, a
+  line in place of the cards counts down to it, rounding up. It doesn't show for one that's already
+  due.
 
 When the last lesson is first ticked, "They won't cancel!" appears in the dressing room. If that copy
 isn't wholly in sight, as in a shoot, a toast says it too, away from the two whorls. The toast stays

@@ -153,7 +153,10 @@ button.camera:hover { background: var(--line) }
 .countdown { grid-area: 1 / 2 / 3; align-self: center; font: 700 1.7rem var(--font-heading) }
 .urgent .countdown { color: var(--verdict) }
 
-.tip { margin: 0; color: var(--faint); text-align: center }
+.lull { grid-column: 1 / -1; padding: 0.55rem; border: 1px dashed var(--line); border-radius: var(--radius); font: 700 1.2rem var(--font-heading); text-align: center }
+
+/* Its last line goes in a lull, and the stage shouldn't move then. */
+.tip { min-height: 3lh; margin: 0; color: var(--faint); text-align: center }
 
 /* The dressing room */
 

@@ -92,6 +92,21 @@ pub fn Shoot.sheet(self) -> Sheet? {
 
 pub fn Shoot.time_left(self, camera: Camera) -> F64 { camera.fires - @seconds }
 
+// How long it is until the next camera arrives, if none is waiting and that one isn't due yet.
+pub fn Shoot.lull(self) -> F64? {
+  claim if result is some(left) { left > 0.0 and @cameras.is_empty() and @photos.size < 12 }
+
+  if not @cameras.is_empty() { return none }
+  arrives = if @assignment.has_scrums() {
+    (try scrum_after(@assignment, @photos.size)).arrives
+  } else {
+    (try Booking.all.get(@photos.size)).arrives
+  }
+
+  left = arrives - @seconds
+  if left > 0.0 { left } else { none }
+}
+
 pub fn Shoot.advance(edit self, coat: Coat, seconds: F64) -> List<Happening> {
   // A photo that's been taken is never lost or retouched, and a new one shows the coat as it is.
   claim @photos.size >= old @photos.size

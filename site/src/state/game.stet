@@ -42,6 +42,9 @@ pub live is_scrum = @is_shooting and (@current?.assignment.has_scrums() else fal
 pub live cameras: List<Camera> = @current?.cameras else []
 pub live patches = @cameras.map(camera => camera.patch)
 
+// The seconds until the next camera arrives, while none is waiting.
+pub live lull = @current?.lull().map(left => left.ceil())
+
 // A scrum's blind spots are tinted, and six cameras leave none.
 pub live has_tint = @is_scrum and 0 < @cameras.size < 6
 

@@ -20,11 +20,17 @@ pub view CallSheet() {
     for i, camera in game.cameras {
       <li><CameraCard camera={camera} rating={game.forecasts[i]}/></li>
     }
+    if game.lull is some(seconds) {
+      coming = if game.is_scrum { "scrum" } else { "camera" }
+      <li class="lull">"Next {coming} in {seconds.to_fixed(0)}s"</li>
+    }
   </ul>
   <p class="tip">
     <b>"{game.chosen.title}"</b><br/>
     "To win: {game.chosen.goal}."<br/>
-    "Pick a camera to face its patch"<span class="wide-only">", or press N"</span>"."
+    if game.lull is none {
+      "Pick a camera to face its patch"<span class="wide-only">", or press N"</span>"."
+    }
   </p>
 }
 
