@@ -187,6 +187,23 @@ test "a click that begins while the button is disabled does nothing, even if it 
   expect taken(tab) == 2
 }
 
+test "a tap that begins while the button is disabled does nothing, even if it ends later" {
+  set_time_limit(2m)
+  (time, photos) = each((800ms, 0), (16800ms, 1))
+  tab = open_page()
+  tab.click("Start the shoot")
+  wait(time)
+  expect tab.is_disabled("Ready!")
+  (header, button) = (tab.bounding_box(css(".desk > header")), tab.bounding_box("Ready!"))
+  tab.finger_down(css(".desk > header"), button.x - header.x + 10.0, button.y - header.y + 10.0)
+  wait(450ms)
+  tab.finger_up()
+  expect taken(tab) == photos and tab.is_enabled("Ready!")
+  wait(1s)
+  tab.tap("Ready!")
+  expect taken(tab) == photos + 1
+}
+
 test "R takes no photo behind a dialog, or on going back to the shoot" {
   set_time_limit(2m)
   (opener, closer) = each(("Pause", "Resume"), ("Help", "Got it"))
