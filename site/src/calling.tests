@@ -190,6 +190,7 @@ test "a click that begins while the button is disabled does nothing, even if it 
 test "a tap that begins while the button is disabled does nothing, even if it ends later" {
   set_time_limit(2m)
   (time, photos) = each((800ms, 0), (16800ms, 1))
+  uses_key = each(false, true)
   tab = open_page()
   tab.click("Start the shoot")
   wait(time)
@@ -200,7 +201,7 @@ test "a tap that begins while the button is disabled does nothing, even if it en
   tab.finger_up()
   expect taken(tab) == photos and tab.is_enabled("Ready!")
   wait(1s)
-  tab.tap("Ready!")
+  if uses_key { tab.press_in("Ready!", "enter") } else { tab.tap("Ready!") }
   expect taken(tab) == photos + 1
 }
 
