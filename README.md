@@ -5,10 +5,10 @@ Comb each camera's ringed patch smooth before it fires, and collect a contact sh
 You can move a cowlick, and cancel a whorl against a parting, but you'll never lose the last two.
 That's the hairy ball theorem, and the dressing room lets you find it with no clock running.
 
-    stet run --watch    # serves the page, and prints its address
-    stet prove          # proves the claims
-    stet test --scripts # runs the tests, of which the page's need Chromium
-    stet release        # writes the site to site/dist
+    stet run --watch     # serves the page, and prints its address
+    stet prove           # proves the claims
+    stet test --scripts  # runs the tests, of which the page's need Chromium
+    stet release         # writes the site to site/dist
 
 It's written in Stet, and needs Node 22.15 or later. Stet's pages are experimental, and this one has
 only been tried in Chromium.
@@ -31,9 +31,9 @@ only been tried in Chromium.
   line in place of the cards counts down to it, rounding up. It doesn't show for one that's already
   due.
 
-When the last lesson is first ticked, "They won't cancel!" appears in the dressing room. If that copy
-isn't wholly in sight, as in a shoot, a toast says it too, away from the two whorls. The toast stays
-until you dismiss it or start a shoot, and never comes back.
+When the last lesson is first ticked, "They won't cancel!" appears in the dressing room. If that
+copy isn't wholly in sight, or a shoot is on, a toast says it at once, away from the two whorls. The
+toast stays until you dismiss it or start a shoot, and never comes back.
 
 ## The assignments
 
@@ -138,20 +138,22 @@ Each rule says which part of it is proved. These gaps are common to them all:
    to refuse just when the assignment before isn't marked as won. That the page gives it the right
    marks is only tested.
 10. **A photo that you call for gets just the verdict that its card was showing.** It's proved that
-    a call fires the top camera, or its whole scrum, and no other, and that each photo judges the
-    present coat in its camera's patch. That the card was showing that verdict is only tested.
+    after the first second a call fires the top camera, or its whole scrum, and no other, and that
+    each photo judges the present coat in its camera's patch. That the card was showing that verdict
+    is only tested.
 11. **A finished shoot has twelve photos, one from each camera, in the order of their numbers.** This
     is proved, for any mix of calls and countdowns.
 12. **Calling for a photo moves no hair.** It's proved that taking the photo moves none, and neither
     turns the ball nor ends a stroke. For the key press, the flash and the sound, that's only tested.
-13. **A result that's finished while the browser has room is never lost to a worse one, in any tab.**
-    Beyond rule 8, this is only tested. A browser has no lock on its storage, so two tabs that finish
-    within a few milliseconds of each other could still break it.
+13. **A result that's finished while the browser has room is never lost to a worse one, in any
+    tab.** Apart from rule 8's choice between two sheets, this is only tested. A browser has no lock
+    on its storage, so two tabs that finish within a few milliseconds could still break it.
 14. **A double tap that starts a shoot takes no photo.** It's proved that a call takes none in the
-    shoot's first second. That "Ready!" is disabled for that second is only tested.
-15. **Moving the mouse with the right button down never combs.** It's proved that such a move changes
-    no hair and ends that mouse's stroke, whatever else is down. Reading the buttons from the browser
-    is only tested, as is that the drag turns the ball until they're all up.
+    shoot's first second. It's only tested that "Ready!" is disabled for that second, and that a
+    press which outlasts it does nothing.
+15. **Moving the mouse with the right button down never combs.** It's proved that such a move
+    changes no hair and ends that mouse's stroke, whatever else is down. Reading the buttons from
+    the browser is only tested, as is that the drag turns the ball until they're all up.
 
 Page tests play with a mouse, fingers and keys, take away the window's focus, and read back the
 page's words and the canvases' pixels. They can't hold the right button, so test/buttons.mjs does

@@ -1,5 +1,10 @@
 # Reviews
 
+Each review describes the commit that it names. Of the bugs below, only the second review's bug 2, the
+blank pictures after a graphics reset, is still open. The owner has settled that "Ready!" fires a
+whole scrum, and that a tab may show its unstored sheet as the latest. The wait after an early call
+now has a countdown.
+
 ## 2027-01-08, at 5b965f2
 
 I played the page from `stet run` in Chromium, with mouse, touch and key events sent through its
