@@ -9,7 +9,7 @@ import { extname, join } from "node:path"
 const types = { ".html": "text/html", ".js": "text/javascript", ".css": "text/css" }
 
 function serve(request, response) {
-  const { pathname } = new URL(request.url, process.env.URL)
+  const { pathname } = new URL(request.url, "http://127.0.0.1")
   const file = join(process.env.SITE, pathname === "/" ? "index.html" : pathname)
   try {
     const body = readFileSync(file)
@@ -37,7 +37,9 @@ function connect(browser) {
 }
 
 export async function withTab(steps) {
-  const server = createServer(serve).listen(process.env.PORT, "127.0.0.1")
+  const server = createServer(serve).listen(0, "127.0.0.1")
+  await once(server, "listening")
+  const url = `http://127.0.0.1:${server.address().port}/`
   const profile = mkdtempSync(join(tmpdir(), "cowlicks-"))
   const flags = ["--headless", "--remote-debugging-pipe", `--user-data-dir=${profile}`]
 
@@ -61,7 +63,7 @@ export async function withTab(steps) {
     }
 
     async function visit() {
-      await send("Page.navigate", { url: process.env.URL })
+      await send("Page.navigate", { url })
       await run(async () => {
         while (!(document.querySelector("#fur")?.width > 300)) await new Promise(requestAnimationFrame)
       })
