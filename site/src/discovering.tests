@@ -1,6 +1,6 @@
 // How the page announces that the last two won't cancel.
 import random
-import test_tabs { BoundingBox, BrowserTab, css, wait }
+import test_tabs { BoundingBox, BrowserTab, css, role, wait }
 import ./helpers {
   Spot, crown, drag, first_parting, first_whorl, fur_sample, next_frame, open_page, pixels_of,
   point_at,
@@ -107,6 +107,22 @@ test "nothing is covered when the dressing room's copy is in sight" {
   prepare(tab)
   bring_together(tab)
   expect tab.count(css(".toast")) == 0 and tab.has_text(css(".discovery"), headline)
+}
+
+test "a notice that the lesson wasn't stored waits until the theorem has been read" {
+  set_time_limit(2m)
+  (width, height) = each((320, 568), (390, 844))
+  tab = open_page()
+  tab.resize(width, height)
+  tab.set_storage_full(true)
+  prepare(tab)
+  expect tab.is_visible(role(:alert))
+  bring_together(tab)
+  tab.pointer_up()
+  expect not tab.is_visible(role(:alert))
+  tab.click(css(".toast button", text: "Dismiss"))
+  wait(1s)
+  expect tab.is_visible(role(:alert))
 }
 
 // This works in a shoot, and no time passes. The whorls meet in the middle of the stage.
