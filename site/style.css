@@ -219,8 +219,11 @@ button.start { min-height: 3.2rem; font-size: 1.15rem; font-weight: 700 }
 
 /* The theorem's toast, whose first line is its headline */
 
-/* It lies over the title, and clear of the ball. */
+/* In a wide window it lies over the title, clear of the ball. */
 .toasts.announcing { --toasts-inset: 0 auto auto max(0px, 50vw - 50dvh - 17.5rem); width: 19.5rem; max-width: 100vw; padding: 0.5rem }
+
+/* Stet's notice of a full browser would cover it, so that waits its turn. */
+body:has(.announcing) #notices { display: none }
 
 .announcing .toast[data-kind="success"] {
   position: relative;

@@ -36,8 +36,9 @@ pub view Toasts() {
   <toasts.ToastList class.announcing={practice.is_announcing} class.on-top={@is_on_top}/>
 }
 
-// There's no copy during a shoot. Otherwise the window may cut it off, and so may the desk.
+// There's no copy during a shoot. The window or the desk may cut it off, or a notice cover it.
 fn is_copy_in_sight() -> Bool {
+  if page.rect("#notices p") is not none { return false }
   box = page.rect("#discovery") else return false
   desk = page.rect(".desk") else panic("the desk is always drawn")
   box.y >= max(desk.y, 0.0) and box.y + box.height <= min(desk.y + desk.height, window_height())
