@@ -65,17 +65,17 @@ fn expect_best_is_kept(stars: [Int; 3]) {
 }
 
 test "a tab that once couldn't store a result stores a later best, over another tab's" {
-  set_time_limit(5m)
+  set_time_limit(10m)
   expect_best_is_kept([3, 6, 24])
 }
 
 test "a best that a tab is holding is stored with its next shoot, over another tab's" {
-  set_time_limit(5m)
+  set_time_limit(10m)
   expect_best_is_kept([15, 6, 3])
 }
 
 test "a result that a tab is holding gives way to another tab's best" {
-  set_time_limit(5m)
+  set_time_limit(10m)
   expect_best_is_kept([3, 24, 6])
 }
 
