@@ -46,6 +46,7 @@ view Page() {
     class="studio dark"
     class.shooting={game.is_shooting}
     class.scrum={game.is_scrum}
+    class.announcing={practice.is_announcing}
     on.keydown={commands.press(event)}
     on.keyup={held_keys.release(event)}
   >

@@ -33,7 +33,7 @@ pub view Toasts() {
     practice.stop_announcing()
   }
 
-  <toasts.ToastList class.announcing={practice.is_announcing} class.on-top={@is_on_top}/>
+  <toasts.ToastList class.on-top={@is_on_top}/>
 }
 
 // There's no copy during a shoot. The window or the desk may cut it off, or a notice cover it.
