@@ -195,6 +195,17 @@ The rest is only tested.
 - Rings and badges are drawn over the face and the bow tie.
 - A sheet's disasters take five looks in turn.
 
+## Known limits
+
+- After the browser resets its graphics, pictures stay blank until they're next painted.
+- On a tall phone, a slow double tap on Pause can press "Abandon this shoot".
+- R goes by its letter and WASD by their places, so they clash on Colemak, and R's key does nothing
+  on a Russian keyboard.
+- A second finger can't tap "Ready!" during a stroke.
+- On later visits, "Both are whorls" shows beside the opening whorl and parting.
+- On a phone, "Blow a gust" is a screen below the ball, and the theorem's toast can cover a shoot's
+  cards until it's dismissed.
+
 ## The code
 
 In site/src, rules/ has the game and its claims, with no vars or views. paint/ draws on a canvas,
