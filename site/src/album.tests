@@ -1,8 +1,9 @@
 // The album, the wins and the best scores, from one visit and one tab to another.
 import test_tabs { BrowserTab, css, wait }
 import ./helpers {
-  assignment_cards, comb_first_patches, comb_middle_flat, film_of, latest, old_film_of,
-  open_assignments, open_page, read, sheet_summary, start_assignment, start_shoot, warning,
+  assignment_cards, comb_first_patches, comb_middle_flat, film_of, latest_button, old_film_of,
+  open_assignments, open_page, read, sheet_summary, start_assignment, start_shoot, ticked_lessons,
+  unsaved_warning,
 }
 import ./player { KnownLuck, Player }
 import ./rules/assignments { Assignment }
@@ -10,14 +11,6 @@ import ./rules/helpers as rules { homes_near }
 import ./state/luck { Luck }
 
 with test_tabs
-
-fn open_with(stored: [(Text, Text)]) -> BrowserTab {
-  tab = test_tabs.open_blank_tab()
-  for (key, text) in stored { tab.store(:local, key, text) }
-  tab.visit("/")
-  tab.set_frame_rate(5)
-  tab
-}
 
 fn idle_through(tab: BrowserTab, assignment: Assignment) {
   start_assignment(tab, assignment)
@@ -29,7 +22,7 @@ test "a win enters the album in place of a loss with more stars, which stay the 
     with Luck = KnownLuck {} {
   set_time_limit(4m)
   loss = film_of(:red_carpet, "333333333220")
-  tab = open_with([
+  tab = open_page(stored: [
     ("best-stars", "12"),
     ("best-stars/red_carpet", "31"),
     ("album/red_carpet", loss),
@@ -41,17 +34,17 @@ test "a win enters the album in place of a loss with more stars, which stay the 
   player.finish(playing => homes_near(playing.blind_spot()))
   tab.reload()
   kept = read(tab, "Album: The Red Carpet")
-  expect kept == read(tab, latest) and open_assignments(tab).size == 3
+  expect kept == read(tab, latest_button) and open_assignments(tab).size == 3
   expect kept[..2]
     == ["The Red Carpet: won! 12 of 12 photos passed.", "18 of 36 stars. Your best is 31."]
 }
 
 test "a shoot that ties with the album's becomes the latest sheet, and leaves the album as it was" {
   set_time_limit(3m)
-  tab = open_with([("album/press_day", film_of(:press_day, "000000000000"))])
+  tab = open_page(stored: [("album/press_day", film_of(:press_day, "000000000000"))])
   earlier = read(tab, "Album: Press Day")
   idle_through(tab, :press_day)
-  later = read(tab, latest)
+  later = read(tab, latest_button)
   expect later[..2] == earlier[..2]
     and later != earlier
     and read(tab, "Album: Press Day") == earlier
@@ -63,7 +56,7 @@ test "a shoot that ties with the album's becomes the latest sheet, and leaves th
 
 test "what the page stored before there were assignments is Press Day's" {
   set_time_limit(3m)
-  tab = open_with([
+  tab = open_page(stored: [
     ("best-stars", "20"),
     ("contact-sheet", old_film_of("300000000000")),
     ("lessons", `["cancel","turn"]`),
@@ -71,13 +64,13 @@ test "what the page stored before there were assignments is Press Day's" {
   expect assignment_cards(tab)[0]
     == "Press Day Won To win: 12 stars or more. Your best is 20 of 36 stars."
   expect open_assignments(tab) == ["Press Day", "The Red Carpet"]
-  expect tab.texts(css(".lessons .done b")) == ["Cancel a pair", "Look round the back"]
-  before = read(tab, latest)
+  expect ticked_lessons(tab) == ["Cancel a pair", "Look round the back"]
+  before = read(tab, latest_button)
   expect before[1] == "3 of 36 stars. Your best is 20." and read(tab, "Album: Press Day") == before
 
   idle_through(tab, :red_carpet)
   tab.reload()
-  expect read(tab, latest)[0].starts_with("The Red Carpet")
+  expect read(tab, latest_button)[0].starts_with("The Red Carpet")
     and read(tab, "Album: Press Day") == before
 }
 
@@ -96,9 +89,10 @@ test "an old sheet isn't written over while the browser has no other copy" {
 
   // Of the browser's 5 MB, this leaves room to replace a sheet, but not to add one.
   filler = "x".repeat(5 * 1024 * 1024 - old_film.size * 3 / 2)
-  tab = open_with([("contact-sheet", old_film), ("best-stars", "20"), ("filler", filler)])
+  tab = open_page(stored: [("contact-sheet", old_film), ("best-stars", "20"), ("filler", filler)])
   idle_through(tab, :red_carpet)
-  expect read(tab, latest)[0].starts_with("The Red Carpet") and tab.has_text(css(".desk"), warning)
+  expect read(tab, latest_button)[0].starts_with("The Red Carpet")
+    and tab.has_text(css(".desk"), unsaved_warning)
   tab.reload()
   expect read(tab, "Album: Press Day")[1] == "3 of 36 stars. Your best is 20."
 }
@@ -129,7 +123,7 @@ test "of two tabs, the better sheet is the album's and the later is the latest" 
   wait(55s)
 
   later.reload()
-  expect read(later, latest)[1] == "3 of 36 stars. Your best is 15."
+  expect read(later, latest_button)[1] == "3 of 36 stars. Your best is 15."
   expect read(later, "Album: Press Day")[1] == "15 of 36 stars. Your best is 15."
   expect open_assignments(later) == ["Press Day", "The Red Carpet"]
 }
@@ -137,7 +131,7 @@ test "of two tabs, the better sheet is the album's and the later is the latest" 
 test "a damaged album sheet is left out, the rest stays, and the next sheet takes its place" {
   set_time_limit(4m)
   won = film_of(:red_carpet, "222222111111")
-  tab = open_with([
+  tab = open_page(stored: [
     ("best-stars", "15"),
     ("album/press_day", film_of(:press_day, "333330000000")),
     ("best-stars/red_carpet", "31"),
@@ -153,7 +147,8 @@ test "a damaged album sheet is left out, the rest stays, and the next sheet take
 
   idle_through(tab, :red_carpet)
   tab.reload()
-  expect read(tab, "Album: The Red Carpet") == read(tab, latest) and assignment_cards(tab) == cards
+  expect read(tab, "Album: The Red Carpet") == read(tab, latest_button)
+    and assignment_cards(tab) == cards
 }
 
 test "a win that can't be stored lasts for the visit, and is stored once there's room" {
@@ -162,21 +157,21 @@ test "a win that can't be stored lasts for the visit, and is stored once there's
   tab.set_storage_full(true)
   comb_first_patches(tab, 4)
   wait(55s)
-  expect tab.has_text(css(".contact-sheet"), warning)
+  expect tab.has_text(css(".contact-sheet"), unsaved_warning)
   tab.click("Close")
   kept = read(tab, "Album: Press Day")
   expect open_assignments(tab).size == 2 and tab.stored(:local, "won/press_day") is none
 
   tab.set_storage_full(false)
   idle_through(tab, :red_carpet)
-  expect not tab.has_text(css(".desk"), warning)
+  expect not tab.has_text(css(".desk"), unsaved_warning)
   tab.reload()
   expect open_assignments(tab).size == 2 and read(tab, "Album: Press Day") == kept
 }
 
 test "an album sheet that's open can still be closed, if the browser loses it meanwhile" {
   set_time_limit(2m)
-  tab = open_with([("album/press_day", film_of(:press_day, "300000000000"))])
+  tab = open_page(stored: [("album/press_day", film_of(:press_day, "300000000000"))])
   tab.click("Album: Press Day")
   tab.store(:local, "album/press_day", none)
   tab.click("Close")

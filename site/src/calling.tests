@@ -1,15 +1,15 @@
 // Calling for a photo, with "Ready!" or R.
 import test_tabs { BrowserTab, css, wait }
 import ./helpers {
-  comb_middle_flat, cover_color, film_of, fur_sample, latest, next_frame, open_page, open_veteran,
-  point_at, shows, spoiled_color, start_assignment, start_shoot, tally, whorl_color,
+  comb_middle_flat, cover_color, film_of, fur_sample, latest_button, next_frame, open_page,
+  point_at, shows, spoiled_color, start_assignment, start_shoot, tally, veteran, whorl_color,
 }
 import ./player { KnownLuck, Player }
 import ./state/luck { Luck }
 
 with test_tabs, Luck = KnownLuck {}
 
-fn score(tab: BrowserTab) -> Text { tab.texts(css(".desk h2")).join("") }
+fn running_score(tab: BrowserTab) -> Text { tab.texts(css(".desk h2")).join("") }
 
 fn countdowns(tab: BrowserTab) -> List<Text> { tab.texts(css(".countdown")) }
 
@@ -29,7 +29,7 @@ test "Ready! takes the photo at once, and the next camera keeps its time" {
   wait(3300ms)  // 6 seconds
   expect shows(tab, cover_color, (0.352, 0.0))
   tab.click("Ready!")
-  expect score(tab) == "★ 3 from 1 of 12 photos" and tab.count(css(".camera")) == 0
+  expect running_score(tab) == "★ 3 from 1 of 12 photos" and tab.count(css(".camera")) == 0
   expect tab.texts(css(".thumbnails .stars")) == ["★★★"]
 
   wait(3s)  // 9 seconds
@@ -42,7 +42,7 @@ test "Ready! takes the photo at once, and the next camera keeps its time" {
   wait(14s)
   expect taken(tab) == 1
   wait(1s)  // 28.5 seconds
-  expect score(tab) == "★ 3 from 2 of 12 photos"
+  expect running_score(tab) == "★ 3 from 2 of 12 photos"
 }
 
 test "R fires the top camera whichever is faced, and leaves the ball and its fur as they were" {
@@ -88,7 +88,7 @@ fn tap_at(tab: BrowserTab, x: F64, y: F64) {
 test "a double tap on Start the shoot takes no photo" {
   set_time_limit(2m)
   gap = each(300ms, 600ms)
-  tab = open_veteran(is_touch: true)
+  tab = open_page(stored: veteran, is_touch: true)
   tab.resize(390, 664)
   tab.set_frame_rate(20)
   tab.click(css(".assignment.red_carpet"))
@@ -98,17 +98,17 @@ test "a double tap on Start the shoot takes no photo" {
   wait(gap)
   tap_at(tab, 250.0, 473.0)
   wait(2s)
-  expect score(tab) == "★ 0 from 0 of 12 photos" and tab.count(css(".camera")) == 3
+  expect running_score(tab) == "★ 0 from 0 of 12 photos" and tab.count(css(".camera")) == 3
 }
 
 test "a double tap on a winning sheet's Next takes no photo" {
   set_time_limit(2m)
   gap = each(450ms, 600ms)
-  tab = open_veteran(is_touch: true)
+  tab = open_page(stored: veteran, is_touch: true)
   tab.resize(375, 629)
   tab.set_frame_rate(20)
   tab.store(:local, "contact-sheet", film_of(:press_day, "333330000000"))
-  tab.click(latest)
+  tab.click(latest_button)
   tab.scroll_by(css(".score"), 0.0, 5000.0)
   next = tab.bounding_box("Next: The Red Carpet")
   for _ in 0..2 {
@@ -117,7 +117,7 @@ test "a double tap on a winning sheet's Next takes no photo" {
   }
 
   wait(2s)
-  expect score(tab) == "★ 0 from 0 of 12 photos" and tab.count(css(".camera")) == 3
+  expect running_score(tab) == "★ 0 from 0 of 12 photos" and tab.count(css(".camera")) == 3
 }
 
 test "a press in a shoot's first second does nothing, then or later" {
@@ -125,7 +125,7 @@ test "a press in a shoot's first second does nothing, then or later" {
   calls_again = each(true, false)
   tab = open_page()
   tab.store(:local, "contact-sheet", film_of(:press_day, "000000000000"))
-  tab.click(latest)
+  tab.click(latest_button)
   tab.click("Shoot again")
   wait(500ms)
   expect tab.is_disabled("Ready!") and tab.count(css(".camera")) == 1
@@ -252,7 +252,7 @@ test "the last three cameras can be called in turn, and the sheet is kept from t
   expect tab.count(css(".contact-sheet")) == 0
   if reloads {
     tab.reload()
-    tab.click("See your contact sheet")
+    tab.click(latest_button)
   } else {
     wait(1400ms)
   }
@@ -299,7 +299,7 @@ test "R doesn't lift a comb that the keyboard is holding" {
 
 test "Ready! fires a whole scrum, and the gusts and the next scrum keep their times" {
   set_time_limit(3m)
-  tab = open_veteran()
+  tab = open_page(stored: veteran)
   start_assignment(tab, :nowhere_to_hide)
   wait(5500ms)
   passes = tab.texts(css(".camera .stars"))

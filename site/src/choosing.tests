@@ -1,8 +1,8 @@
 // Choosing an assignment, and winning one to open the next.
 import test_tabs { BrowserTab, css, wait }
 import ./helpers {
-  assignment_cards, comb_first_patches, open_assignments, open_page, open_veteran, sheet_summary,
-  start_assignment, start_shoot,
+  assignment_cards, comb_first_patches, latest_button, open_assignments, open_page, sheet_summary,
+  start_assignment, start_shoot, veteran,
 }
 
 with test_tabs
@@ -59,7 +59,7 @@ test "12 stars open The Red Carpet for good, and the winning sheet offers it" {
 }
 
 test "an assignment that's locked again, by clearing the browser's data, can't be started" {
-  tab = open_veteran()
+  tab = open_page(stored: veteran)
   tab.click(css(".assignment.nowhere_to_hide"))
   expect chosen(tab) == ["Nowhere to Hide"]
   tab.store(:local, "won/red_carpet", none)
@@ -68,13 +68,13 @@ test "an assignment that's locked again, by clearing the browser's data, can't b
 
 test "a sheet that didn't win offers only the same assignment again" {
   set_time_limit(3m)
-  tab = open_veteran()
+  tab = open_page(stored: veteran)
   start_assignment(tab, :nowhere_to_hide)
   wait(82s)
   expect sheet_summary(tab)[0].starts_with("Nowhere to Hide: not won.")
   expect tab.texts(css(".contact-sheet button")) == ["Shoot again", "Save as a picture", "Close"]
   tab.reload()
-  tab.click("See your contact sheet")
+  tab.click(latest_button)
   tab.click("Shoot again")
   wait(1s)
   expect tab.count(css(".camera")) == 6

@@ -2,8 +2,8 @@
 import random
 import test_tabs { BoundingBox, BrowserTab, css, role, wait }
 import ./helpers {
-  Spot, crown, drag, first_parting, first_whorl, fur_sample, next_frame, open_page, pixels_of,
-  point_at,
+  Spot, fur_sample, leave_last_two, left_whorl, next_frame, open_page, pixels_of, point_at,
+  right_whorl, turn_to_last_two,
 }
 import ./player { KnownLuck, Player }
 import ./state/luck { Luck }
@@ -11,20 +11,17 @@ import ./state/luck { Luck }
 with test_tabs, Luck = KnownLuck {}
 
 const headline = "They won’t cancel!"
-const meeting = (-0.784, -0.353)
 
-// Leaves the last two whorls on either side of the ball's front.
 fn prepare(tab: BrowserTab) {
-  drag(tab, [first_whorl, first_parting])
-  drag(tab, [crown, (0.0, 0.0)])
-  drag(tab, [(-1.3, -1.2), (-0.671, -0.917)])
+  leave_last_two(tab)
+  turn_to_last_two(tab)
 }
 
-// The pointer is still down when this returns.
+// They meet where the left one is, and the pointer is still down when this returns.
 fn bring_together(tab: BrowserTab) {
-  point_at(tab, (-meeting.0, -meeting.1))
+  point_at(tab, right_whorl)
   tab.pointer_down()
-  point_at(tab, meeting)
+  point_at(tab, left_whorl)
   wait(1s)
 }
 
@@ -54,7 +51,7 @@ test "the theorem is announced in sight, beside both whorls, and the stroke goes
   stage = tab.bounding_box(css(".stage"))
   bring_together(tab)
 
-  whorls = box_round(tab, meeting, 0.3)
+  whorls = box_round(tab, left_whorl, 0.3)
   expect messages(tab).any(message => is_within(message, width, height))
   expect is_within(whorls, width, height) and not messages(tab).any(box => box.overlaps(whorls))
   expect tab.bounding_box(css(".stage")) == stage
@@ -167,7 +164,7 @@ test "the theorem is in sight and hides neither whorl, in any window, however it
 
   wait(1s)
 
-  whorls = box_round(tab, if is_shooting { (0.0, 0.0) } else { meeting }, 0.3)
+  whorls = box_round(tab, if is_shooting { (0.0, 0.0) } else { left_whorl }, 0.3)
   expect messages(tab).any(message => is_within(message, width, height))
   expect not messages(tab).any(message => message.overlaps(whorls))
   expect tab.bounding_box(css(".stage")) == stage

@@ -1,7 +1,7 @@
 // Steps and questions for the page tests. Points are in the stage's units, with the ball's middle
 // at (0, 0), its right edge at (1, 0) and its top at (0, 1).
 import json
-import test_tabs { BrowserTab, TestColor, css, open_tab }
+import test_tabs { BrowserTab, TestColor, css, open_blank_tab }
 import ./rules/assignments { Assignment }
 import ./rules/film { Film, old_text_of }
 import ./rules/helpers as rules { sheet_of }
@@ -13,6 +13,13 @@ pub const first_parting = (-0.52, 0.0)
 pub const first_whorl = (-0.02, 0.0)
 pub const crown = (0.8, 0.36)
 
+// Where the last two whorls are after `turn_to_last_two`.
+pub const right_whorl = (0.784, 0.353)
+pub const left_whorl = (-0.784, -0.353)
+
+// How far the ball turns for a drag or a scroll that's as long as the stage is wide.
+pub const radians_across_stage = 4.65
+
 pub const ink = TestColor { r: 0x15, g: 0x12, b: 0x26, a: 255 }
 pub const cream = TestColor { r: 0xff, g: 0xf6, b: 0xe5, a: 255 }
 pub const spoiled_color = TestColor { r: 0xff, g: 0x7b, b: 0x8e, a: 255 }
@@ -20,8 +27,15 @@ pub const cover_color = TestColor { r: 0x6f, g: 0xf0, b: 0xb0, a: 255 }
 pub const whorl_color = TestColor { r: 0xd9, g: 0xb3, b: 0xff, a: 255 }
 pub const parting_color = TestColor { r: 0x66, g: 0xe0, b: 0xff, a: 255 }
 
-pub fn open_page() -> BrowserTab {
-  tab = open_tab("/")
+// What a browser has stored once every assignment is open.
+pub const veteran: List<(Text, Text)> = [("best-stars", "20"), ("won/red_carpet", "true")]
+
+// `stored` has keys and texts that are in the browser before the page loads.
+pub fn open_page(stored: [(Text, Text)] = [], is_touch: Bool = false) -> BrowserTab {
+  tab = open_blank_tab()
+  if is_touch { tab.add_touch_screen() }
+  for (key, text) in stored { tab.store(:local, key, text) }
+  tab.visit("/")
   tab.set_frame_rate(5)
   tab
 }
@@ -45,6 +59,17 @@ pub fn drag(tab: BrowserTab, path: [Spot]) {
 }
 
 pub fn next_frame() { test_tabs.wait(400ms) }
+
+// Cancels the first coat's pair, and drags the whorl that's left in sight to the middle.
+pub fn leave_last_two(tab: BrowserTab) {
+  drag(tab, [first_whorl, first_parting])
+  drag(tab, [crown, (0.0, 0.0)])
+}
+
+// The other whorl is then 2.07 radians away, so a turn of half that shows one on either side.
+pub fn turn_to_last_two(tab: BrowserTab) { drag(tab, [(-1.3, -1.2), (-0.671, -0.917)]) }
+
+pub fn ticked_lessons(tab: BrowserTab) -> List<Text> { tab.texts(css(".lessons .done b")) }
 
 pub fn tally(tab: BrowserTab) -> Text { tab.texts(css(".tally")).join("") }
 
@@ -70,7 +95,7 @@ pub fn fur_sample(tab: BrowserTab) -> List<TestColor> {
 
 // Rolls the front of the ball upward by this many radians.
 pub fn turn_by_wheel(tab: BrowserTab, angle: F64) {
-  pixels = (tab.bounding_box(css(".stage")).width * angle / 4.65).round()
+  pixels = (tab.bounding_box(css(".stage")).width * angle / radians_across_stage).round()
   tab.scroll_by(css(".stage"), 0.0, pixels)
   next_frame()
 }
@@ -110,22 +135,11 @@ pub fn start_assignment(tab: BrowserTab, assignment: Assignment) {
   tab.click("Start the shoot")
 }
 
-// A tab in which every assignment is open.
-pub fn open_veteran(is_touch: Bool = false) -> BrowserTab {
-  tab = test_tabs.open_blank_tab()
-  if is_touch { tab.add_touch_screen() }
-  tab.store(:local, "best-stars", "20")
-  tab.store(:local, "won/red_carpet", "true")
-  tab.visit("/")
-  tab.set_frame_rate(5)
-  tab
-}
-
 // The contact sheet's line about its assignment, and its score.
 pub fn sheet_summary(tab: BrowserTab) -> List<Text> { tab.texts(css(".outcome, .score")) }
 
-pub const latest = "See your contact sheet"
-pub const warning = "so it only lasts for this visit"
+pub const latest_button = "See your contact sheet"
+pub const unsaved_warning = "so it only lasts for this visit"
 
 // The words on the sheet that a button opens. Its outcome and its score come first.
 pub fn read(tab: BrowserTab, button: Str) -> List<Text> {

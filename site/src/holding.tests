@@ -2,8 +2,8 @@
 import random
 import test_tabs { BrowserTab, css, wait }
 import ./helpers {
-  assignment_cards, comb_middle_flat, drag, first_parting, first_whorl, film_of, latest,
-  old_film_of, open_page, read, warning,
+  assignment_cards, comb_middle_flat, drag, film_of, first_parting, first_whorl, latest_button,
+  old_film_of, open_page, read, ticked_lessons, unsaved_warning,
 }
 import ./player { KnownLuck }
 import ./state/luck { Luck }
@@ -46,7 +46,7 @@ fn expect_best_is_kept(stars: [Int; 3]) {
   (one, other) = (open_hidden(), open_hidden())
   one.set_storage_full(true)
   held = finish_press_day(one, stars[0])
-  expect one.has_text(css(".desk"), warning)
+  expect one.has_text(css(".desk"), unsaved_warning)
   one.set_storage_full(false)
   sheets = [held, finish_press_day(other, stars[1]), finish_press_day(one, stars[2])]
 
@@ -58,8 +58,9 @@ fn expect_best_is_kept(stars: [Int; 3]) {
       if reloads { tab.reload() }
       expect assignment_cards(tab)[0]
         == "Press Day Won To win: 12 stars or more. Your best is {best} of 36 stars."
-      expect read(tab, "Album: Press Day")[2..] == finest and read(tab, latest)[2..] == sheets[2]
-      expect not tab.has_text(css(".desk"), warning)
+      expect read(tab, "Album: Press Day")[2..] == finest
+        and read(tab, latest_button)[2..] == sheets[2]
+      expect not tab.has_text(css(".desk"), unsaved_warning)
     }
   }
 }
@@ -88,8 +89,7 @@ test "a tab that once couldn't store a lesson stores it with its next, beside an
   other.click("Blow a gust")
   helpers.turn_by_wheel(one, 1.2)
   one.reload()
-  expect one.texts(css(".lessons .done b"))
-    == ["Cancel a pair", "Look round the back", "Make a mess"]
+  expect ticked_lessons(one) == ["Cancel a pair", "Look round the back", "Make a mess"]
 }
 
 // A Press Day sheet, written as the stars of its twelve photos. Two may differ and have one score.
@@ -140,7 +140,7 @@ test "whenever there's room, the browser ends up with the best of all that any t
     expect tab.stored(:local, "album/press_day") == film_of(:press_day, kept)
     expect (tab.stored(:local, "won/press_day") == "true") == (score_of(kept) >= 12)
     expect assignment_cards(tab)[0].ends_with("Your best is {score_of(shown)} of 36 stars.")
-    expect tab.has_text(css(".desk"), warning) == (shown != kept)
+    expect tab.has_text(css(".desk"), unsaved_warning) == (shown != kept)
 
     tab.store(:local, "contact-sheet", none)
     if rng.below(8) == 0 {

@@ -1,13 +1,12 @@
 // What the browser keeps from one visit to the next.
 import test_tabs { BrowserTab, TestColor, css, wait }
 import ./helpers {
-  comb_middle_flat, drag, first_parting, first_whorl, fur_sample, next_frame, open_page, point_at,
-  start_shoot, tally,
+  comb_middle_flat, drag, first_parting, first_whorl, fur_sample, latest_button, leave_last_two,
+  left_whorl, next_frame, open_page, point_at, right_whorl, start_shoot, tally, ticked_lessons,
+  turn_to_last_two, unsaved_warning,
 }
 
 with test_tabs
-
-const sheet_button = "See your contact sheet"
 
 // The contact sheet's words, and some pixels from each of its portraits.
 fn read_sheet(tab: BrowserTab) -> (List<Text>, List<TestColor>) {
@@ -21,11 +20,9 @@ fn read_sheet(tab: BrowserTab) -> (List<Text>, List<TestColor>) {
 }
 
 fn open_sheet(tab: BrowserTab) -> (List<Text>, List<TestColor>) {
-  tab.click(sheet_button)
+  tab.click(latest_button)
   read_sheet(tab)
 }
-
-fn ticked(tab: BrowserTab) -> List<Text> { tab.texts(css(".lessons .done b")) }
 
 fn smooth_some_fur(tab: BrowserTab) {
   point_at(tab, (0.3, -0.3))
@@ -63,7 +60,7 @@ test "ticked lessons outlast a reload, but the coat doesn't" {
   smooth_some_fur(tab)
   tab.reload()
   next_frame()
-  expect ticked(tab) == ["Cancel a pair", "Smooth the fur"]
+  expect ticked_lessons(tab) == ["Cancel a pair", "Smooth the fur"]
   expect tally(tab) == "3 whorls − 1 parting = 2 always" and fur_sample(tab) == opening
 }
 
@@ -76,10 +73,9 @@ fn perform(tab: BrowserTab, deed: Deed) {
     :turn => helpers.turn_by_wheel(tab, 1.2)
     :gust => tab.click("Blow a gust")
     :last_two => {
-      drag(tab, [first_whorl, first_parting])
-      drag(tab, [helpers.crown, (0.0, 0.0)])
-      drag(tab, [(-1.3, -1.2), (-0.671, -0.917)])
-      drag(tab, [(0.784, 0.353), (-0.784, -0.353)])
+      leave_last_two(tab)
+      turn_to_last_two(tab)
+      drag(tab, [right_whorl, left_whorl])
     }
     :mute => tab.click("Sound")
     :finish_shoot => {
@@ -120,16 +116,13 @@ test "a sheet is stored as its last photo is taken, before the flash has faded" 
   wait(96s)
   expect test_tabs.becomes_true(5s, () => tab.has_text(css(".desk h2"), "12 of 12"))
   tab.reload()
-  tab.click(sheet_button)
+  tab.click(latest_button)
   expect score(tab) == "0 of 36 stars. Your best is 0." and tab.count(css(".unsaved")) == 0
 }
 
 test "a best score and a sound setting count without a sheet" {
-  tab = test_tabs.open_blank_tab()
-  tab.store(:local, "best-stars", "20")
-  tab.store(:local, "sound", "false")
-  tab.visit("/")
-  expect tab.is_visible("Your best is 20 of 36 stars.") and not tab.is_visible(sheet_button)
+  tab = open_page(stored: [("best-stars", "20"), ("sound", "false")])
+  expect tab.is_visible("Your best is 20 of 36 stars.") and not tab.is_visible(latest_button)
   expect tab.attribute("Sound", "aria-pressed") == "false"
 }
 
@@ -143,31 +136,31 @@ test "a damaged sheet is left out, with nothing else lost, and the next is kept 
   for damaged in [kept.replace("Vanity", "Sanity"), "", "[]", kept.first_bytes(kept.size / 2)] {
     tab.store(:local, "contact-sheet", damaged)
     tab.reload()
-    expect tab.is_visible("Your best is 20 of 36 stars.") and not tab.is_visible(sheet_button)
-    expect ticked(tab) == ["Smooth the fur"]
+    expect tab.is_visible("Your best is 20 of 36 stars.") and not tab.is_visible(latest_button)
+    expect ticked_lessons(tab) == ["Smooth the fur"]
   }
 
   finish_shoot(tab, combs_first: true)
   tab.reload()
-  tab.click(sheet_button)
+  tab.click(latest_button)
   expect score(tab) == "3 of 36 stars. Your best is 20."
 }
 
 test "a sheet that can't be stored lasts for the visit, and the player is told until one can" {
   set_time_limit(3m)
-  warning = "so it only lasts for this visit"
   tab = open_page()
   tab.set_storage_full(true)
   finish_shoot(tab, combs_first: true)
   sheet = read_sheet(tab)
-  expect tab.has_text(css(".contact-sheet"), warning)
+  expect tab.has_text(css(".contact-sheet"), unsaved_warning)
   tab.click("Close")
-  expect tab.has_text(css(".desk"), warning) and open_sheet(tab) == sheet
+  expect tab.has_text(css(".desk"), unsaved_warning) and open_sheet(tab) == sheet
 
   tab.click("Close")
   tab.set_storage_full(false)
   finish_shoot(tab, combs_first: false)
-  expect score(tab) == "0 of 36 stars. Your best is 3." and not tab.has_text(css("main"), warning)
+  expect score(tab) == "0 of 36 stars. Your best is 3."
+    and not tab.has_text(css("main"), unsaved_warning)
 }
 
 test "of two tabs that are shooting at once, both keep the shoot that's finished last" {
@@ -198,7 +191,7 @@ test "lessons from two tabs add up, and one that can't be stored is still ticked
   one.reload()
   one.set_storage_full(true)
   drag(one, [first_whorl, first_parting])
-  expect ticked(one) == ["Cancel a pair", "Smooth the fur", "Make a mess"]
+  expect ticked_lessons(one) == ["Cancel a pair", "Smooth the fur", "Make a mess"]
 }
 
 test "a shoot that's paused in its last flash gives way to one from another tab" {
@@ -210,6 +203,6 @@ test "a shoot that's paused in its last flash gives way to one from another tab"
   finish_shoot(open_page(), combs_first: true)
   paused.click("Resume")
   wait(2s)
-  paused.click(sheet_button)
+  paused.click(latest_button)
   expect score(paused) == "3 of 36 stars. Your best is 3."
 }

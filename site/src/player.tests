@@ -2,7 +2,7 @@
 // shoot, from the same seed, to know where the patches and the cowlicks are.
 import test_tabs { BrowserTab, css, wait }
 import vectors { vec2, vec3 }
-import ./helpers { start_assignment }
+import ./helpers { radians_across_stage, start_assignment }
 import ./rules/assignments { Assignment }
 import ./rules/coat { Coat }
 import ./rules/helpers as rules { arc, blow_out, drag_across, next_chore }
@@ -54,7 +54,7 @@ pub fn Player.blind_spot(self) -> Vector { @center(1).cross(@center(0)) }
 
 // Brings a place to the front, with the wheel.
 pub fn Player.face(edit self, place: Vector) {
-  pixel = 4.65 / @tab.bounding_box(css(".stage")).width
+  pixel = radians_across_stage / @tab.bounding_box(css(".stage")).width
   pixels = @viewpoint.bearing_of(place) * (arc(@viewpoint.front, place) / pixel)
   (x, y) = (pixels.x.round(), -pixels.y.round())
   @tab.scroll_by(css(".stage"), x, y)

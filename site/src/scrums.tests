@@ -1,8 +1,7 @@
 // The Red Carpet and Nowhere to Hide, as they're played on the page.
 import test_tabs { BrowserTab, css, wait }
 import ./helpers {
-  assignment_cards, open_assignments, open_page, open_veteran, sheet_summary, start_assignment,
-  tally,
+  assignment_cards, open_assignments, open_page, sheet_summary, start_assignment, tally, veteran,
 }
 import ./player { KnownLuck, Player }
 import ./rules/helpers as rules { homes_near }
@@ -24,7 +23,7 @@ fn spoiled(tab: BrowserTab, target: Str) -> List<Text> {
 
 test "The Red Carpet's scrums come and fire on time, and a pause holds up cameras and gusts" {
   set_time_limit(3m)
-  tab = open_veteran()
+  tab = open_page(stored: veteran)
   start_assignment(tab, :red_carpet)
   wait(9500ms)
   expect waiting(tab) == [1, 2, 3] and tally(tab) == "3 whorls − 1 parting = 2 always"
@@ -51,7 +50,7 @@ test "The Red Carpet's scrums come and fire on time, and a pause holds up camera
 
 test "N visits each of a scrum's cameras in turn" {
   set_time_limit(2m)
-  var player = Player(open_veteran(), :nowhere_to_hide)
+  var player = Player(open_page(stored: veteran), :nowhere_to_hide)
   for index in [1, 2, 3, 4, 5, 0] {
     player.tab.press("n")
     wait(1s)
@@ -67,7 +66,7 @@ test "N visits each of a scrum's cameras in turn" {
 
 test "in the scrum of five, a whorl between two patches spoils just those two" {
   set_time_limit(3m)
-  tab = open_veteran()
+  tab = open_page(stored: veteran)
   var player = Player(tab, :red_carpet)
   for seconds in [25.0, 65.0, 105.0] {
     player.wait_until(seconds)
@@ -103,7 +102,7 @@ test "twelve passes win The Red Carpet, and open Nowhere to Hide for good" {
 
 test "giving both whorls to one camera wins Nowhere to Hide, whose sheet says why that's the best" {
   set_time_limit(3m)
-  tab = open_veteran()
+  tab = open_page(stored: veteran)
   var player = Player(tab, :nowhere_to_hide)
   player.finish(playing => homes_near(playing.center(1)))
   expect spoiled(tab, ".contact-sheet li small")
@@ -120,7 +119,7 @@ test "giving both whorls to one camera wins Nowhere to Hide, whose sheet says wh
 
 test "a whorl in each of two patches leaves nine passes, which doesn't win Nowhere to Hide" {
   set_time_limit(3m)
-  tab = open_veteran()
+  tab = open_page(stored: veteran)
   var player = Player(tab, :nowhere_to_hide)
   player.finish(playing => {
     if playing.shoot.photos.is_empty() {

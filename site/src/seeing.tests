@@ -2,8 +2,8 @@
 import test_tabs { BrowserTab, TestColor, css, wait }
 import vectors { vec2 }
 import ./helpers {
-  Spot, cover_color, drag, first_whorl, ink, next_frame, open_page, open_veteran, shows,
-  spoiled_color, start_shoot, turn_by_wheel, whorl_color,
+  Spot, cover_color, drag, first_whorl, ink, next_frame, open_page, shows, spoiled_color,
+  start_shoot, turn_by_wheel, veteran, whorl_color,
 }
 import ./player { KnownLuck, Player }
 import ./rules/helpers as rules { arc }
@@ -39,7 +39,7 @@ fn digits_at(point: Point, radius: F64, color_at: fn(Spot) -> TestColor) -> List
 
 test "each ring has its own number, on the stage and in the mirror" {
   set_time_limit(2m)
-  player = Player(open_veteran(), :nowhere_to_hide)
+  player = Player(open_page(stored: veteran), :nowhere_to_hide)
   on_stage = place_numbers(patches_of(player), player.viewpoint, 0.075)
     .filter_map(point => digits_at(try point, 0.075, spot => stage_color(player.tab, spot)))
   in_mirror = place_numbers(patches_of(player), player.viewpoint.mirrored(), 0.15)
@@ -59,7 +59,7 @@ test "the mirror shows a ring that's round the back, until its camera fires" {
 
 test "a camera that has stepped aside for another is drawn there, and a click on it faces it" {
   set_time_limit(2m)
-  var player = Player(open_veteran(), :red_carpet)
+  var player = Player(open_page(stored: veteran), :red_carpet)
 
   // From here, the first two cameras would be in the same place.
   player.face(player.center(0) * 0.8 - player.center(1) * 0.6)
@@ -118,7 +118,7 @@ fn explains_tint(tab: BrowserTab) -> Bool {
 
 test "just a scrum's blind spots are tinted, on the ball and in the mirror" {
   set_time_limit(4m)
-  var player = Player(open_veteran(), :red_carpet)
+  var player = Player(open_page(stored: veteran), :red_carpet)
   for seconds in [5.0, 45.0, 85.0] {
     player.wait_until(seconds)
     player.face(player.blind_spot())
@@ -137,7 +137,7 @@ fn is_bluish(color: TestColor) -> Bool { 10 * color.b > 7 * color.r }
 
 test "nothing is tinted in a scrum of six, or on Press Day" {
   set_time_limit(2m)
-  var player = Player(open_veteran(), :nowhere_to_hide)
+  var player = Player(open_page(stored: veteran), :nowhere_to_hide)
   for place in [player.center(0) + player.center(1) + player.center(2), player.center(5)] {
     player.face(place.normalize_or_zero())
     next_frame()
@@ -151,7 +151,7 @@ test "nothing is tinted in a scrum of six, or on Press Day" {
 test "the words about the tint are clear of the ball, and go with the tint, moving nothing" {
   set_time_limit(2m)
   (width, height) = each((320, 480), (360, 640), (568, 300), (1280, 800))
-  tab = open_veteran()
+  tab = open_page(stored: veteran)
   tab.resize(width, height)
   expect not explains_tint(tab)
   helpers.start_assignment(tab, :red_carpet)
@@ -174,7 +174,7 @@ test "the words about the tint are clear of the ball, and go with the tint, movi
 
 test "the ball and all six cards are in view, with nothing cut off, on any screen" {
   set_time_limit(2m)
-  tab = open_veteran()
+  tab = open_page(stored: veteran)
   helpers.start_assignment(tab, :nowhere_to_hide)
   next_frame()
   for (width, height) in [
@@ -193,7 +193,7 @@ test "the ball and all six cards are in view, with nothing cut off, on any scree
 test "Ready! is beside Pause and pushes nothing down, even with a long score" {
   set_time_limit(2m)
   (is_touch, row_height) = each((false, 29.5), (true, 36.0))
-  tab = open_veteran(is_touch: is_touch)
+  tab = open_page(stored: veteran, is_touch: is_touch)
   var player = Player(tab, :nowhere_to_hide)
   player.wait_until(25.0)
   player.tidy(rules.homes_near(player.center(0)))

@@ -1,6 +1,6 @@
 import test_tabs { BrowserTab, css, wait }
 import ./helpers {
-  comb_middle_flat, next_frame, open_page, point_at, cover_color, shows, spoiled_color, start_shoot,
+  comb_middle_flat, cover_color, next_frame, open_page, point_at, shows, spoiled_color, start_shoot,
   tally,
 }
 

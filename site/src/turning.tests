@@ -1,7 +1,7 @@
 import test_tabs { css, wait }
 import ./helpers {
   drag, first_whorl, next_frame, open_page, parting_color, pixels_of, point_at, shows, tally,
-  whorl_color,
+  turn_by_wheel, whorl_color,
 }
 
 with test_tabs
@@ -34,8 +34,7 @@ test "two fingers turn the ball, and the one that's left doesn't start to comb" 
 
 test "the wheel turns the ball" {
   tab = open_page()
-  tab.scroll_by(css(".stage"), 0.0, tab.bounding_box(css(".stage")).width * 0.5 / 4.65)
-  next_frame()
+  turn_by_wheel(tab, 0.5)
   expect shows(tab, whorl_color, (-0.02, 0.48))
 }
 

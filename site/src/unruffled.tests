@@ -2,8 +2,8 @@
 // these turn the ball back to where it was, and compare the fur itself.
 import test_tabs { BrowserTab, css, wait }
 import ./helpers {
-  Spot, drag, first_parting, first_whorl, fur_sample, next_frame, open_page, pixels_of, point_at,
-  spots_on_ball, start_shoot, tally, turn_by_wheel,
+  Spot, drag, first_parting, first_whorl, fur_sample, latest_button, next_frame, open_page,
+  pixels_of, point_at, spots_on_ball, start_shoot, tally, turn_by_wheel,
 }
 
 with test_tabs
@@ -147,7 +147,7 @@ test "a stroke outlasts opening, saving and closing the contact sheet" {
   wait(100s)
   tab.click("Close")
   wait(2s)  // Any gust has blown out by then.
-  clicks: List<Text> = ["See your contact sheet", "Save as a picture", "Close"]
+  clicks: List<Text> = [latest_button, "Save as a picture", "Close"]
   expect_stroke_outlasts(tab, [(-0.6, -0.5), (0.6, -0.5)], clicks)
 }
 

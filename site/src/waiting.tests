@@ -2,7 +2,7 @@
 import random
 import sim { always }
 import test_tabs { BrowserTab, css, wait }
-import ./helpers { open_veteran, start_assignment, start_shoot }
+import ./helpers { open_page, start_assignment, start_shoot, veteran }
 import ./rules/assignments { Assignment }
 
 with test_tabs
@@ -33,7 +33,7 @@ test "after an early call, Press Day counts down to its next camera, except in a
 test "after an early call, The Red Carpet counts down to its next scrum, in sight on a phone" {
   set_time_limit(3m)
   (width, height) = each((390, 664), (320, 568))
-  tab = open_veteran(is_touch: true)
+  tab = open_page(stored: veteran, is_touch: true)
   tab.resize(width, height)
   start_assignment(tab, :red_carpet)
   wait(3s)
@@ -62,7 +62,7 @@ test "whenever it's called, a shoot shows either a camera or how long until the 
   set_time_limit(5m)
   assignment = each(Assignment.all)
   var rng = random.new(Int(assignment))
-  tab = open_veteran()
+  tab = open_page(stored: veteran)
   start_assignment(tab, assignment)
   wait(500ms)
   for second in 0..120 {
@@ -83,7 +83,7 @@ test "whenever it's called, a shoot shows either a camera or how long until the 
 test "with no calls, the countdown to a camera doesn't show for even one frame" {
   set_time_limit(5m)
   assignment = each(Assignment.press_day, Assignment.red_carpet)
-  tab = open_veteran()
+  tab = open_page(stored: veteran)
   always(
     () => not tab.has_text(css("main"), "Next "),
     () => {

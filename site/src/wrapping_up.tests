@@ -1,7 +1,7 @@
 import json
 import test_tabs { BrowserTab, TestColor, css, wait }
 import vectors { vec3 }
-import ./helpers { comb_middle_flat, start_shoot }
+import ./helpers { comb_middle_flat, latest_button, start_shoot }
 import ./rules/coat { Coat }
 import ./rules/film { Film }
 import ./rules/helpers as rules
@@ -48,7 +48,7 @@ test "the contact sheet shows each photo as it was taken, and the next shoot sta
   expect picture.body.size > 1_000_000
 
   tab.click("Close")
-  tab.click("See your contact sheet")
+  tab.click(latest_button)
   expect tab.texts(css(".contact-sheet li")) == frames
 
   tab.click("Shoot again")
@@ -73,7 +73,7 @@ test "a shoot is kept from the moment of its last photo, and through one that's 
   for _ in 0..2 {
     tab.press("p")
     tab.click("Abandon this shoot")
-    tab.click("See your contact sheet")
+    tab.click(latest_button)
     expect tab.texts(css(".score")) == ["3 of 36 stars. Your best is 3."]
     expect tab.count(css(".contact-sheet li")) == 12
     tab.click("Shoot again")
@@ -91,7 +91,7 @@ fn open_sheet_of_disasters() -> BrowserTab {
 
   tab = helpers.open_page()
   tab.store(:local, "contact-sheet", json.encode(Film(sheet)))
-  tab.click("See your contact sheet")
+  tab.click(latest_button)
   expect tab.count(css(".contact-sheet li.disaster")) == 6
   tab
 }
