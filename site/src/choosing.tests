@@ -1,7 +1,7 @@
 // Choosing an assignment, and winning one to open the next.
 import test_tabs { BrowserTab, css, wait }
 import ./helpers {
-  assignment_cards, comb_first_patches, latest_button, open_assignments, open_page, sheet_summary,
+  assignment_cards, comb_first_patches, latest_button, open_assignments, open_page, read_sheet,
   start_assignment, start_shoot, veteran,
 }
 
@@ -46,8 +46,9 @@ test "12 stars open The Red Carpet for good, and the winning sheet offers it" {
   tab = start_shoot()
   comb_first_patches(tab, 4)
   wait(55s)
-  expect sheet_summary(tab)
-    == ["Press Day: won! 4 of 12 photos passed.", "12 of 36 stars. Your best is 12."]
+  sheet = read_sheet(tab)
+  expect sheet.outcome == "Press Day: won! 4 of 12 photos passed."
+  expect sheet.score == "12 of 36 stars. Your best is 12."
   tab.click("Next: The Red Carpet")
   wait(1s)
   expect tab.count(css(".camera")) == 3
@@ -71,7 +72,7 @@ test "a sheet that didn't win offers only the same assignment again" {
   tab = open_page(stored: veteran)
   start_assignment(tab, :nowhere_to_hide)
   wait(82s)
-  expect sheet_summary(tab)[0].starts_with("Nowhere to Hide: not won.")
+  expect read_sheet(tab).outcome.starts_with("Nowhere to Hide: not won.")
   expect tab.texts(css(".contact-sheet button")) == ["Shoot again", "Save as a picture", "Close"]
   tab.reload()
   tab.click(latest_button)

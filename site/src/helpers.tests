@@ -135,19 +135,64 @@ pub fn start_assignment(tab: BrowserTab, assignment: Assignment) {
   tab.click("Start the shoot")
 }
 
-// The contact sheet's line about its assignment, and its score.
-pub fn sheet_summary(tab: BrowserTab) -> List<Text> { tab.texts(css(".outcome, .score")) }
+// It's called for at once, so that no gust can spoil it.
+fn take_cover_shot(tab: BrowserTab) {
+  expect test_tabs.becomes_true(20s, () => tab.count(css(".camera")) == 1)
+  tab.click(css(".camera"))
+  test_tabs.wait(1s)
+  for _ in 0..2 { comb_middle_flat(tab) }
+  expect tab.texts(css(".forecast"))[0].starts_with("★★★")
+  tab.press("r")
+}
+
+table shoot_length(assignment: Assignment) -> Duration {
+  :press_day       => 100s
+  :red_carpet      => 120s
+  :nowhere_to_hide => 80s
+}
+
+// Plays a shoot from the dressing room until its contact sheet opens. It earns three stars for each
+// of Press Day's first `cover_shots` photos, and leaves the other cameras alone.
+pub fn finish_shoot(tab: BrowserTab, assignment: Assignment, cover_shots: Int = 0) {
+  start_assignment(tab, assignment)
+  test_tabs.wait(1500ms)
+  for _ in 0..cover_shots { take_cover_shot(tab) }
+  expect test_tabs.becomes_true(
+    shoot_length(assignment),
+    () => tab.count(css(".contact-sheet")) == 1,
+  )
+}
+
+// `photos` has the words under each portrait, and `pixels` a few from each.
+pub data ShownSheet {
+  headline: Text,
+  outcome: Text,
+  score: Text,
+  photos: List<Text>,
+  pixels: List<TestColor>,
+}
+
+// Reads the contact sheet that's open. Given a button, it opens that one's, and closes it again.
+pub fn read_sheet(tab: BrowserTab, button: Str? = none) -> ShownSheet {
+  if button is some(opener) { tab.click(opener) }
+  sheet = ShownSheet {
+    headline: tab.texts(css(".contact-sheet h2"))[0],
+    outcome: tab.texts(css(".outcome"))[0],
+    score: tab.texts(css(".score"))[0],
+    photos: tab.texts(css(".contact-sheet li")),
+    pixels: List.filled_by(48, i => {
+      along = 40.0 + 20.0 * F64(i % 4)
+      tab.color_at(css(".contact-sheet li:nth-child({i / 4 + 1}) canvas"), along, along)
+    }),
+  }
+
+  expect sheet.photos.size == 12
+  if button is not none { tab.click("Close") }
+  sheet
+}
 
 pub const latest_button = "See your contact sheet"
 pub const unsaved_warning = "so it only lasts for this visit"
-
-// The words on the sheet that a button opens. Its outcome and its score come first.
-pub fn read(tab: BrowserTab, button: Str) -> List<Text> {
-  tab.click(button)
-  words = tab.texts(css(".outcome, .score, .contact-sheet li"))
-  tab.click("Close")
-  words
-}
 
 pub fn film_of(assignment: Assignment, stars: Str) -> Text {
   json.encode(Film(sheet_of(assignment, stars)))

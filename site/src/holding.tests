@@ -2,8 +2,8 @@
 import random
 import test_tabs { BrowserTab, css, wait }
 import ./helpers {
-  assignment_cards, comb_middle_flat, drag, film_of, first_parting, first_whorl, latest_button,
-  old_film_of, open_page, read, ticked_lessons, unsaved_warning,
+  assignment_cards, drag, film_of, finish_shoot, first_parting, first_whorl, latest_button,
+  old_film_of, open_page, read_sheet, ticked_lessons, unsaved_warning,
 }
 import ./player { KnownLuck }
 import ./state/luck { Luck }
@@ -17,27 +17,15 @@ fn open_hidden() -> BrowserTab {
   tab
 }
 
-// It's called for at once, so that no gust can spoil it.
-fn take_cover_shot(tab: BrowserTab) {
-  expect test_tabs.becomes_true(20s, () => tab.count(css(".camera")) == 1)
-  tab.click(css(".camera"))
-  wait(1s)
-  for _ in 0..2 { comb_middle_flat(tab) }
-  expect tab.texts(css(".forecast"))[0].starts_with("★★★")
-  tab.press("r")
-}
-
-// Returns the words under the sheet's twelve photos.
-fn finish_press_day(tab: BrowserTab, stars: Int) -> List<Text> {
+// Brings a hidden tab forward to win these stars on Press Day, and returns its photos' words.
+fn earn(tab: BrowserTab, stars: Int) -> List<Text> {
   tab.show()
-  tab.click("Start the shoot")
-  for _ in 0..stars / 3 { take_cover_shot(tab) }
-  expect test_tabs.becomes_true(100s, () => tab.count(css(".contact-sheet")) == 1)
-  expect tab.texts(css(".score"))[0].starts_with("{stars} of 36 stars.")
-  photos = tab.texts(css(".contact-sheet li"))
+  finish_shoot(tab, :press_day, cover_shots: stars / 3)
+  sheet = read_sheet(tab)
+  expect sheet.score.starts_with("{stars} of 36 stars.")
   tab.click("Close")
   tab.hide()
-  photos
+  sheet.photos
 }
 
 // One tab earns the first of these scores while the browser is full. Once there's room, another
@@ -45,10 +33,10 @@ fn finish_press_day(tab: BrowserTab, stars: Int) -> List<Text> {
 fn expect_best_is_kept(stars: [Int; 3]) {
   (one, other) = (open_hidden(), open_hidden())
   one.set_storage_full(true)
-  held = finish_press_day(one, stars[0])
+  held = earn(one, stars[0])
   expect one.has_text(css(".desk"), unsaved_warning)
   one.set_storage_full(false)
-  sheets = [held, finish_press_day(other, stars[1]), finish_press_day(one, stars[2])]
+  sheets = [held, earn(other, stars[1]), earn(one, stars[2])]
 
   best = max(stars[0], max(stars[1], stars[2]))
   finest = sheets[stars.find(best) else panic("it's one of them")]
@@ -58,8 +46,8 @@ fn expect_best_is_kept(stars: [Int; 3]) {
       if reloads { tab.reload() }
       expect assignment_cards(tab)[0]
         == "Press Day Won To win: 12 stars or more. Your best is {best} of 36 stars."
-      expect read(tab, "Album: Press Day")[2..] == finest
-        and read(tab, latest_button)[2..] == sheets[2]
+      expect read_sheet(tab, button: "Album: Press Day").photos == finest
+        and read_sheet(tab, button: latest_button).photos == sheets[2]
       expect not tab.has_text(css(".desk"), unsaved_warning)
     }
   }

@@ -1,28 +1,12 @@
 // What the browser keeps from one visit to the next.
 import test_tabs { BrowserTab, TestColor, css, wait }
 import ./helpers {
-  comb_middle_flat, drag, first_parting, first_whorl, fur_sample, latest_button, leave_last_two,
-  left_whorl, next_frame, open_page, point_at, right_whorl, start_shoot, tally, ticked_lessons,
-  turn_to_last_two, unsaved_warning,
+  comb_middle_flat, drag, finish_shoot, first_parting, first_whorl, fur_sample, latest_button,
+  leave_last_two, left_whorl, next_frame, open_page, point_at, read_sheet, right_whorl, start_shoot,
+  tally, ticked_lessons, turn_to_last_two, unsaved_warning,
 }
 
 with test_tabs
-
-// The contact sheet's words, and some pixels from each of its portraits.
-fn read_sheet(tab: BrowserTab) -> (List<Text>, List<TestColor>) {
-  expect tab.count(css(".contact-sheet li")) == 12
-  colors = List.filled_by(48, i => {
-    along = 40.0 + 20.0 * F64(i % 4)
-    tab.color_at(css(".contact-sheet li:nth-child({i / 4 + 1}) canvas"), along, along)
-  })
-
-  (tab.texts(css(".contact-sheet h2, .score, .contact-sheet li")), colors)
-}
-
-fn open_sheet(tab: BrowserTab) -> (List<Text>, List<TestColor>) {
-  tab.click(latest_button)
-  read_sheet(tab)
-}
 
 fn smooth_some_fur(tab: BrowserTab) {
   point_at(tab, (0.3, -0.3))
@@ -38,10 +22,11 @@ test "a contact sheet outlasts a reload, even one in the middle of the next shoo
   comb_middle_flat(tab)
   wait(100s)
   sheet = read_sheet(tab)
-  expect sheet.0[1] == "3 of 36 stars. Your best is 3."
+  expect sheet.score == "3 of 36 stars. Your best is 3."
 
   tab.reload()
-  expect tab.count(css("dialog")) == 0 and open_sheet(tab) == sheet
+  expect tab.count(css("dialog")) == 0 and read_sheet(tab, button: latest_button) == sheet
+  tab.click(latest_button)
   tab.click("Save as a picture")
   expect test_tabs.becomes_true(5s, () => tab.downloads().size == 1)
   expect tab.downloads()[0].body.size > 1_000_000
@@ -50,7 +35,7 @@ test "a contact sheet outlasts a reload, even one in the middle of the next shoo
   wait(41s)
   expect tab.count(css(".thumbnails canvas")) == 3
   tab.reload()
-  expect tab.is_visible("The dressing room") and open_sheet(tab) == sheet
+  expect tab.is_visible("The dressing room") and read_sheet(tab, button: latest_button) == sheet
 }
 
 test "ticked lessons outlast a reload, but the coat doesn't" {
@@ -64,7 +49,7 @@ test "ticked lessons outlast a reload, but the coat doesn't" {
   expect tally(tab) == "3 whorls − 1 parting = 2 always" and fur_sample(tab) == opening
 }
 
-type Deed = cancel | smooth | turn | gust | last_two | mute | finish_shoot
+type Deed = cancel | smooth | turn | gust | last_two | mute | shoot
 
 fn perform(tab: BrowserTab, deed: Deed) {
   match deed {
@@ -78,19 +63,11 @@ fn perform(tab: BrowserTab, deed: Deed) {
       drag(tab, [right_whorl, left_whorl])
     }
     :mute => tab.click("Sound")
-    :finish_shoot => {
-      finish_shoot(tab, combs_first: true)
+    :shoot => {
+      finish_shoot(tab, :press_day, cover_shots: 1)
       tab.click("Close")
     }
   }
-}
-
-// This earns three stars if the first patch is combed, and otherwise none.
-fn finish_shoot(tab: BrowserTab, combs_first: Bool) {
-  tab.click("Start the shoot")
-  wait(1500ms)
-  if combs_first { comb_middle_flat(tab) }
-  wait(100s)
 }
 
 fn dressing_room(tab: BrowserTab) -> (List<Text>, Text?) {
@@ -108,8 +85,6 @@ test "whatever a deed leaves in the dressing room is there on the next visit" {
   expect on_leaving != at_first and dressing_room(open_page()) == on_leaving
 }
 
-fn score(tab: BrowserTab) -> Text { tab.texts(css(".score")).join("") }
-
 test "a sheet is stored as its last photo is taken, before the flash has faded" {
   set_time_limit(3m)
   tab = start_shoot()
@@ -117,7 +92,8 @@ test "a sheet is stored as its last photo is taken, before the flash has faded" 
   expect test_tabs.becomes_true(5s, () => tab.has_text(css(".desk h2"), "12 of 12"))
   tab.reload()
   tab.click(latest_button)
-  expect score(tab) == "0 of 36 stars. Your best is 0." and tab.count(css(".unsaved")) == 0
+  expect read_sheet(tab).score == "0 of 36 stars. Your best is 0."
+    and tab.count(css(".unsaved")) == 0
 }
 
 test "a best score and a sound setting count without a sheet" {
@@ -131,7 +107,7 @@ test "a damaged sheet is left out, with nothing else lost, and the next is kept 
   tab = open_page()
   tab.store(:local, "best-stars", "20")
   smooth_some_fur(tab)
-  finish_shoot(tab, combs_first: false)
+  finish_shoot(tab, :press_day)
   kept = tab.stored(:local, "contact-sheet") else panic("the sheet was kept")
   for damaged in [kept.replace("Vanity", "Sanity"), "", "[]", kept.first_bytes(kept.size / 2)] {
     tab.store(:local, "contact-sheet", damaged)
@@ -140,26 +116,25 @@ test "a damaged sheet is left out, with nothing else lost, and the next is kept 
     expect ticked_lessons(tab) == ["Smooth the fur"]
   }
 
-  finish_shoot(tab, combs_first: true)
+  finish_shoot(tab, :press_day, cover_shots: 1)
   tab.reload()
-  tab.click(latest_button)
-  expect score(tab) == "3 of 36 stars. Your best is 20."
+  expect read_sheet(tab, button: latest_button).score == "3 of 36 stars. Your best is 20."
 }
 
 test "a sheet that can't be stored lasts for the visit, and the player is told until one can" {
   set_time_limit(3m)
   tab = open_page()
   tab.set_storage_full(true)
-  finish_shoot(tab, combs_first: true)
+  finish_shoot(tab, :press_day, cover_shots: 1)
   sheet = read_sheet(tab)
   expect tab.has_text(css(".contact-sheet"), unsaved_warning)
   tab.click("Close")
-  expect tab.has_text(css(".desk"), unsaved_warning) and open_sheet(tab) == sheet
+  expect tab.has_text(css(".desk"), unsaved_warning)
+    and read_sheet(tab, button: latest_button) == sheet
 
-  tab.click("Close")
   tab.set_storage_full(false)
-  finish_shoot(tab, combs_first: false)
-  expect score(tab) == "0 of 36 stars. Your best is 3."
+  finish_shoot(tab, :press_day)
+  expect read_sheet(tab).score == "0 of 36 stars. Your best is 3."
     and not tab.has_text(css("main"), unsaved_warning)
 }
 
@@ -174,14 +149,15 @@ test "of two tabs that are shooting at once, both keep the shoot that's finished
   wait(5s)
   slow.click("Resume")
   wait(95s)
-  expect score(quick) == "3 of 36 stars. Your best is 3." and slow.count(css(".camera")) == 3
+  expect read_sheet(quick).score == "3 of 36 stars. Your best is 3."
+    and slow.count(css(".camera")) == 3
   wait(6s)
   last = read_sheet(slow)
-  expect score(slow) == "0 of 36 stars. Your best is 3." and read_sheet(quick) == last
+  expect read_sheet(slow).score == "0 of 36 stars. Your best is 3." and read_sheet(quick) == last
 
   slow.close()
   quick.reload()
-  expect open_sheet(quick) == last
+  expect read_sheet(quick, button: latest_button) == last
 }
 
 test "lessons from two tabs add up, and one that can't be stored is still ticked" {
@@ -200,9 +176,8 @@ test "a shoot that's paused in its last flash gives way to one from another tab"
   wait(96s)
   expect test_tabs.becomes_true(5s, () => paused.has_text(css(".desk h2"), "12 of 12"))
   paused.press("p")
-  finish_shoot(open_page(), combs_first: true)
+  finish_shoot(open_page(), :press_day, cover_shots: 1)
   paused.click("Resume")
   wait(2s)
-  paused.click(latest_button)
-  expect score(paused) == "3 of 36 stars. Your best is 3."
+  expect read_sheet(paused, button: latest_button).score == "3 of 36 stars. Your best is 3."
 }

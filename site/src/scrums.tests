@@ -1,7 +1,7 @@
 // The Red Carpet and Nowhere to Hide, as they're played on the page.
 import test_tabs { BrowserTab, css, wait }
 import ./helpers {
-  assignment_cards, open_assignments, open_page, sheet_summary, start_assignment, tally, veteran,
+  assignment_cards, open_assignments, open_page, read_sheet, start_assignment, tally, veteran,
 }
 import ./player { KnownLuck, Player }
 import ./rules/helpers as rules { homes_near }
@@ -81,7 +81,7 @@ test "in the scrum of five, a whorl between two patches spoils just those two" {
   wait(17s)
   expect spoiled(tab, ".contact-sheet li small")
     == ["9: 1 cowlick in the patch", "10: 1 cowlick in the patch"]
-  expect sheet_summary(tab)[0]
+  expect read_sheet(tab).outcome
     == "The Red Carpet: not won. 10 of 12 photos passed. To win: all twelve photos pass."
 }
 
@@ -91,7 +91,7 @@ test "twelve passes win The Red Carpet, and open Nowhere to Hide for good" {
   tab.store(:local, "best-stars", "12")
   var player = Player(tab, :red_carpet)
   player.finish(playing => homes_near(playing.blind_spot()))
-  expect sheet_summary(tab)[0] == "The Red Carpet: won! 12 of 12 photos passed."
+  expect read_sheet(tab).outcome == "The Red Carpet: won! 12 of 12 photos passed."
   expect tab.is_visible("Next: Nowhere to Hide") and not tab.has_text(css(".moral"), "No comb")
 
   // The win doesn't hang on the sheet.
@@ -107,7 +107,7 @@ test "giving both whorls to one camera wins Nowhere to Hide, whose sheet says wh
   player.finish(playing => homes_near(playing.center(1)))
   expect spoiled(tab, ".contact-sheet li small")
     == ["2: 2 cowlicks in the patch", "8: 2 cowlicks in the patch"]
-  expect sheet_summary(tab)[0] == "Nowhere to Hide: won! 10 of 12 photos passed."
+  expect read_sheet(tab).outcome == "Nowhere to Hide: won! 10 of 12 photos passed."
   expect tab.has_text(
     css(".moral"),
     "No comb could pass all twelve. Six patches cover the whole ball",
@@ -129,6 +129,6 @@ test "a whorl in each of two patches leaves nine passes, which doesn't win Nowhe
     }
   })
 
-  expect sheet_summary(tab)[0]
+  expect read_sheet(tab).outcome
     == "Nowhere to Hide: not won. 9 of 12 photos passed. To win: ten photos pass."
 }
