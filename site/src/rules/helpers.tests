@@ -8,7 +8,10 @@ import ./comb { Stroke }
 import ./gust { Gust }
 import ./photo { Photo }
 import ./sheet { Sheet }
+import ./shoot { Shoot }
 import ./sphere { Compass, Patch, Vector, random_place, walk }
+
+pub const groomed = Coat.groomed(vec3(1.0, 0.0, 0.0))
 
 // A coat after six gusts, which is about as untidy as a shoot leaves it.
 pub fn windswept(edit rng: Rng) -> Coat {
@@ -63,6 +66,47 @@ pub fn next_chore(coat: Coat, homes: (Vector, Vector)) -> (Vector, Vector)? {
 pub fn homes_near(center: Vector) -> (Vector, Vector) {
   east = Compass.at(center).east
   (walk(center, east, 0.25), walk(center, east, -0.25))
+}
+
+// The second in which each thing happened in a shoot. A scrum has one arrival.
+pub data Diary {
+  arrivals: List<Int> = [],
+  gusts: List<Int> = [],
+  photos: List<Int> = [],
+  // Whether any frame had no camera waiting, before the shoot was over.
+  has_lull: Bool = false,
+}
+
+// Plays frames of these lengths on a groomed coat, with a call in the first frame of each second
+// that's in `calls`. The diary leaves out a gust that a Press Day photographer brings, which
+// depends on the coat and not on the clock.
+pub fn diary_of(assignment: Assignment, seed: Int, frames: [F64], calls: [Int] = []) -> Diary {
+  var shoot = Shoot(assignment, seed), diary = Diary {}, last_second = -1
+  for frame in frames {
+    happenings = shoot.advance(groomed, frame)
+    second = shoot.seconds.floor().to_int() else panic("the time is finite")
+    for happening in happenings {
+      match happening {
+        :arrival(_) => diary.arrivals.push(second)
+        :photo(_) => diary.photos.push(second)
+        :gust(gust) => if not is_brought_by_camera(gust, shoot) { diary.gusts.push(second) }
+      }
+    }
+
+    if second > last_second and calls.has(second) {
+      for _ in shoot.call_for_photo(groomed) { diary.photos.push(second) }
+    }
+
+    if shoot.cameras.is_empty() != shoot.is_over() { diary.has_lull = true }
+    last_second = second
+  }
+
+  diary
+}
+
+fn is_brought_by_camera(gust: Gust, shoot: Shoot) -> Bool {
+  patches = shoot.cameras.map(camera => camera.patch) + shoot.photos.map(shot => shot.patch)
+  shoot.assignment == :press_day and patches.any(patch => patch.center == gust.center)
 }
 
 // A sheet whose photos earn these stars, as in "333300000000".

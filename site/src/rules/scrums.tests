@@ -1,44 +1,34 @@
 // The two assignments whose cameras come in scrums.
 import random
-import vectors { vec3 }
 import ./assignments { Assignment }
-import ./coat { Coat }
-import ./helpers { blow_out, drag_across, homes_near, next_chore, windswept }
+import ./helpers { blow_out, diary_of, drag_across, groomed, homes_near, next_chore, windswept }
 import ./photo { Photo }
 import ./reviews { caption }
 import ./shoot { Camera, Shoot }
 import ./sphere { Vector }
 
-const groomed = Coat.groomed(vec3(1.0, 0.0, 0.0))
-
-// The second in which each photo is taken, and each gust starts, in a shoot that's left alone.
-fn timetable(assignment: Assignment, seed: Int) -> (List<Int>, List<Int>) {
-  var rng = random.new(seed), shoot = Shoot(assignment, seed)
-  var photos = List<Int>(), gusts = List<Int>()
-  while shoot.seconds < 200.0 {
-    for happening in shoot.advance(groomed, 0.25 * rng.float()) {
-      second = shoot.seconds.floor().to_int() else panic("the time is finite")
-      if happening is :photo(_) { photos.push(second) }
-      if happening is :gust(_) { gusts.push(second) }
-    }
-
-    // No scrum is kept waiting.
-    expect shoot.cameras.is_empty() == shoot.is_over()
+// At least 200 seconds' worth, each of any length up to the longest that the page allows.
+fn uneven_frames(seed: Int) -> List<F64> {
+  var rng = random.new(seed), frames = List<F64>(), total = 0.0
+  while total < 200.0 {
+    frame = 0.25 * rng.float()
+    frames.push(frame)
+    total += frame
   }
 
-  (photos, gusts)
+  frames
 }
 
 test "The Red Carpet's scrums fire each 40 seconds, and each has three gusts" (seed: u32) {
-  (photos, gusts) = timetable(:red_carpet, seed)
-  expect photos == [40, 40, 40, 80, 80, 80, 80, 120, 120, 120, 120, 120]
-  expect gusts == [0, 10, 20, 40, 50, 60, 80, 90, 100]
+  diary = diary_of(:red_carpet, seed, uneven_frames(seed))
+  expect diary.photos == [40, 40, 40, 80, 80, 80, 80, 120, 120, 120, 120, 120]
+  expect diary.gusts == [0, 10, 20, 40, 50, 60, 80, 90, 100] and not diary.has_lull
 }
 
 test "Nowhere to Hide has two scrums of six, each with three gusts" (seed: u32) {
-  (photos, gusts) = timetable(:nowhere_to_hide, seed)
-  expect photos == [40, 40, 40, 40, 40, 40, 80, 80, 80, 80, 80, 80]
-  expect gusts == [0, 10, 20, 40, 50, 60]
+  diary = diary_of(:nowhere_to_hide, seed, uneven_frames(seed))
+  expect diary.photos == [40, 40, 40, 40, 40, 40, 80, 80, 80, 80, 80, 80]
+  expect diary.gusts == [0, 10, 20, 40, 50, 60] and not diary.has_lull
 }
 
 test "a scrum's photos show one coat, and the next scrum has another cube" {
