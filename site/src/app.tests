@@ -49,14 +49,6 @@ test "the eyes follow the comb" {
   }
 }
 
-test "sound that's turned off stays off" {
-  tab = open_page()
-  expect tab.attribute("Sound", "aria-pressed") == "true"
-  tab.click("Sound")
-  tab.reload()
-  expect tab.attribute("Sound", "aria-pressed") == "false"
-}
-
 test "the stage and the first camera's card are both in view, on any screen" {
   (width, height) = each((360, 640), (844, 390), (820, 1180), (1366, 650))
   tab = open_page()

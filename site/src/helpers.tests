@@ -60,6 +60,14 @@ pub fn drag(tab: BrowserTab, path: [Spot]) {
 
 pub fn next_frame() { test_tabs.wait(400ms) }
 
+pub fn smooth_some_fur(tab: BrowserTab) {
+  point_at(tab, (0.3, -0.3))
+  tab.pointer_down()
+  point_at(tab, (0.3, -0.7))
+  next_frame()
+  tab.pointer_up()
+}
+
 // Cancels the first coat's pair, and drags the whorl that's left in sight to the middle.
 pub fn leave_last_two(tab: BrowserTab) {
   drag(tab, [first_whorl, first_parting])

@@ -1,4 +1,4 @@
-import test_tabs { BrowserTab, css, wait }
+import test_tabs { css, wait }
 import ./helpers {
   drag, leave_last_two, left_whorl, next_frame, open_page, point_at, right_whorl, start_shoot,
   tally, ticked_lessons, turn_to_last_two,

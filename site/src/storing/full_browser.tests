@@ -1,14 +1,51 @@
 // What a tab holds while the browser is full, and stores once there's room.
 import random
 import test_tabs { BrowserTab, css, wait }
-import ./helpers {
-  assignment_cards, drag, film_of, finish_shoot, first_parting, first_whorl, latest_button,
-  old_film_of, open_page, read_sheet, ticked_lessons, unsaved_warning,
+import ../helpers {
+  assignment_cards, comb_first_patches, drag, film_of, finish_shoot, first_parting, first_whorl,
+  latest_button, old_film_of, open_assignments, open_page, read_sheet, smooth_some_fur, start_shoot,
+  ticked_lessons, unsaved_warning,
 }
-import ./player { KnownLuck }
-import ./state/luck { Luck }
+import ../player { KnownLuck }
+import ../state/luck { Luck }
 
 with test_tabs, Luck = KnownLuck {}
+
+test "a sheet that can't be stored lasts for the visit, and the player is told until one can" {
+  set_time_limit(3m)
+  tab = open_page()
+  tab.set_storage_full(true)
+  finish_shoot(tab, :press_day, cover_shots: 1)
+  sheet = read_sheet(tab)
+  expect tab.has_text(css(".contact-sheet"), unsaved_warning)
+  tab.click("Close")
+  expect tab.has_text(css(".desk"), unsaved_warning)
+    and read_sheet(tab, button: latest_button) == sheet
+
+  tab.set_storage_full(false)
+  finish_shoot(tab, :press_day)
+  expect read_sheet(tab).score == "0 of 36 stars. Your best is 3."
+    and not tab.has_text(css("main"), unsaved_warning)
+}
+
+test "a win that can't be stored lasts for the visit, and is stored once there's room" {
+  set_time_limit(4m)
+  tab = start_shoot()
+  tab.set_storage_full(true)
+  comb_first_patches(tab, 4)
+  wait(55s)
+  expect tab.has_text(css(".contact-sheet"), unsaved_warning)
+  tab.click("Close")
+  kept = read_sheet(tab, button: "Album: Press Day")
+  expect open_assignments(tab).size == 2 and tab.stored(:local, "won/press_day") is none
+
+  tab.set_storage_full(false)
+  finish_shoot(tab, :red_carpet)
+  tab.click("Close")
+  expect not tab.has_text(css(".desk"), unsaved_warning)
+  tab.reload()
+  expect open_assignments(tab).size == 2 and read_sheet(tab, button: "Album: Press Day") == kept
+}
 
 // A tab that's hidden draws no frames, which halves the time that these tests take.
 fn open_hidden() -> BrowserTab {
@@ -66,6 +103,16 @@ test "a best that a tab is holding is stored with its next shoot, over another t
 test "a result that a tab is holding gives way to another tab's best" {
   set_time_limit(10m)
   expect_best_is_kept([3, 24, 6])
+}
+
+test "lessons from two tabs add up, and one that can't be stored is still ticked" {
+  (one, other) = (open_page(), open_page())
+  smooth_some_fur(one)
+  other.click("Blow a gust")
+  one.reload()
+  one.set_storage_full(true)
+  drag(one, [first_whorl, first_parting])
+  expect ticked_lessons(one) == ["Cancel a pair", "Smooth the fur", "Make a mess"]
 }
 
 test "a tab that once couldn't store a lesson stores it with its next, beside another tab's" {

@@ -1,3 +1,4 @@
+// What a contact sheet shows. The tests of keeping one are in storing/.
 import json
 import test_tabs { BrowserTab, TestColor, css, wait }
 import vectors { vec3 }
@@ -59,25 +60,6 @@ test "the contact sheet shows each photo as it was taken, and the next shoot sta
   expect tab.texts(css(".score")) == ["0 of 36 stars. Your best is 3."]
   tab.reload()
   expect tab.is_visible("Your best is 3 of 36 stars.")
-}
-
-test "a shoot is kept from the moment of its last photo, and through one that's abandoned" {
-  set_time_limit(3m)
-  tab = start_shoot()
-  comb_middle_flat(tab)
-  wait(95s)
-  expect test_tabs.becomes_true(5s, () => tab.has_text(css(".desk h2"), "12 of 12"))
-  expect tab.stored(:local, "best-stars") == "3"
-
-  // The last flash hasn't faded yet, so there's still time to pause.
-  for _ in 0..2 {
-    tab.press("p")
-    tab.click("Abandon this shoot")
-    tab.click(latest_button)
-    expect tab.texts(css(".score")) == ["3 of 36 stars. Your best is 3."]
-    expect tab.count(css(".contact-sheet li")) == 12
-    tab.click("Shoot again")
-  }
 }
 
 // Disasters whose cowlick is right under the eyes, at the odd numbers.
