@@ -1,8 +1,9 @@
 // Calling for a photo, with "Ready!" or R.
 import test_tabs { BrowserTab, css, wait }
 import ./helpers {
-  comb_middle_flat, cover_color, film_of, fur_sample, latest_button, next_frame, open_page,
-  point_at, shows, spoiled_color, start_assignment, start_shoot, tally, veteran, whorl_color,
+  colors_near, comb_middle_flat, cover_color, film_of, fur_sample, latest_button, next_frame,
+  open_page, point_at, shows, spoiled_color, start_assignment, start_shoot, tally, veteran,
+  whorl_color,
 }
 import ./player { KnownLuck, Player }
 import ./state/luck { Luck }
@@ -62,6 +63,30 @@ test "R fires the top camera whichever is faced, and leaves the ball and its fur
   expect taken(tab) == 2
   wait(74s)
   expect tab.texts(css(".contact-sheet li"))[0] == "Vanity Fur ☆☆☆ Disaster 1 cowlick in the patch"
+}
+
+// The fur has its own canvas, and nothing but a flash is painted over these spots.
+fn has_glare(tab: BrowserTab) -> Bool {
+  colors =
+    [(-0.6, -0.2), (0.6, -0.2), (0.0, -0.6)].flat_map(spot => colors_near(tab, "#props", spot))
+  is_clear = colors.all(color => color.a == 0)
+  expect is_clear
+    or colors.all(color => min(color.r, min(color.g, color.b)) > 250 and color.a > 100)
+  not is_clear
+}
+
+test "a photo puts a white glare over the ball, unless the browser asks for reduced motion" {
+  set_time_limit(2m)
+  is_reduced = each(false, true)
+  tab = open_page()
+  tab.set_reduced_motion(is_reduced)
+  tab.set_frame_rate(20)
+  tab.click("Start the shoot")
+  wait(3s)
+  expect not has_glare(tab)
+  tab.press("r")
+  wait(100ms)
+  expect has_glare(tab) == not is_reduced and taken(tab) == 1
 }
 
 test "a double click fires one camera, and the keys still work afterward" {

@@ -2,7 +2,7 @@
 import json
 import test_tabs { BrowserTab, TestColor, css, wait }
 import vectors { vec3 }
-import ./helpers { comb_middle_flat, latest_button, start_shoot }
+import ./helpers { comb_middle_flat, film_of, latest_button, open_page, read_sheet, start_shoot }
 import ./rules/coat { Coat }
 import ./rules/film { Film }
 import ./rules/helpers as rules
@@ -62,6 +62,25 @@ test "the contact sheet shows each photo as it was taken, and the next shoot sta
   expect tab.is_visible("Your best is 3 of 36 stars.")
 }
 
+test "a sheet's headline goes by its stars" {
+  set_time_limit(2m)
+  tab = open_page()
+  for (photos, stars, headline) in [
+    ("331000000000", 7, "Bad hair day shocks nation"),
+    ("332000000000", 8, "Is tousled the new smooth?"),
+    ("333332000000", 17, "Is tousled the new smooth?"),
+    ("333333000000", 18, "Ginger turns heads"),
+    ("333333333000", 27, "Ginger turns heads"),
+    ("333333333100", 28, "A well-rounded triumph"),
+    ("333333333332", 35, "A well-rounded triumph"),
+    ("333333333333", 36, "Flawless, as far as anyone can see"),
+  ] {
+    tab.store(:local, "contact-sheet", film_of(:press_day, photos))
+    sheet = read_sheet(tab, button: latest_button)
+    expect sheet.score.starts_with("{stars} of 36 stars.") and sheet.headline == headline
+  }
+}
+
 // Disasters whose cowlick is right under the eyes, at the odd numbers.
 fn open_sheet_of_disasters() -> BrowserTab {
   var sheet = rules.sheet_of(:red_carpet, "030303030303")
@@ -71,7 +90,7 @@ fn open_sheet_of_disasters() -> BrowserTab {
     sheet.photos[i] = Photo(sheet.photos[i].magazine, coat, patch)
   }
 
-  tab = helpers.open_page()
+  tab = open_page()
   tab.store(:local, "contact-sheet", json.encode(Film(sheet)))
   tab.click(latest_button)
   expect tab.count(css(".contact-sheet li.disaster")) == 6

@@ -3,7 +3,7 @@ import random
 import test_tabs { BoundingBox, BrowserTab, css, role, wait }
 import ./helpers {
   Spot, fur_sample, leave_last_two, left_whorl, next_frame, open_page, pixels_of, point_at,
-  right_whorl, turn_to_last_two,
+  right_whorl, ticked_lessons, turn_to_last_two,
 }
 import ./player { KnownLuck, Player }
 import ./state/luck { Luck }
@@ -96,6 +96,17 @@ test "the announcement stays until it's dismissed or a shoot starts, and never c
 
   wait(1s)
   expect tab.count(css(".toast")) == 0 and tab.has_text(css(".discovery"), headline)
+}
+
+test "another tab ticks the lesson and has the dressing room's copy, but shows no toast" {
+  set_time_limit(2m)
+  other = open_page()
+  other.resize(375, 553)
+  tab = discover()
+  wait(1s)
+  expect tab.count(css(".toast")) == 1 and tab.has_text(css(".toast"), headline)
+  expect ticked_lessons(other).has("Try to lose the last two")
+  expect other.has_text(css(".discovery"), headline) and other.count(css(".toast")) == 0
 }
 
 test "nothing is covered when the dressing room's copy is in sight" {

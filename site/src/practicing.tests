@@ -16,6 +16,17 @@ test "a gust adds a whorl and a parting" {
   expect ticked_lessons(tab) == ["Make a mess"]
 }
 
+test "only three gusts blow at once, and another can when they're over" {
+  set_time_limit(2m)
+  tab = open_page()
+  for _ in 0..6 { tab.press("g") }
+  wait(2s)
+  expect tally(tab) == "6 whorls − 4 partings = 2 always"
+  tab.press("g")
+  wait(2s)
+  expect tally(tab) == "7 whorls − 5 partings = 2 always"
+}
+
 test "G blows a gust in the dressing room, but not during a shoot" {
   tab = start_shoot()
   tab.press("g")

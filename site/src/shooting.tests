@@ -21,6 +21,27 @@ test "a shoot begins with a groomed coat, and its cameras count down and fire" {
   expect tally(tab) == "3 whorls − 1 parting = 2 always"
 }
 
+test "a card is marked as urgent for its last five seconds" {
+  set_time_limit(2m)
+  urgent = css(".camera.urgent b")
+  tab = start_shoot()
+  wait(9s)  // 10.5 seconds
+  expect cards(tab).size == 1 and tab.texts(urgent).is_empty()
+  wait(1s)  // 11.5 seconds
+  expect tab.texts(urgent) == ["1. Vanity Fur"]
+  wait(2s)  // 13.5 seconds
+  expect cards(tab).size == 2 and tab.texts(urgent) == ["1. Vanity Fur"]
+}
+
+test "no frame counts for more than a quarter of a second" {
+  set_time_limit(2m)
+  tab = start_shoot()
+  expect tab.texts(css(".countdown")) == ["15s"]
+  tab.set_frame_rate(1)
+  wait(20s)
+  expect tab.texts(css(".countdown")) == ["10s"]
+}
+
 test "a patch that's combed flat earns the stars that its card promised" {
   tab = start_shoot()
   comb_middle_flat(tab)
