@@ -13,6 +13,7 @@ import ./state/held_keys
 import ./state/luck { Luck, RealLuck }
 import ./state/pointer
 import ./state/practice
+import ./state/results
 import ./state/sound
 import ./views/call_sheet { CallSheet, PauseDialog }
 import ./views/contact_sheet { ContactSheet, Thumbnails }
@@ -34,7 +35,7 @@ claim never uses Stroke.new except [pointer.press, held_keys.press]
 claim never uses ball.add_gust except [practice.blow_gust, game.advance_shoot]
 
 // Only a finished shoot is put on film.
-claim never uses Film.new except [game.keep, game.adopt_old_sheet]
+claim never uses Film.new except [results.record, results.rescue_pre_album_sheet]
 
 // There's one way to start a shoot, whose claim is that its assignment isn't locked.
 claim never uses Shoot.new except [begin_shoot]
@@ -70,7 +71,7 @@ view Page() {
     <aside class="count"><Mirror/><Tally/></aside>
     match game.overlay {
       some(:pause) => <PauseDialog/>
-      some(:sheet) => if game.finished is some(sheet) { <ContactSheet sheet={sheet}/> }
+      some(:sheet) => if results.latest is some(sheet) { <ContactSheet sheet={sheet}/> }
       some(:album(sheet)) => <ContactSheet sheet={sheet}/>
       some(:help) => <HelpDialog/>
       none => {}

@@ -1,10 +1,7 @@
 // The shoot, if one has been started, and the clock that moves everything on.
 import browser
-import json
-import storage
 import ../rules/album as rules { begin_shoot }
 import ../rules/assignments { Assignment }
-import ../rules/film { Film }
 import ../rules/photo { Photo, Verdict, rate }
 import ../rules/sheet { Sheet }
 import ../rules/shoot { Camera, Happening, Shoot }
@@ -16,6 +13,7 @@ import ./held_keys
 import ./luck { Luck }
 import ./pointer
 import ./practice
+import ./results
 import ./sound
 
 // However long a frame takes, the game moves on by no more than this.
@@ -58,25 +56,10 @@ pub live can_call =
 pub live photos: List<Photo> = @current?.photos else []
 pub live stars = @current?.stars() else 0
 
-const latest_key = "contact-sheet"
-
-live latest =
-  storage.slot<Film?>(latest_key, none, shows_notice: false, on.outside_change: follow_other_tab())
-
-// The contact sheet of the latest shoot to have taken all its photos.
-pub var finished: Sheet? = kept_sheet()
-
-// Whether that sheet was left out of the browser, so as to spare an old one.
-var is_held_back = false
-
-pub live is_unsaved = @latest.has_failed
-  or @is_held_back
-  or Assignment.all.any(assignment => album.is_unsaved(assignment))
-
 // A shoot is on the contact sheet, and counts toward the best score, the win and the album, as soon
 // as it's over.
 tested claim if @current is some(shoot) and shoot.sheet() is some(sheet) {
-  @finished == some(sheet)
+  results.latest == some(sheet)
     and album.standing(sheet.assignment).best_stars >= sheet.stars()
     and (album.standing(sheet.assignment).is_won or not sheet.is_won())
     and album.sheet(sheet.assignment) is some(kept)
@@ -96,7 +79,7 @@ pub fn start(assignment: Assignment) {
 }
 
 fn set_up_shoot(take shoot: Shoot) {
-  claim identical(@finished, old @finished)
+  claim identical(results.latest, old results.latest)
 
   let_go()
   ball.groom()
@@ -108,7 +91,7 @@ fn set_up_shoot(take shoot: Shoot) {
 
 pub fn leave() {
   claim hairdo.coat == old hairdo.coat
-  claim identical(@finished, old @finished)
+  claim identical(results.latest, old results.latest)
 
   clear_shoot()
   resume()
@@ -150,7 +133,7 @@ pub fn face_next_camera() {
 pub fn call_for_photo() {
   if not @can_call { return }
   for taken in take_called_photos() { flash_for(taken) }
-  keep_if_over()
+  record_if_over()
 }
 
 fn take_called_photos() -> List<Photo> {
@@ -205,46 +188,17 @@ fn advance_shoot(seconds: F64) {
   @flashes.retain(flash => flash.age < 1.0)
   happenings = if edit @current is some(shoot) { shoot.advance(hairdo.coat, seconds) } else { [] }
   for happening in happenings { respond_to(happening) }
-  if not happenings.is_empty() { keep_if_over() }
+  if not happenings.is_empty() { record_if_over() }
   if not @is_shooting { open(:sheet) }
 }
 
-fn keep_if_over() {
-  if @current is some(shoot) and shoot.sheet() is some(sheet) { keep(sheet) }
+fn record_if_over() {
+  if @current is some(shoot) and shoot.sheet() is some(sheet) { results.record(sheet) }
 }
 
-fn keep(sheet: Sheet) {
-  @finished = sheet
-  adopt_old_sheet()
-  album.add(sheet)
-
-  // A sheet from before the album has no other copy in the browser, until the album's is saved.
-  @is_held_back = old_sheet() is not none and album.is_unsaved(:press_day)
-  if not @is_held_back { @latest.set(Film(sheet)) }
-}
-
-// This asks the browser, since a slot that has failed to save doesn't hear of another tab's sheet.
-fn old_sheet() -> Sheet? {
-  film = try json.try_decode<Film>(try Storage.get(:local, latest_key))
-  if film.predates_album() { film.develop() } else { none }
-}
-
-task start_album { adopt_old_sheet() }
-
-fn adopt_old_sheet() {
-  if old_sheet() is some(sheet) { album.add(sheet) }
-}
-
-fn kept_sheet() -> Sheet? { (try @latest.value).develop() }
-
-fn follow_other_tab() {
-  @finished = kept_sheet() else return
-  @is_held_back = false
-
-  // That tab may have been open since before there was an album.
-  adopt_old_sheet()
-
-  // A shoot that's paused in its last flash mustn't go on to open another's sheet as its own.
+// Another tab's sheet has become the latest. A shoot that's paused in its last flash mustn't go on
+// to open that as its own.
+pub fn drop_finished_shoot() {
   if @current is some(shoot) and shoot.is_over() { clear_shoot() }
 }
 

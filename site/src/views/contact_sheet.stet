@@ -13,6 +13,7 @@ import ../rules/reviews { caption, headline, most_stars, outcome, why_not_twelve
 import ../rules/sheet { Sheet }
 import ../state/album
 import ../state/game
+import ../state/results
 import ./call_sheet { Stars }
 
 pub view Thumbnails() {
@@ -86,7 +87,7 @@ pub view ContactSheet(sheet: Sheet) {
 }
 
 pub view UnsavedWarning() {
-  if game.is_unsaved {
+  if results.is_unsaved {
     <p class="unsaved" role="alert">
       "This browser won’t store some of your progress, so it only lasts for this visit. "
       "To keep a contact sheet, save it as a picture."

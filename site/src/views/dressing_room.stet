@@ -4,6 +4,7 @@ import ../rules/lessons { Lesson, hint }
 import ../state/album
 import ../state/game
 import ../state/practice
+import ../state/results
 import ./assignments { Assignments }
 import ./contact_sheet { UnsavedWarning }
 import ./discovery { Discovery }
@@ -23,7 +24,7 @@ pub view DressingRoom() {
       <Icon name={icons.camera}/>"Start the shoot"
     </button>
     <p>"{game.chosen.title}: {game.chosen.cameras}."</p>
-    if game.finished is not none {
+    if results.latest is not none {
       <button on.click={game.open(:sheet)}>"See your contact sheet"</button>
     }
     <UnsavedWarning/>
