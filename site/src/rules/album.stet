@@ -52,7 +52,9 @@ pub fn sheet_on(film: Film?, assignment: Assignment) -> Sheet? {
   if sheet.assignment == assignment { sheet } else { none }
 }
 
-// Puts a film in its place in the album, unless the sheet that's there is as good.
+// Puts a film in its place in the album, unless the sheet that's there is as good. The film may be
+// missing, since this also merges two versions of one place: the browser's, and the one that a tab
+// is holding. An empty place has nothing to offer, and nor has a damaged film.
 pub fn offer(edit place: Film?, film: Film?) {
   spec is_wanted = film?.develop() is some(sheet)
     and (sheet_on(old place, sheet.assignment) is not some(held) or sheet.beats(held))
