@@ -6,8 +6,9 @@ import ./coat { Coat }
 import ./cube { aim_scrum, has_blind_spot, leaves_nowhere_to_hide }
 import ./gust { Gust, gust_radius }
 import ./photo { Photo, rate, total_stars }
+import ./press_day { Aim, aim_lone_camera }
 import ./sheet { Sheet }
-import ./sphere { Patch, Vector, distance, random_place, walk }
+import ./sphere { Patch, Vector, distance, keeps_clear, random_place }
 
 const seconds_between_gusts = 10.0
 
@@ -19,9 +20,6 @@ const calm_seconds = 8.0
 
 // Nobody can call for a photo until a shoot is this old.
 const settling_seconds = 1.0
-
-// On Press Day there's at least this much fur between two patches, to leave cowlicks in.
-const patch_gap = 0.3
 
 pub data Camera { key booking: Booking, patch: Patch, arrives: F64, fires: F64 }
 
@@ -121,7 +119,8 @@ pub fn Shoot.advance(edit self, coat: Coat, seconds: F64) -> List<Happening> {
     if camera.fires <= @seconds { @has_photo_by(camera) } else { @is_waiting(camera) }
   }
 
-  // A scrum's photos are all taken in one call, and so of one coat. Of six, at least one fails.
+  // A scrum's photos are all taken in one `advance`, and so of one coat. Of six, at least one
+  // fails.
   claim identical(@assignment, old @assignment)
   claim if @assignment != :press_day and @photos.size > old @photos.size {
     @photos.size == old @photos.size + old @cameras.size
@@ -140,7 +139,7 @@ pub fn Shoot.advance(edit self, coat: Coat, seconds: F64) -> List<Happening> {
   if @assignment.has_scrums() {
     @admit_scrum(edit happenings)
   } else {
-    @admit_camera(coat, edit happenings)
+    @admit_lone_camera(coat, edit happenings)
   }
 
   @stir_wind(edit happenings)
@@ -268,8 +267,9 @@ fn Shoot.admit_scrum(edit self, edit happenings: List<Happening>) {
   happenings.push(:arrival(Booking.all[first]))
 }
 
-// A photographer aims near a cowlick. If the others have those covered, a gust supplies a pair.
-fn Shoot.admit_camera(edit self, coat: Coat, edit happenings: List<Happening>) {
+// On Press Day a photographer comes alone. If they find no cowlick to aim at, a gust supplies a
+// pair.
+fn Shoot.admit_lone_camera(edit self, coat: Coat, edit happenings: List<Happening>) {
   proved require @assignment == :press_day
   proved require every happening in happenings { happening is :photo(_) }
   claim every happening in happenings { @is_fair(happening) }
@@ -277,38 +277,18 @@ fn Shoot.admit_camera(edit self, coat: Coat, edit happenings: List<Happening>) {
   booking = Booking.all.get(@photos.size + @cameras.size) else return
   if @seconds < booking.arrives { return }
 
-  near_cowlick = @aim_at_cowlick(coat, booking.radius)
-  center = near_cowlick else @find_room()
-
-  // If the search was unlucky, the photographer tries again at the next call.
-  if not keeps_clear(center, booking.radius + patch_gap, @cameras) { return }
-  patch = Patch { center, radius: booking.radius }
+  // If there's no room, the photographer tries again at the next `advance`.
+  waiting = @cameras.map(camera => camera.patch)
+  Aim { patch, is_near_cowlick } =
+    aim_lone_camera(coat, booking.radius, waiting, edit @rng) else return
   @cameras.push(Camera { booking, patch, arrives: booking.arrives, fires: booking.fires })
   happenings.push(:arrival(booking))
-  if near_cowlick is none and @allows_gust_at(center) {
-    happenings.push(:gust(Gust(center, edit @rng)))
+  if not is_near_cowlick and @allows_gust_at(patch.center) {
+    happenings.push(:gust(Gust(patch.center, edit @rng)))
   }
 }
 
-fn Shoot.aim_at_cowlick(edit self, coat: Coat, radius: F64) -> Vector? {
-  aside = random_place(edit @rng)
-  aims = coat.cowlicks.map(cowlick => walk(cowlick.place(), aside, 0.4 * radius))
-  free = aims.filter(aim => keeps_clear(aim, radius + patch_gap, @cameras))
-  @rng.choice(free)
-}
-
-// Of many places, this picks the one that's farthest from the other patches.
-fn Shoot.find_room(edit self) -> Vector {
-  var best = random_place(edit @rng)
-  for _ in 0..100 {
-    place = random_place(edit @rng)
-    if clearance(place, @cameras) > clearance(best, @cameras) { best = place }
-  }
-
-  best
-}
-
-// A gust that would be unfair is held back, and another place is tried at the next call.
+// A gust that would be unfair is held back, and another place is tried at the next `advance`.
 fn Shoot.stir_wind(edit self, edit happenings: List<Happening>) {
   proved require every happening in happenings { @is_fair(happening) }
   claim every happening in happenings { @is_fair(happening) }
@@ -327,21 +307,5 @@ fn Shoot.is_gust_due(self) -> Bool {
 
 fn Shoot.allows_gust_at(self, center: Vector) -> Bool {
   about_to_fire = @cameras.filter(camera => @time_left(camera) < calm_seconds)
-  keeps_clear(center, gust_radius, about_to_fire)
-}
-
-fn keeps_clear(place: Vector, room: F64, cameras: [Camera]) -> Bool {
-  cameras.all(camera => distance_from_rim(place, camera.patch) >= room)
-}
-
-// How far a place is from the rim of the nearest camera's patch.
-fn clearance(place: Vector, cameras: [Camera]) -> F64 {
-  var least = F64.infinity()
-  for camera in cameras { least = min(least, distance_from_rim(place, camera.patch)) }
-
-  least
-}
-
-fn distance_from_rim(place: Vector, patch: Patch) -> F64 {
-  distance(place, patch.center) - patch.radius
+  keeps_clear(center, gust_radius, about_to_fire.map(camera => camera.patch))
 }

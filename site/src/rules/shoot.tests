@@ -1,7 +1,7 @@
 import vectors { vec3 }
 import ./comb { catchable }
 import ./helpers { blow_out, move_in_sight, press_in_sight }
-import ./sphere { tangent }
+import ./sphere { tangent, walk }
 
 const groomed = Coat.groomed(vec3(0.0, 1.0, 0.0))
 

@@ -18,6 +18,13 @@ pub fn Patch.strength_at(self, place: Vector, core: F64) -> F64 {
   depth * depth * (3.0 - 2.0 * depth)
 }
 
+pub fn Patch.distance_from_rim(self, place: Vector) -> F64 { distance(place, @center) - @radius }
+
+// Whether there's at least this much room between a place and the rim of each patch.
+pub fn keeps_clear(place: Vector, room: F64, patches: [Patch]) -> Bool {
+  patches.all(patch => patch.distance_from_rim(place) >= room)
+}
+
 pub fn distance(a: Vector, b: Vector) -> F64 { a.cross(b).length().atan2(a.dot(b)) }
 
 // The direction along the ball at `place` that's nearest to `toward`. If they're all as near as
