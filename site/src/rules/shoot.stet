@@ -1,19 +1,15 @@
 // A shoot: cameras arrive, count down and fire, and gusts come between them.
 import random { Rng }
-import ./assignments { Assignment, Scrum, scrum_after }
+import ./assignments { Assignment }
 import ./bookings { Booking, shot_count }
 import ./coat { Coat }
 import ./cube { aim_scrum, has_blind_spot, leaves_nowhere_to_hide }
 import ./gust { Gust, gust_radius }
 import ./photo { Photo, rate, total_stars }
-import ./press_day { Aim, aim_lone_camera }
+import ./press_day { aim_lone_camera }
 import ./sheet { Sheet }
 import ./sphere { Patch, Vector, distance, keeps_clear, random_place }
-
-const seconds_between_gusts = 10.0
-
-// A scrum's last gust comes this long after it arrives.
-const windy_seconds = 20.0
+import ./timetable { Party, Wind, opening_wind, party_after, scrum_wind }
 
 // No gust reaches a patch that has less time left than this.
 const calm_seconds = 8.0
@@ -23,7 +19,7 @@ const settling_seconds = 1.0
 
 pub data Camera { key booking: Booking, patch: Patch, arrives: F64, fires: F64 }
 
-// A scrum has one arrival, which names its first photographer.
+// A party has one arrival, which names its first photographer.
 pub type Happening = arrival(Booking) | gust(Gust) | photo(Photo)
 
 pub type Shoot {
@@ -31,9 +27,7 @@ pub type Shoot {
   pub readonly seconds: F64 = 0.0,
   pub readonly cameras: List<Camera> = [],
   pub readonly photos: List<Photo> = [],
-  next_gust: F64 = 18.0,
-  // When the latest scrum's last gust is due. It blows even if that scrum has been called and gone.
-  last_scrum_gust: F64 = 0.0,
+  wind: Wind,
   rng: Rng,
 }
   claim @photos.size + @cameras.size <= shot_count
@@ -55,7 +49,7 @@ pub type Shoot {
     or is_scrum(@cameras, @assignment, @photos.size)
 
 spec fn is_scrum(cameras: [Camera], assignment: Assignment, photos: Int) -> Bool {
-  scrum = scrum_after(assignment, photos) else return false
+  scrum = party_after(assignment, photos) else return false
   patches = cameras.map(camera => camera.patch)
   cameras.size == scrum.size
     and (every camera in cameras {
@@ -65,7 +59,7 @@ spec fn is_scrum(cameras: [Camera], assignment: Assignment, photos: Int) -> Bool
 }
 
 pub fn Shoot.new(assignment: Assignment, seed: Int) -> Shoot {
-  Shoot { assignment, rng: random.new(seed) }
+  Shoot { assignment, wind: opening_wind(assignment), rng: random.new(seed) }
 }
 
 pub fn Shoot.is_over(self) -> Bool { @photos.size == shot_count }
@@ -95,13 +89,7 @@ pub fn Shoot.lull(self) -> F64? {
   claim if result is some(left) { left > 0.0 and @cameras.is_empty() and @photos.size < 12 }
 
   if not @cameras.is_empty() { return none }
-  arrives = if @assignment.has_scrums() {
-    (try scrum_after(@assignment, @photos.size)).arrives
-  } else {
-    (try Booking.all.get(@photos.size)).arrives
-  }
-
-  left = arrives - @seconds
+  left = (try @next_party()).arrives - @seconds
   if left > 0.0 { left } else { none }
 }
 
@@ -136,12 +124,7 @@ pub fn Shoot.advance(edit self, coat: Coat, seconds: F64) -> List<Happening> {
   @seconds += seconds
   due = @cameras.find_where(camera => not (camera.fires <= @seconds)) else @cameras.size
   var happenings = @fire_cameras(due, coat).map(taken => Happening.photo(taken))
-  if @assignment.has_scrums() {
-    @admit_scrum(edit happenings)
-  } else {
-    @admit_lone_camera(coat, edit happenings)
-  }
-
+  @admit_party(coat, edit happenings)
   @stir_wind(edit happenings)
   happenings
 }
@@ -187,7 +170,8 @@ pub fn Shoot.call_for_photo(edit self, coat: Coat) -> List<Photo> {
   claim identical(self, Shoot { ..old self, cameras: @cameras, photos: @photos })
 
   if not @can_be_called() { return [] }
-  @fire_cameras(if @assignment.has_scrums() { @cameras.size } else { 1 }, coat)
+  first_party = party_after(@assignment, @photos.size) else panic("a camera is waiting")
+  @fire_cameras(first_party.size, coat)
 }
 
 spec fn Shoot.has_photo_by(self, camera: Camera) -> Bool {
@@ -249,42 +233,54 @@ fn Shoot.fire_cameras(edit self, count: Int, coat: Coat) -> List<Photo> {
   @photos[first..]
 }
 
-fn Shoot.admit_scrum(edit self, edit happenings: List<Happening>) {
+// How many cameras have come so far, whether or not they've fired.
+fn Shoot.arrived(self) -> Int { @photos.size + @cameras.size }
+
+fn Shoot.next_party(self) -> Party? { party_after(@assignment, @arrived()) }
+
+fn Shoot.admit_party(edit self, coat: Coat, edit happenings: List<Happening>) {
+  party = @next_party() else return
+  if @seconds < party.arrives { return }
+  if @assignment.has_scrums() {
+    @admit_scrum(party, edit happenings)
+  } else {
+    @admit_lone_camera(party, coat, edit happenings)
+  }
+}
+
+// A scrum takes up the whole ball, so it waits for the last to go.
+fn Shoot.admit_scrum(edit self, scrum: Party, edit happenings: List<Happening>) {
+  proved require @assignment != :press_day and identical(@next_party(), some(scrum))
   proved require every happening in happenings { happening is :photo(_) }
   claim every happening in happenings { @is_fair(happening) }
 
   if not @cameras.is_empty() { return }
   first = @photos.size
-  Scrum { size, arrives, fires } = scrum_after(@assignment, first) else return
-  if @seconds < arrives { return }
+  Party { size, arrives, fires } = scrum
   patches = aim_scrum(size, edit @rng)
   @cameras = List.filled_by(size, i => {
     Camera { booking: Booking.all[first + i], patch: patches[i], arrives, fires }
   })
 
-  @next_gust = arrives
-  @last_scrum_gust = arrives + windy_seconds
+  @wind = scrum_wind(scrum)
   happenings.push(:arrival(Booking.all[first]))
 }
 
-// On Press Day a photographer comes alone. If they find no cowlick to aim at, a gust supplies a
-// pair.
-fn Shoot.admit_lone_camera(edit self, coat: Coat, edit happenings: List<Happening>) {
-  proved require @assignment == :press_day
+// A Press Day photographer who finds no cowlick to aim at brings a gust, which supplies a pair.
+fn Shoot.admit_lone_camera(edit self, party: Party, coat: Coat, edit happenings: List<Happening>) {
+  proved require @assignment == :press_day and identical(@next_party(), some(party))
   proved require every happening in happenings { happening is :photo(_) }
   claim every happening in happenings { @is_fair(happening) }
 
-  booking = Booking.all.get(@photos.size + @cameras.size) else return
-  if @seconds < booking.arrives { return }
-
-  // If there's no room, the photographer tries again at the next `advance`.
+  booking = Booking.all[@arrived()]
   waiting = @cameras.map(camera => camera.patch)
-  Aim { patch, is_near_cowlick } =
-    aim_lone_camera(coat, booking.radius, waiting, edit @rng) else return
-  @cameras.push(Camera { booking, patch, arrives: booking.arrives, fires: booking.fires })
+
+  // One who finds no room tries again at the next `advance`.
+  aim = aim_lone_camera(coat, booking.radius, waiting, edit @rng) else return
+  @cameras.push(Camera { booking, patch: aim.patch, arrives: party.arrives, fires: party.fires })
   happenings.push(:arrival(booking))
-  if not is_near_cowlick and @allows_gust_at(patch.center) {
-    happenings.push(:gust(Gust(patch.center, edit @rng)))
+  if not aim.is_near_cowlick and @allows_gust_at(aim.patch.center) {
+    happenings.push(:gust(Gust(aim.patch.center, edit @rng)))
   }
 }
 
@@ -293,16 +289,11 @@ fn Shoot.stir_wind(edit self, edit happenings: List<Happening>) {
   proved require every happening in happenings { @is_fair(happening) }
   claim every happening in happenings { @is_fair(happening) }
 
-  if not @is_gust_due() { return }
+  if @is_over() or not @wind.is_gust_due(@seconds) { return }
   center = random_place(edit @rng)
   if not @allows_gust_at(center) { return }
   happenings.push(:gust(Gust(center, edit @rng)))
-  @next_gust += seconds_between_gusts
-}
-
-fn Shoot.is_gust_due(self) -> Bool {
-  if @seconds < @next_gust or @is_over() { return false }
-  not @assignment.has_scrums() or @next_gust <= @last_scrum_gust
+  @wind.note_gust()
 }
 
 fn Shoot.allows_gust_at(self, center: Vector) -> Bool {
