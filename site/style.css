@@ -109,8 +109,8 @@ h1 em { color: var(--gold) }
 .desk > header { display: flex; align-items: center; gap: 0.25rem; user-select: none }
 .desk > header button { flex: none }
 
-/* Otherwise a press that began on it would count, if it was enabled by the time that was let go. */
-.desk > header button:disabled { pointer-events: none }
+/* The row has to hear a press that begins while "Ready!" is disabled (src/state/ready.stet). */
+.ready:disabled { pointer-events: none }
 
 /* The score's words can take two lines in the height of one, so the buttons push nothing down. */
 .desk > header h2 { display: flex; flex: 1; align-items: center; gap: 0.35rem; white-space: nowrap }

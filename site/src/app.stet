@@ -13,6 +13,7 @@ import ./state/held_keys
 import ./state/luck { Luck, RealLuck }
 import ./state/pointer
 import ./state/practice
+import ./state/ready
 import ./state/results
 import ./state/sound
 import ./views/call_sheet { CallSheet, PauseDialog }
@@ -39,6 +40,9 @@ claim never uses Film.new except [results.record, results.rescue_pre_album_sheet
 
 // There's one way to start a shoot, whose claim is that its assignment isn't locked.
 claim never uses Shoot.new except [begin_shoot]
+
+// Every call for a photo goes through the guards in state/ready.stet.
+claim never uses game.call_for_photo except [ready.call]
 
 with Luck = RealLuck {}
 

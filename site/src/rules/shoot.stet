@@ -129,6 +129,7 @@ pub fn Shoot.advance(edit self, coat: Coat, seconds: F64) -> List<Happening> {
   happenings
 }
 
+// This is the shoot's part of when "Ready!" works. state/ready.stet has the whole rule.
 pub fn Shoot.can_be_called(self) -> Bool {
   @seconds >= settling_seconds and not @cameras.is_empty()
 }

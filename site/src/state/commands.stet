@@ -3,6 +3,7 @@ import widgets/shortcuts { Command, Listener }
 import ./game
 import ./held_keys
 import ./practice
+import ./ready
 
 pub type Shortcut = next_camera | ready | pause | gust | help
 
@@ -19,7 +20,7 @@ var listener = Listener()
 pub fn press(event: KeyEvent) {
   match @listener.press(event, all) {
     some(:next_camera) => game.face_next_camera()
-    some(:ready) => if not event.repeat { game.call_for_photo() }
+    some(:ready) => ready.press_key(event)
     some(:pause) => game.pause()
     some(:gust) => if not game.is_shooting { practice.blow_gust() }
     some(:help) => game.open(:help)

@@ -29,7 +29,12 @@ pub type Overlay = pause | sheet | album(Sheet) | help
 
 pub var overlay: Overlay? = none
 
-// A photo that was taken less than a second ago. `age` is in seconds.
+// This is infinite until a shoot's first photo.
+pub var seconds_since_photo = F64.infinity()
+
+const flash_seconds = 1.0
+
+// A photo that Ginger is still reacting to. `age` is in seconds.
 pub data Flash { patch: Patch, verdict: Verdict, age: F64 = 0.0 }
 
 pub var flashes: List<Flash> = []
@@ -48,10 +53,6 @@ pub live has_tint = @is_scrum and 0 < @cameras.size < 6
 
 // How each waiting camera would rate the coat, if it fired now.
 pub live forecasts = @patches.map(patch => rate(hairdo.coat, patch))
-
-// The wait for a flash to fade keeps a late or doubled press from firing the next camera.
-pub live can_call =
-  (@current?.can_be_called() else false) and @flashes.is_empty() and @overlay is none
 
 pub live photos: List<Photo> = @current?.photos else []
 pub live stars = @current?.stars() else 0
@@ -87,6 +88,7 @@ fn set_up_shoot(take shoot: Shoot) {
   resume()
   @chosen = shoot.assignment
   @current = shoot
+  @seconds_since_photo = F64.infinity()
 }
 
 pub fn leave() {
@@ -130,9 +132,9 @@ pub fn face_next_camera() {
   ball.bring_round(next.patch.center)
 }
 
+// When the player may do this is decided in ready.stet.
 pub fn call_for_photo() {
-  if not @can_call { return }
-  for taken in take_called_photos() { flash_for(taken) }
+  for taken in take_called_photos() { respond_to_photo(taken) }
   record_if_over()
 }
 
@@ -184,8 +186,9 @@ fn advance(seconds: F64) {
 }
 
 fn advance_shoot(seconds: F64) {
+  @seconds_since_photo += seconds
   for edit flash in @flashes { flash.age += seconds }
-  @flashes.retain(flash => flash.age < 1.0)
+  @flashes.retain(flash => flash.age < flash_seconds)
   happenings = if edit @current is some(shoot) { shoot.advance(hairdo.coat, seconds) } else { [] }
   for happening in happenings { respond_to(happening) }
   if not happenings.is_empty() { record_if_over() }
@@ -209,11 +212,13 @@ fn respond_to(happening: Happening) {
       if booking.number() == 1 { ball.bring_round(@cameras[0].patch.center) }
     }
     :gust(gust) => ball.add_gust(gust)
-    :photo(taken) => flash_for(taken)
+    :photo(taken) => respond_to_photo(taken)
   }
 }
 
-fn flash_for(taken: Photo) {
+fn respond_to_photo(taken: Photo) {
+  @seconds_since_photo = 0.0
+
   // Six cheers at once would be deafening, so a scrum has one at most, and one groan.
   is_spoiled = taken.rating.verdict == :disaster
   is_repeat = @is_scrum and @flashes.any(flash => (flash.verdict == :disaster) == is_spoiled)

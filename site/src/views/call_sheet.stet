@@ -7,19 +7,18 @@ import ../rules/reviews { caption }
 import ../rules/shoot { Camera }
 import ../state/ball
 import ../state/game
+import ../state/ready
 
 pub view CallSheet() {
-  // A tap goes to what's under the finger as it lifts, even if that was disabled as it came down.
-  var is_press_early = false
+  live presses = ready.button_presses()
 
-  fn call(event: PointerEvent) {
-    is_by_key = event.click_count == 0
-    if is_by_key or not @is_press_early { game.call_for_photo() }
-  }
-
-  <header on.pointerdown={@is_press_early = not game.can_call}>
+  <header on.pointerdown={@presses.note_pointer_down()}>
     <h2>"★ {game.stars}" <small>" from {game.photos.size} of {shot_count} photos"</small></h2>
-    <button class="primary small" disabled={not game.can_call} on.click={call(event)}>
+    <button
+      class="primary small ready"
+      disabled={not ready.can_call}
+      on.click={@presses.click(event)}
+    >
       "Ready!"
     </button>
     <button class="ghost small" on.click={game.pause()}><Icon name={icons.pause}/>"Pause"</button>
