@@ -217,15 +217,15 @@ button.album { position: absolute; inset: auto 0.4rem 0.4rem auto }
 .call p { margin: 0 }
 button.start { min-height: 3.2rem; font-size: 1.15rem; font-weight: 700 }
 
-/* The theorem's toast, whose first line is its headline */
+/* The theorem's toast, whose first line is its headline. src/views/discovery.stet marks it. */
 
 /* In a wide window it lies over the title, clear of the ball. */
-.announcing .toasts { --toasts-inset: 0 auto auto max(0px, 50vw - 50dvh - 17.5rem); width: 19.5rem; max-width: 100vw; padding: 0.5rem }
+.toasts:has(.theorem) { --toasts-inset: 0 auto auto max(0px, 50vw - 50dvh - 17.5rem); width: 19.5rem; max-width: 100vw; padding: 0.5rem }
 
 /* Stet's notice of a full browser would cover it, so that waits its turn. */
 .announcing ~ #notices { display: none }
 
-.announcing .toast[data-kind="success"] {
+.toasts .toast:has(.theorem) {
   position: relative;
   width: 100%;
   max-width: none;
@@ -320,7 +320,7 @@ dialog.contact-sheet { width: 66rem; max-width: calc(100vw - 1.5rem) }
   .shooting .mirror canvas { width: 7rem }
   .mirror figcaption { display: none }
   .tally { padding-block: 0.3rem }
-  .announcing .toasts { --toasts-inset: auto 0 0 auto }
+  .toasts:has(.theorem) { --toasts-inset: auto 0 0 auto }
   .contact-sheet ol { grid-template-columns: repeat(4, 1fr) }
 }
 
@@ -338,8 +338,8 @@ dialog.contact-sheet { width: 66rem; max-width: calc(100vw - 1.5rem) }
   .desk > [role="status"], .call { order: -1 }
 
   /* With no column to spare, it goes to the end of the window that the whorls aren't at. */
-  .announcing .toasts { --toasts-inset: auto 0 0; width: 32rem; margin-inline: auto }
-  .announcing .toasts.on-top { --toasts-inset: 0 0 auto }
+  .toasts:has(.theorem) { --toasts-inset: auto 0 0; width: 32rem; margin-inline: auto }
+  .toasts:has(.theorem.on-top) { --toasts-inset: 0 0 auto }
 }
 
 /* Six cards have to fit in the window with the stage. */

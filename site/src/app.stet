@@ -1,4 +1,5 @@
 import icons { Icon }
+import widgets/toasts
 import ./rules/album as rules { begin_shoot }
 import ./rules/coat { Coat }
 import ./rules/comb { Stroke }
@@ -18,7 +19,7 @@ import ./state/results
 import ./state/sound
 import ./views/call_sheet { CallSheet, PauseDialog }
 import ./views/contact_sheet { ContactSheet, Thumbnails }
-import ./views/discovery { Toasts }
+import ./views/discovery { TheoremMark }
 import ./views/dressing_room { DressingRoom }
 import ./views/help { HelpDialog }
 import ./views/stage { Mirror, Stage }
@@ -80,7 +81,7 @@ view Page() {
       some(:help) => <HelpDialog/>
       none => {}
     }
-    <Toasts/>
+    <toasts.ToastList icon={TheoremMark}/>
   </main>
 }
 

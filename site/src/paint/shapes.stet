@@ -10,6 +10,11 @@ pub type Pen = CanvasRenderingContext2D
 // How far the stage extends from the middle of the ball.
 pub const stage_reach = 1.55
 
+// The point that's `x` and `y` pixels from the top left corner of a stage of this size.
+pub fn point_at_pixel(x: F64, y: F64, width: F64, height: F64) -> Point {
+  vec2(2.0 * x / width - 1.0, 1.0 - 2.0 * y / height) * stage_reach
+}
+
 pub const ink = "#151226"
 pub const cream = "#fff6e5"
 pub const gold = "#ffc24b"

@@ -3,7 +3,7 @@
 import browser
 import vectors { vec2 }
 import extra/gestures { Motion, Pointers }
-import ../paint/shapes { stage_reach }
+import ../paint/shapes { point_at_pixel, stage_reach }
 import ../rules/viewpoint { Point }
 import ./ball
 import ./hairdo
@@ -108,5 +108,5 @@ fn turn(motion: Motion, stage_width: F64) {
 }
 
 fn point_of(event: PointerEvent) -> Point {
-  vec2(2.0 * event.x / event.width - 1.0, 1.0 - 2.0 * event.y / event.height) * stage_reach
+  point_at_pixel(event.x, event.y, event.width, event.height)
 }

@@ -1,39 +1,48 @@
 // What the player is told on finding that the last two won't cancel.
 import page
 import widgets/toasts
-import ../paint/shapes { stage_reach }
+import ../paint/shapes { point_at_pixel }
 import ../state/ball
 import ../state/hairdo
 import ../state/practice
 
 const headline = "They won’t cancel!"
-const reason = "Both are whorls, and every new parting brings a whorl of its own. No ball can be combed flat all over."
 const theorem = "hairy ball theorem"
+
+const explanation = "Both are whorls, and every new parting brings a whorl of its own. "
+  + "No ball can be combed flat all over. You’ve found the {theorem}."
+
+// No other toast is of this kind, which is all that `TheoremMark` has to go by.
+const toast_kind = toasts.Kind.success
+
+// On a phone, the toast goes to the end of the window that the whorls aren't at.
+var is_toast_on_top = false
 
 // The dressing room's copy.
 pub view Discovery() {
-  <p class="discovery">
-    <b>{headline}</b>" {reason} You’ve found the "<strong>{theorem}</strong>"."
-  </p>
+  (before, some(after)) = explanation.cut_text(theorem) else panic("the explanation names it")
+
+  <p class="discovery"><b>{headline}</b>" {before}"<strong>{theorem}</strong>{after}</p>
 }
 
-// The page's toasts. One of them announces the discovery, if that copy is out of sight.
-pub view Toasts() {
-  var is_on_top = false
+// A toast says the same, if that copy is out of sight.
+task announce {
+  run while practice.is_announcing
 
-  task announce {
-    run while practice.is_announcing
-
-    if not is_copy_in_sight() {
-      @is_on_top = are_whorls_low()
-      words = "{headline}\n{reason} You’ve found the {theorem}."
-      _ = await toasts.show_with_button(words, "Dismiss", kind: :success, duration: 0s)
-    }
-
-    practice.stop_announcing()
+  if not is_copy_in_sight() {
+    @is_toast_on_top = are_whorls_low()
+    words = "{headline}\n{explanation}"
+    _ = await toasts.show_with_button(words, "Dismiss", kind: toast_kind, duration: 0s)
   }
 
-  <toasts.ToastList class.on-top={@is_on_top}/>
+  practice.stop_announcing()
+}
+
+// A toast can't be given a class. So this stands in its icon's place, for the stylesheet to find.
+pub view TheoremMark(kind: toasts.Kind) {
+  if kind == toast_kind {
+    <i class="theorem" class.on-top={@is_toast_on_top} hidden></i>
+  }
 }
 
 // There's no copy during a shoot. The window or the desk may cut it off, or a notice cover it.
@@ -47,8 +56,8 @@ fn is_copy_in_sight() -> Bool {
 // Whether the last two, which have just met, are in the lower half of the window.
 fn are_whorls_low() -> Bool {
   stage = page.rect(".stage") else panic("the stage is always drawn")
-  height = ball.viewpoint.see(hairdo.coat.cowlicks[0].place()).y
-  stage.y + stage.height * (1.0 - height / stage_reach) / 2.0 > window_height() / 2.0
+  halfway_down = point_at_pixel(0.0, window_height() / 2.0 - stage.y, stage.width, stage.height)
+  ball.viewpoint.see(hairdo.coat.cowlicks[0].place()).y < halfway_down.y
 }
 
 fn window_height() -> F64 { F64(Window.size().1) }
