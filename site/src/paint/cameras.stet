@@ -39,9 +39,9 @@ pub fn paint_camera(
 
 // A beam ends at its patch, or at the edge of the ball if the patch is behind that.
 pub fn paint_beam(pen: Pen, from: Point, patch: Patch, viewpoint: Viewpoint) {
-  seen = viewpoint.see(patch.center)
-  to = if seen.z > 0.0 { seen.xy() } else { viewpoint.bearing_of(patch.center) }
-  spread = from.perpendicular() * (0.7 * min(patch.radius, 0.5) * (1.0 + min(seen.z, 0.0)))
+  to = viewpoint.point_toward(patch.center)
+  depth = viewpoint.see(patch.center).z
+  spread = from.perpendicular() * (0.7 * min(patch.radius, 0.5) * (1.0 + min(depth, 0.0)))
   light = pen.create_linear_gradient(from.x, from.y, to.x, to.y)
   light.add_color_stop(0, "rgb(255 250 220 / 0.45)")
   light.add_color_stop(1, "rgb(255 250 220 / 0)")
@@ -121,8 +121,7 @@ pub fn paint_tag(pen: Pen, patch: Patch, viewpoint: Viewpoint, color: Str, text:
 
 // `age` runs from 0 to 1.
 pub fn paint_flash(pen: Pen, patch: Patch, viewpoint: Viewpoint, age: F64) {
-  seen = viewpoint.see(patch.center)
-  center = if seen.z > 0.0 { seen.xy() } else { viewpoint.bearing_of(patch.center) }
+  center = viewpoint.point_toward(patch.center)
   radius = 1.5 - center.length()
   glare = pen.create_radial_gradient(center.x, center.y, 0, center.x, center.y, radius)
   glare.add_color_stop(0.2, "rgb(255 255 255 / {(0.9 * (1.0 - age)).to_fixed(2)})")

@@ -68,5 +68,11 @@ pub fn Viewpoint.turned_toward(self, place: Vector, share: F64) -> Viewpoint {
 // Which way a place lies from the middle of the stage. Its length is 1.
 pub fn Viewpoint.bearing_of(self, place: Vector) -> Point { @see(tangent(@front, place)).xy() }
 
+// The point where a place shows, or the nearest on the ball's edge if it's round the back.
+pub fn Viewpoint.point_toward(self, place: Vector) -> Point {
+  seen = @see(place)
+  if seen.z > 0.0 { seen.xy() } else { @bearing_of(place) }
+}
+
 // The far side, as a mirror behind the ball would show it.
 pub fn Viewpoint.mirrored(self) -> Viewpoint { Viewpoint { ..self, front: -@front } }

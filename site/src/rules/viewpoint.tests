@@ -11,6 +11,12 @@ test "the place under a point is seen at that point" (seed: u32) {
   expect viewpoint.place_under(vec2(0.8, 0.61)) is none
 }
 
+test "the point toward a place is where it shows, or on the edge if it's round the back" {
+  (z, point) = each((0.6, vec2(0.48, -0.64)), (-0.6, vec2(0.6, -0.8)))
+  toward = Viewpoint.facing(vec3(0.0, 0.0, 1.0)).point_toward(vec3(0.48, -0.64, z))
+  expect (toward - point).length() < 1e-9
+}
+
 test "a turn carries the front the way that it's pushed" {
   start = Viewpoint.facing(vec3(0.6, 0.0, 0.8))
   seen = start.turned(vec2(0.3, 0.4)).see(start.front)

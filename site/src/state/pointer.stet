@@ -8,6 +8,10 @@ import ../rules/viewpoint { Point }
 import ./ball
 import ./hairdo
 
+// A drag that's as long as the ball's radius turns it by this much. So the fur in front moves half
+// as far again as the pointer does.
+const radians_per_radius = 1.5
+
 var pointers = Pointers()
 var is_turning = false
 
@@ -18,12 +22,19 @@ pub fn press(event: PointerEvent) {
   claim if event.button != 0 { @is_turning and ball.stroke is none }
 
   @pointers.press(event)
-  is_alone = @pointers.count() == 1 and event.button == 0
+  is_alone = @pointers.count() == 1 and not is_other_button(event)
   @is_turning = not (is_alone and ball.press_comb(point_of(event), :pointer(event.id)))
   if @is_turning { ball.put_comb_away() }
 }
 
-// The sum of the buttons that are down, where the main one is 1, the right 2 and the middle 4.
+// Only the main button combs, and a browser has two ways to say that it's another. A press gives
+// the number of the button that made it, and the main one's is 0.
+fn is_other_button(event: PointerEvent) -> Bool { event.button != 0 }
+
+// A move gives the sum of those that are down, where the main one is 1, the right 2 and the
+// middle 4.
+fn has_other_button(buttons: Int) -> Bool { buttons > 1 }
+
 pub fn buttons_of(event: PointerEvent) -> Int {
   browser.event_of(event.handle)?.as<browser.MouseEvent>()?.buttons else 0
 }
@@ -46,7 +57,7 @@ pub fn move(event: PointerEvent, buttons: Int) {
   if is_another_combing(event) { return }
 
   // A browser reports a mouse's second button as a move, and not as a press.
-  if buttons > 1 {
+  if has_other_button(buttons) {
     ball.put_comb_away()
     if @pointers.count() > 0 { @is_turning = true }
   }
@@ -104,7 +115,8 @@ pub fn scroll(event: PointerEvent) {
 }
 
 fn turn(motion: Motion, stage_width: F64) {
-  ball.turn(vec2(motion.dx, -motion.dy) * (3.0 * stage_reach / stage_width))
+  radians_across_stage = radians_per_radius * 2.0 * stage_reach
+  ball.turn(vec2(motion.dx, -motion.dy) * (radians_across_stage / stage_width))
 }
 
 fn point_of(event: PointerEvent) -> Point {
