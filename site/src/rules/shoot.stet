@@ -240,6 +240,9 @@ fn Shoot.arrived(self) -> Int { @photos.size + @cameras.size }
 fn Shoot.next_party(self) -> Party? { party_after(@assignment, @arrived()) }
 
 fn Shoot.admit_party(edit self, coat: Coat, edit happenings: List<Happening>) {
+  proved require every happening in happenings { happening is :photo(_) }
+  claim every happening in happenings { @is_fair(happening) }
+
   party = @next_party() else return
   if @seconds < party.arrives { return }
   if @assignment.has_scrums() {
